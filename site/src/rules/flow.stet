@@ -1,0 +1,91 @@
+// One metal's exact balance. It's kept as whole amounts of metal and not as grades, so that "what
+// goes in comes out" is a plain sum, with no rounding in it.
+import ./assay { Assay, Grade, Reading, Stream }
+import ./moves
+import ./split { Parts, Split }
+
+// An amount is a grade, in ten-millionths of a percentage point, times a stream's parts of the ore.
+pub type Amount = Int where 0 <= it <= 1_000_000_000_000_000_000
+
+pub const steps_per_point = 10_000_000
+
+pub fn amount(grade: Grade, parts: Parts) -> Amount { grade.units * 100 * parts }
+
+pub type Flow {
+  pub readonly feed: Amount,
+  pub readonly concentrate: Amount,
+  pub readonly waste: Amount,
+}
+  claim @feed == @concentrate + @waste
+
+pub fn Flow.amount(self, stream: Stream) -> Amount {
+  match stream {
+    :feed => @feed
+    :concentrate => @concentrate
+    :waste => @waste
+  }
+}
+
+// No fixed reading has moved, and no stream holds more metal than it weighs.
+pub spec fn respects(flow: Flow, assay: Assay, split: Split) -> Bool {
+  every stream: Stream {
+    (reading, parts) = (assay.reading(stream), split.parts(stream))
+    is_unmoved = flow.amount(stream) == amount(reading.grade, parts)
+    flow.amount(stream) <= amount(100, parts) and (is_unmoved or reading.uncertainty is not none)
+  }
+}
+
+// The amounts that a stream could hold after adjustment.
+data Room { least: Amount, most: Amount }
+
+fn room(assay: Assay, split: Split, stream: Stream) -> Room {
+  (reading, parts) = (assay.reading(stream), split.parts(stream))
+  Room { least: amount(reading.lowest(), parts), most: amount(reading.highest(), parts) }
+}
+
+pub fn can_balance(assay: Assay, split: Split) -> Bool {
+  feed = room(assay, split, :feed)
+  (concentrate, waste) = (room(assay, split, :concentrate), room(assay, split, :waste))
+  feed.least <= concentrate.most + waste.most and concentrate.least + waste.least <= feed.most
+}
+
+// `can_balance` turns down only what's really impossible.
+pub proof fn any_flow_shows_a_balance(flow: Flow, assay: Assay, split: Split) {
+  claim if respects(flow, assay, split) { can_balance(assay, split) }
+}
+
+// The amount that least squares asks for, or the nearest to it from `least` to `most`.
+fn nearest(assay: Assay, split: Split, stream: Stream, least: Amount, most: Amount) -> Amount {
+  require least <= most
+  claim least <= result <= most
+
+  parts = split.parts(stream)
+  measured = amount(assay.reading(stream).grade, parts)
+  shift = moves.best_move(assay, stream, split.fraction()) * F64(steps_per_point * parts)
+  measured + shift.round().to_int_clamped(least - measured, most - measured)
+}
+
+// Settles the feed and then the concentrate, each time leaving room for what's still to come.
+// Whatever the floats propose, the result balances.
+pub fn settle(assay: Assay, split: Split) -> Flow {
+  proved require can_balance(assay, split)
+  claim respects(result, assay, split)
+
+  feed_room = room(assay, split, :feed)
+  (rich, poor) = (room(assay, split, :concentrate), room(assay, split, :waste))
+  feed = nearest(
+    assay,
+    split,
+    :feed,
+    max(feed_room.least, rich.least + poor.least),
+    min(feed_room.most, rich.most + poor.most),
+  )
+  concentrate = nearest(
+    assay,
+    split,
+    :concentrate,
+    max(rich.least, feed - poor.most),
+    min(rich.most, feed - poor.least),
+  )
+  Flow { feed, concentrate, waste: feed - concentrate }
+}
