@@ -1,5 +1,5 @@
 // Assays for the tests of the rules.
-import ./assay { Assay, Grade, Reading, Uncertainty }
+import ./assay { Assay, Grade, Reading, Sample, Uncertainty }
 
 pub fn loose(grade: Grade, uncertainty: Uncertainty) -> Reading { Reading { grade, uncertainty } }
 pub fn fixed(grade: Grade) -> Reading { Reading { grade, uncertainty: none } }
@@ -14,4 +14,8 @@ pub fn all_fixed(feed: Grade, concentrate: Grade, waste: Grade) -> Assay {
 
 pub fn all_loose(feed: Grade, concentrate: Grade, waste: Grade, each: Uncertainty = 0.1) -> Assay {
   assay_of(loose(feed, each), loose(concentrate, each), loose(waste, each))
+}
+
+pub fn sample_of(copper: Assay, iron: Assay, molybdenum: Assay) -> Sample {
+  Sample { tonnes: 1000, copper, iron, molybdenum }
 }
