@@ -43,7 +43,8 @@ fn multiplier(assay: Assay, split: F64) -> F64 {
       if moved == free_move(reading, force * lever) { give += lever * free_move(reading, lever) }
     }
 
-    if give == 0.0 { break }
+    // Once the gap is closed, what's left is rounding, and chasing it could undo the answer.
+    if give == 0.0 or left * gap(assay, split) <= 0.0 { break }
     force += left / give
   }
 

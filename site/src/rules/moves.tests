@@ -32,3 +32,8 @@ test "a grade stops at zero, and the others take up the rest" {
 test "a grade stops at 100%" {
   expect_moves(assay_of(fixed(60), loose(99, 20), loose(1, 0.1)), 0.5, [0.0, 1.0, 19.0])
 }
+
+test "a grade that lands just on zero stays there" {
+  assay = assay_of(loose(0.00013, 43.41063), loose(0, 0.00001), fixed(0))
+  expect_moves(assay, 0.01, [-0.00013, 0.0, 0.0])
+}

@@ -1,0 +1,62 @@
+import ./samples { all_fixed, all_loose, assay_of, fixed, loose, ordinary, sample_of }
+
+const silent = all_loose(1, 1, 1)
+
+fn split_of(sample: Sample) -> F64? {
+  :balanced(balance) = reconcile(sample) else return none
+  balance.split.fraction()
+}
+
+fn is_split(sample: Sample, expected: F64) -> Bool {
+  split_of(sample) is some(found) and found.is_near(expected, 1e-7)
+}
+
+// The expected splits come from a separate brute-force scan of the textbook formula.
+test "three metals that nearly agree settle between their own splits" {
+  expect is_split(ordinary, 0.0257952)
+}
+
+test "metals that agree give just their own split" {
+  expect split_of(sample_of(all_loose(2, 4, 1), all_loose(4, 8, 2), silent)) == 1.0 / 3.0
+}
+
+test "of two valleys the deeper one wins, whichever side it's on" {
+  low = assay_of(loose(2, 0.01), loose(20, 1), loose(1, 0.01))
+  high = assay_of(loose(19, 0.01), loose(20, 0.01), loose(1, 1.2))
+  expect is_split(sample_of(low, high, silent), 0.0527463)
+
+  (mirror_low, mirror_high) = (
+    assay_of(low.feed, low.waste, low.concentrate),
+    assay_of(high.feed, high.waste, high.concentrate),
+  )
+  expect is_split(sample_of(mirror_low, mirror_high, silent), 1.0 - 0.0527463)
+}
+
+test "a wholly fixed metal decides the split, whatever the others say" {
+  expect split_of(Sample { ..ordinary, iron: all_fixed(2, 4, 1) }) == 1.0 / 3.0
+}
+
+test "one metal out of range is outvoted, and still balances" {
+  iron = assay_of(loose(2.9, 0.3), ordinary.iron.concentrate, ordinary.iron.waste)
+  expect split_of(Sample { ..ordinary, iron }) is some(found) and 0.025 < found < 0.026
+}
+
+test "assays that ask for a negative tonnage are refused" {
+  (lean, rich) = (all_loose(0.5, 21, 1), all_loose(22, 21, 1))
+  expect reconcile(sample_of(lean, lean, lean)) is :refused(:no_concentrate)
+  expect reconcile(sample_of(rich, rich, rich)) is :refused(:no_waste)
+}
+
+test "a feed that's just like its waste leaves no concentrate" {
+  assay = assay_of(fixed(1), loose(21, 1), fixed(1))
+  expect reconcile(sample_of(assay, silent, silent)) is :refused(:no_concentrate)
+}
+
+test "products that are alike in every metal are refused" {
+  expect reconcile(sample_of(silent, silent, all_loose(2, 1, 1))) is :refused(:products_alike)
+}
+
+test "fixed metals that disagree are refused" {
+  sample = sample_of(all_fixed(2, 4, 1), all_fixed(3, 4, 1), silent)
+  expect reconcile(sample) is :refused(:fixed_conflict)
+}

@@ -1,0 +1,107 @@
+// Finds the split with the least misfit. The curve can have several valleys, some of them narrow
+// and close to 0% or 100%, so the search surveys all of it and doesn't just walk downhill.
+import ./assay { Metal, Sample }
+import ./moves
+import ./span { Span }
+import ./split { Split, finest_whole, own_split }
+
+// The survey's points are evenly spaced in log-odds, and come within a billionth of either end.
+const survey_steps = 400
+const survey_reach = 21.0
+
+// The misfit may rise by this much inside a 95% confidence interval.
+const plausible_rise = 3.841
+
+pub fn total_misfit(sample: Sample, split: F64) -> F64 {
+  Metal.all.sum(metal => moves.misfit(sample.assay(metal), split))
+}
+
+// Returns splits from one end of the span to the other, in order.
+fn survey_points(span: Span) -> List<F64> {
+  (low, high) = (span.low.fraction(), span.high.fraction())
+  if span.is_one_split() { return [low] }
+
+  var points: List<F64> = [low]
+  for step in -survey_steps..=survey_steps {
+    log_odds = survey_reach * F64(step) / F64(survey_steps)
+    points.push(low + (high - low) / (1.0 + (-log_odds).exp()))
+  }
+
+  points.push(high)
+  points
+}
+
+// A ternary search for the bottom of one valley.
+fn valley_floor(sample: Sample, from: F64, to: F64) -> F64 {
+  var left = from, right = to
+  while right - left > 1e-12 {
+    third = (right - left) / 3.0
+    if total_misfit(sample, left + third) < total_misfit(sample, right - third) {
+      right -= third
+    } else {
+      left += third
+    }
+  }
+
+  (left + right) / 2.0
+}
+
+fn valley_floors(sample: Sample, span: Span) -> List<F64> {
+  points = survey_points(span)
+  heights = points.map(point => total_misfit(sample, point))
+  var floors = List<F64>()
+  for i in 1..points.size - 1 {
+    if heights[i] < heights[i - 1] and heights[i] <= heights[i + 1] {
+      floors.push(valley_floor(sample, points[i - 1], points[i + 1]))
+    }
+  }
+
+  floors
+}
+
+// A valley's wall can be so steep that the nearer of these two is much the worse.
+fn either_side(fraction: F64) -> List<Split> {
+  half_step = 0.5 / F64(finest_whole)
+  [Split.nearest(fraction - half_step), Split.nearest(fraction + half_step)]
+}
+
+pub fn best_split(sample: Sample, span: Span) -> Split {
+  claim span.has(result)
+
+  // The exact splits go first, and a later one has to win by more than rounding noise.
+  own_splits = Metal.all.filter_map(metal => own_split(sample.assay(metal)))
+  floors = valley_floors(sample, span).flat_map(either_side)
+  var best = span.low, least = total_misfit(sample, span.low.fraction())
+  for proposed in [span.high] + own_splits + floors {
+    invariant span.has(best)
+
+    candidate = span.nearest(proposed)
+    misfit = total_misfit(sample, candidate.fraction())
+    if misfit < least * (1.0 - 1e-10) { (best, least) = (candidate, misfit) }
+  }
+
+  best
+}
+
+// Bisects between a split whose misfit is within the limit and one whose misfit isn't.
+fn edge(sample: Sample, limit: F64, from_inside: F64, from_outside: F64) -> F64 {
+  var inside = from_inside, outside = from_outside
+  while (outside - inside).abs() > 1e-12 {
+    middle = (inside + outside) / 2.0
+    if total_misfit(sample, middle) <= limit { inside = middle } else { outside = middle }
+  }
+
+  inside
+}
+
+// The lowest and highest splits that the assays can't tell from the best, with 95% confidence.
+pub fn plausible_range(sample: Sample, span: Span, best: Split) -> (F64, F64) {
+  limit = total_misfit(sample, best.fraction()) + plausible_rise
+  points = (survey_points(span) + valley_floors(sample, span) + [best.fraction()]).sorted()
+  first = points.find_where(it => total_misfit(sample, it) <= limit) else panic("best is inside")
+  last = points.find_last_where(it => total_misfit(sample, it) <= limit) else first
+  (
+    edge(sample, limit, points[first], points[max(first - 1, 0)]),
+    edge(sample, limit, points[last], points[min(last + 1, points.size - 1)]),
+  )
+}
