@@ -1,5 +1,6 @@
 // Assays for the tests of the rules.
 import ./assay { Assay, Grade, Reading, Sample, Uncertainty }
+import ./balance { Balance, reconcile }
 
 pub fn loose(grade: Grade, uncertainty: Uncertainty) -> Reading { Reading { grade, uncertainty } }
 pub fn fixed(grade: Grade) -> Reading { Reading { grade, uncertainty: none } }
@@ -26,4 +27,9 @@ pub const ordinary = Sample {
   copper: assay_of(loose(0.82, 0.015), loose(28.4, 0.3), loose(0.085, 0.004)),
   iron: assay_of(loose(3.62, 0.08), loose(27.1, 0.4), loose(2.95, 0.07)),
   molybdenum: assay_of(loose(0.021, 0.001), loose(0.61, 0.02), loose(0.0068, 0.0005)),
+}
+
+pub fn balanced(sample: Sample) -> Balance {
+  :balanced(found) = reconcile(sample) else panic("this sample should balance")
+  found
 }
