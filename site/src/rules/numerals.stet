@@ -1,0 +1,63 @@
+// Reads numbers as people type them. A Chilean lab writes 0,82 and its software writes 0.82, so
+// either is a decimal mark, and neither ever separates thousands.
+import ./assay { FeedTonnes, Grade, Percent, Tonnes, Uncertainty }
+
+pub table Mistake      | advice: Str {
+  blank                | "is empty."
+  not_a_number         | "isn't a number. Write it like 0.82 or 0,82."
+  negative             | "can't be negative."
+  too_precise          | "can have at most 5 decimals."
+  over_100             | "can't be more than 100%."
+  zero_uncertainty     | "has to be more than 0. To hold the grade still, mark it as fixed."
+  relative_uncertainty | "is in percentage points, with no % sign. 2% of a grade of 0.8 is 0.016."
+  not_tonnes           | "should be written like 96000 or 12.5, with no thousands mark and at most 2 decimals."
+  tonnes_out_of_range  | "has to be from 0.01 to 1000000000."
+}
+
+fn is_digits(text: Str) -> Bool { text.bytes.all(byte => byte.is_digit()) }
+
+// Returns a count of the last place, so "1,5" is 150 with two places.
+fn read_units(typed: Str, places: Int) -> Int fails Mistake {
+  text = typed.trim().replace(",", ".")
+  if text.is_empty() { fail Mistake.blank }
+  if text.starts_with("-") or text.starts_with("−") { fail Mistake.negative }
+
+  (whole, after_mark) = text.cut('.')
+  fraction = after_mark else ""
+  if text == "." or not is_digits(whole) or not is_digits(fraction) { fail Mistake.not_a_number }
+  if fraction.size > places { fail Mistake.too_precise }
+
+  // A number that's too long for an Int is beyond every limit too.
+  "{whole}{fraction.pad_end(places, '0')}".to_int() else Int.max_value()
+}
+
+pub fn read_grade(typed: Str) -> Grade fails Mistake {
+  text = typed.trim()
+  units = read_units(text.strip_suffix("%") else text, Percent.places)
+  Grade.of(Percent.units(units)) else fail Mistake.over_100
+}
+
+pub fn read_uncertainty(typed: Str) -> Uncertainty fails Mistake {
+  // "2%" could mean two points or a fiftieth of the grade, so the sign isn't accepted here.
+  if typed.contains("%") { fail Mistake.relative_uncertainty }
+  Uncertainty.of(read_grade(typed)) else fail Mistake.zero_uncertainty
+}
+
+pub fn read_tonnes(typed: Str) -> FeedTonnes fails Mistake {
+  units = read_units(typed.replace(" ", ""), Tonnes.places) catch mistake {
+    fail if mistake is :not_a_number | :too_precise { Mistake.not_tonnes } else { mistake }
+  }
+
+  FeedTonnes.of(Tonnes.units(units)) else fail Mistake.tonnes_out_of_range
+}
+
+// Drops the zeros that end a decimal, so "28.40000" becomes "28.4".
+pub fn trimmed(number: Str) -> Text {
+  var size = number.size
+  if number.has('.') {
+    while number[size - 1] == '0' { size -= 1 }
+    if number[size - 1] == '.' { size -= 1 }
+  }
+
+  number.first_bytes(size)
+}

@@ -1,0 +1,20 @@
+import ./examples { Example }
+import ./samples { ordinary }
+
+test "a full sheet reads as its sample" { expect Example.ordinary.sheet().sample() == ordinary }
+
+test "a fixed grade needs no uncertainty" {
+  var typed = Example.ordinary.sheet()
+  typed.iron.waste.uncertainty = "?"
+  expect typed.unfinished() == [Field.uncertainty(:iron, :waste)]
+  typed.iron.waste.is_fixed = true
+  expect typed.sample()?.iron.waste == Reading { grade: 2.95, uncertainty: none }
+}
+
+test "an empty sheet has nineteen fields to fill" { expect Sheet {}.unfinished().size == 19 }
+
+test "there's a sample just when no field is unfinished" (example: Example, field: Field) {
+  var typed = example.sheet()
+  typed.text(field) = each("", "0", "1", "101", "x")
+  expect (typed.sample() is not none) == typed.unfinished().is_empty()
+}
