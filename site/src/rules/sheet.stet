@@ -1,6 +1,6 @@
 // The assay sheet just as it's typed, which may be half filled or wrong.
 import json { Json }
-import ./assay { Assay, Metal, Reading, Sample, Stream }
+import ./assay { Assay, Metal, Outlier, Reading, Sample, Stream }
 import ./numerals { Mistake, read_grade, read_tonnes, read_uncertainty }
 
 // The uncertainty is kept while a grade is fixed, so that it's there when the grade is freed.
@@ -90,7 +90,14 @@ fn Entry.read(self) -> Reading fails Mistake {
   Reading { grade, uncertainty: read_uncertainty(@uncertainty) }
 }
 
-pub fn Sheet.assay(self, metal: Metal) -> Assay? {
+// This needs only the metal's three grades, so the flag shows before the sheet is finished.
+pub fn Sheet.outlier(self, metal: Metal) -> Outlier? {
+  var grades = Sheet { ..self }
+  for stream in Stream.all { grades.entry(metal, stream).is_fixed = true }
+  (try grades.assay(metal)).outlier()
+}
+
+fn Sheet.assay(self, metal: Metal) -> Assay? {
   Entries { feed, concentrate, waste } = @entries(metal)
   (Assay { feed: feed.read(), concentrate: concentrate.read(), waste: waste.read() }) catch _ {
     return none
