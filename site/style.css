@@ -41,3 +41,15 @@ body { background: var(--paper); }
   .desk { grid-template-columns: 23rem minmax(0, 1fr); align-items: start; }
   .desk > .sheet { position: sticky; top: 0.75rem; max-height: calc(100dvh - 1.5rem); overflow-y: auto; }
 }
+
+.results { display: grid; grid-template-columns: minmax(0, 1fr); gap: 1.25rem; }
+
+.results > .panel {
+  display: grid;
+  grid-template-columns: minmax(0, 1fr);
+  gap: 0.6rem;
+  padding: clamp(0.8rem, 2vw, 1.4rem);
+}
+
+.panel :is(h2, h3, p) { margin-block: 0; }
+.panel h2 { font-family: var(--font-heading); }

@@ -39,9 +39,9 @@ input:disabled { text-decoration: line-through; }
 /* The checkbox is invisible, and lies over the padlock that shows its state. */
 .lock {
   position: relative;
-  display: grid;
-  place-items: center;
-  grid-template-columns: 1fr;
+  display: flex;
+  align-items: center;
+  justify-content: center;
   height: 2rem;
   border-radius: var(--radius);
   color: var(--muted-foreground);

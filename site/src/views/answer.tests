@@ -1,0 +1,58 @@
+// The figures here were worked out apart from the page, by scanning the textbook formula.
+import test_tabs { css, open_tab }
+
+with test_tabs
+
+test "the headline gives the copper's recovery and the ore's split" {
+  tab = open_tab("/")
+  expect tab.texts(css(".answer h2")) == ["89.8% of the copper reached the concentrate"]
+  expect tab.texts(css(".summary")) == [
+    "Of 96,000 t of ore, 2,476 t (2.58%) became concentrate and 93,524 t (97.42%) went to waste.",
+  ]
+}
+
+test "each band is labeled with tonnages that add up" {
+  tab = open_tab("/")
+  expect tab.texts(css(".feed .label"))
+    == ["All ore 96,000 t", "Copper 783.88 t", "Iron 3,449.3 t", "Molybdenum 21.028 t"]
+  expect tab.texts(css(".concentrate .label")) == [
+    "All ore 2,476 t 2.58%",
+    "Copper 704.16 t 89.8%",
+    "Iron 671.5 t 19.5%",
+    "Molybdenum 14.875 t 70.7%",
+  ]
+  expect tab.texts(css(".waste .label")) == [
+    "All ore 93,524 t 97.42%",
+    "Copper 79.72 t 10.2%",
+    "Iron 2,777.8 t 80.5%",
+    "Molybdenum 6.153 t 29.3%",
+  ]
+}
+
+test "each band is as thick as its share of 56 pixels" {
+  tab = open_tab("/")
+  for (band, expected) in [
+    (".to-concentrate.tint-ore", 1.44), (".to-concentrate.tint-copper", 50.3),
+    (".to-waste.tint-copper", 5.7), (".to-concentrate.tint-iron", 10.9),
+    (".to-waste.tint-molybdenum", 16.4),
+  ] {
+    path = tab.attribute(css("{band} .body"), "d") else ""
+    numbers = path.replace("V", "").words().list().map(word => word.to_float() else 0.0)
+    expect (numbers[14] - numbers[1]).is_near(expected, 0.11)
+    expect (numbers[8] - numbers[7]).is_near(expected, 0.11)
+  }
+}
+
+test "the tonnages follow the ore that's fed" {
+  tab = open_tab("/")
+  tab.type("Ore fed, in tonnes", "12,5")
+  expect tab.texts(css(".label.tint-ore"))
+    == ["All ore 12.5000 t", "All ore 0.3224 t 2.58%", "All ore 12.1776 t 97.42%"]
+}
+
+test "an ore with no copper has no recovery" {
+  tab = open_tab("/")
+  for stream in ["feed", "concentrate", "waste"] { tab.type("Copper grade in the {stream}", "0") }
+  expect tab.texts(css(".answer h2")) == ["There was no copper to recover"]
+  expect tab.texts(css(".label.tint-copper")) == ["Copper 0 t", "Copper 0 t", "Copper 0 t"]
+}
