@@ -1,6 +1,7 @@
 import ./desk
 import ./views/answer { Answer }
 import ./views/masthead { Masthead }
+import ./views/notices { Refused, Unfinished }
 import ./views/sheet_form { SheetForm }
 
 view Page() {
@@ -8,7 +9,13 @@ view Page() {
   <main class="page-width desk">
     <SheetForm/>
     <div class="results">
-      if desk.outcome is some(:balanced(balance)) { <Answer balance={balance}/> }
+      match desk.outcome {
+        some(:balanced(balance)) => <Answer balance={balance}/>
+        some(:refused(refusal)) => if desk.sample is some(sample) {
+          <Refused sample={sample} refusal={refusal}/>
+        }
+        none => <Unfinished typed={desk.typed}/>
+      }
     </div>
   </main>
 }

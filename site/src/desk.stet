@@ -9,8 +9,9 @@ live saved = storage.slot("copper-sheet", Example.ordinary.sheet())
 
 pub live typed = @saved.value
 
-// There's no outcome while the sheet is unfinished.
-pub live outcome = @typed.sample().map(sample => reconcile(sample))
+// These are none while the sheet is unfinished.
+pub live sample = @typed.sample()
+pub live outcome = @sample.map(it => reconcile(it))
 
 pub fn write(field: Field, text: Str) { @saved.change(it => it.text(field) = text) }
 

@@ -2,6 +2,7 @@
 import ../rules/balance { Balance }
 import ../rules/tally
 import ./flow_bands { FlowBands }
+import ./notices { Cautions }
 
 pub view Answer(balance: Balance) {
   (ore, split) = (tally.ore_tonnes(balance), tally.ore_percentages(balance))
@@ -22,6 +23,7 @@ pub view Answer(balance: Balance) {
       <strong>"{ore.text(:waste)} t ({split.text(:waste)}%)"</strong>
       " went to waste."
     </p>
+    <Cautions sample={balance.sample}/>
     <FlowBands balance={balance}/>
   </section>
 }

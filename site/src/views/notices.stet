@@ -1,0 +1,87 @@
+// What the page says when something is wrong with the figures.
+import icons { Icon }
+import ../rules/assay { Assay, Metal, Sample }
+import ../rules/balance { Refusal }
+import ../rules/cautions { Caution }
+import ../rules/figures { points, split_percent }
+import ../rules/sheet { Sheet }
+import ../rules/span
+
+const most_fields_listed = 4
+
+pub view Unfinished(typed: Sheet) {
+  fields = typed.unfinished()
+
+  <section class="no-answer panel" id="answer">
+    <Icon name={icons.flask_conical}/>
+    <h2>"Waiting for {fields.size.with_noun("figure", "figures")}"</h2>
+    if fields.size > most_fields_listed {
+      <p>
+        "Fill in the assay sheet, or start from one of the shifts at the top. The answer appears as you type."
+      </p>
+    } else {
+      <ul>
+        for i, field in fields key i {
+          <li>"{field.label()} {typed.mistake(field)?.advice else ""}"</li>
+        }
+      </ul>
+    }
+  </section>
+}
+
+table headline(refusal: Refusal) -> Str {
+  :fixed_conflict              => "The fixed grades can't all be right"
+  :products_alike              => "These assays can't reveal the split"
+  :no_concentrate or :no_waste => "No real split fits these assays"
+}
+
+table explanation(refusal: Refusal) -> Str {
+  :fixed_conflict => "No split balances every metal while they stay where they are. Free one of them, or correct it."
+  :products_alike => "Every metal has the same grade in the concentrate as in the waste, so nothing shows how much went to each."
+  :no_concentrate => "The closest fit leaves the concentrate with nothing, or less than nothing. Check whether the feed and waste samples were mixed up."
+  :no_waste       => "The closest fit leaves the waste with nothing, or less than nothing. Check whether the feed and concentrate samples were mixed up."
+}
+
+pub view Refused(sample: Sample, refusal: Refusal) {
+  <section class="no-answer panel" id="answer">
+    <Icon name={icons.scale}/>
+    <h2>{headline(refusal)}</h2>
+    <p>{explanation(refusal)}</p>
+    if refusal == :fixed_conflict {
+      <ul>
+        for metal in Metal.all {
+          allowed = allowed_splits(sample.assay(metal)) else continue
+          <li>"{metal.label}'s fixed grades allow {allowed}."</li>
+        }
+      </ul>
+    }
+    <Cautions sample={sample}/>
+  </section>
+}
+
+// It's none if this metal rules nothing out.
+fn allowed_splits(assay: Assay) -> Text? {
+  open = span.open_to_metal(assay) else return "no split at all"
+  (low, high) = (split_percent(open.low.fraction()), split_percent(open.high.fraction()))
+  if open.is_everything() { return none }
+  if open.is_one_split() { "only a split of {low}" } else { "a split from {low} to {high}" }
+}
+
+fn describe(caution: Caution, sample: Sample) -> Text {
+  match caution {
+    :out_of_range(metal, side) => {
+      Assay { feed, concentrate, waste } = sample.assay(metal)
+      products = "{points(concentrate.grade)}% and {points(waste.grade)}%"
+      "{metal.label} is out of range. At {points(feed.grade)}%, the feed is {side.name} than both of its products ({products})."
+    }
+    :overfull(stream) => "The three grades in the {stream.name} add up to more than 100%."
+    :products_reversed =>
+      "The concentrate has less copper than the waste. Check whether their labels were swapped."
+  }
+}
+
+pub view Cautions(sample: Sample) {
+  for i, caution in cautions.about(sample) key i {
+    <p class="caution"><Icon name={icons.flag}/><span>{describe(caution, sample)}</span></p>
+  }
+}

@@ -1,0 +1,82 @@
+import test_tabs { BrowserTab, css, open_tab }
+
+with test_tabs
+
+fn heading(tab: BrowserTab) -> List<Text> { tab.texts(css("#answer h2")) }
+
+fn fix_all(tab: BrowserTab, metal: Str) {
+  for stream in ["feed", "concentrate", "waste"] { tab.click("Fix {metal} in the {stream}") }
+}
+
+test "an unfinished sheet takes the answer away, and says what's missing" {
+  tab = open_tab("/")
+  expect tab.count(css(".diagram")) == 1
+  tab.type("Iron grade in the waste", "")
+  tab.type("Ore fed, in tonnes", "-5")
+  expect heading(tab) == ["Waiting for 2 figures"] and tab.count(css(".diagram")) == 0
+  expect tab.texts(css("#answer li"))
+    == ["Ore fed, in tonnes can't be negative.", "Iron grade in the waste is empty."]
+  tab.click("Clear")
+  expect heading(tab) == ["Waiting for 19 figures"]
+}
+
+test "one metal out of range is flagged beside the answer" {
+  tab = open_tab("/")
+  expect tab.count(css(".caution")) == 0
+  tab.click("Iron out of range")
+  expect tab.texts(css(".answer .caution")) == [
+    "Iron is out of range. At 2.87%, the feed is leaner than both of its products (27.1% and 2.95%).",
+  ]
+}
+
+test "assays that ask for a negative tonnage get flags and no tonnages" {
+  tab = open_tab("/")
+  tab.click("Swapped labels")
+  expect heading(tab) == ["No real split fits these assays"]
+  expect tab.has_text(css("#answer"), "leaves the concentrate with nothing")
+  expect tab.count(css(".caution")) == 3 and tab.count(css(".diagram")) == 0
+}
+
+test "fixed metals that conflict each say what they allow" {
+  tab = open_tab("/")
+  fix_all(tab, "copper")
+  expect tab.count(css(".diagram")) == 1
+  fix_all(tab, "iron")
+  expect heading(tab) == ["The fixed grades can't all be right"]
+  expect tab.texts(css("#answer li")) == [
+    "Copper's fixed grades allow only a split of 2.60%.",
+    "Iron's fixed grades allow only a split of 2.77%.",
+  ]
+
+  tab.click("Fix iron in the waste")
+  expect tab.count(css(".diagram")) == 1
+}
+
+test "a fixed metal that's out of range allows no split" {
+  tab = open_tab("/")
+  tab.click("Iron out of range")
+  fix_all(tab, "iron")
+  expect tab.texts(css("#answer li")) == ["Iron's fixed grades allow no split at all."]
+}
+
+test "products that are alike can't reveal the split" {
+  tab = open_tab("/")
+  for (metal, grade) in [("Copper", "0.085"), ("Iron", "2.95"), ("Molybdenum", "0.0068")] {
+    tab.type("{metal} grade in the concentrate", grade)
+  }
+
+  expect heading(tab) == ["These assays can't reveal the split"]
+}
+
+test "an overfull stream and reversed products are pointed out" {
+  tab = open_tab("/")
+  tab.type("Iron grade in the concentrate", "70.99")
+  expect tab.count(css(".caution")) == 0
+  tab.type("Iron grade in the concentrate", "71")
+  expect tab.texts(css(".caution"))
+    == ["The three grades in the concentrate add up to more than 100%."]
+  tab.type("Copper grade in the concentrate", "0.085")
+  tab.type("Copper grade in the waste", "28.4")
+  expect tab.texts(css(".caution"))
+    == ["The concentrate has less copper than the waste. Check whether their labels were swapped."]
+}
