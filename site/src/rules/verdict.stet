@@ -1,0 +1,34 @@
+// Whether the adjustments are small enough to put down to chance. This is a chi-squared test.
+import ./adjustments
+import ./assay { Metal, Sample }
+import ./balance { Balance }
+
+pub table Verdict | title: Str {
+  agree           | "The assays agree"
+  strained        | "The assays barely agree"
+  disagree        | "The assays disagree"
+  unchecked       | "Nothing is left to cross-check"
+}
+
+// Each metal that can move is one check, and finding the split uses one up, unless a wholly fixed
+// metal has already decided it.
+fn degrees_of_freedom(sample: Sample) -> Int {
+  assays = Metal.all.map(metal => sample.assay(metal))
+  is_decided = assays.any(assay => assay.is_all_fixed() and not assay.is_silent())
+  assays.count(assay => not assay.is_all_fixed()) - (if is_decided { 0 } else { 1 })
+}
+
+// How often honest errors of the stated sizes would need adjustments at least this large.
+pub fn chance(balance: Balance) -> F64? {
+  half_misfit = adjustments.misfit(balance) / 2.0
+  match degrees_of_freedom(balance.sample) {
+    1 => half_misfit.sqrt().erfc()
+    2 => (-half_misfit).exp()
+    else => none
+  }
+}
+
+pub fn judge(balance: Balance) -> Verdict {
+  often = chance(balance) else return :unchecked
+  if often >= 0.05 { :agree } else if often >= 0.01 { :strained } else { :disagree }
+}

@@ -1,0 +1,30 @@
+import ./assay { Grade }
+import ./samples { all_fixed, all_loose, assay_of, balanced, fixed, loose, ordinary, sample_of }
+
+fn has_chance(sample: Sample, expected: F64) -> Bool {
+  chance(balanced(sample)) is some(found) and found.is_near(expected, 1e-4)
+}
+
+test "three free metals make two checks" { expect has_chance(ordinary, 0.4726) }
+
+// The fixed metals decide on a tenth, where this feed should be 3 and has an uncertainty of 1.
+fn off_by(feed: Grade) -> Sample {
+  decided = all_fixed(3, 21, 1)
+  sample_of(decided, decided, assay_of(loose(feed, 1), fixed(21), fixed(1)))
+}
+
+test "one free metal makes one check, which follows the normal curve" {
+  expect has_chance(off_by(4.96), 0.05)
+  expect judge(balanced(off_by(4.95))) == :agree and judge(balanced(off_by(4.97))) == :strained
+  expect judge(balanced(off_by(5.57))) == :strained and judge(balanced(off_by(5.58))) == :disagree
+}
+
+test "a fixed metal that decides the split leaves both other checks" {
+  expect has_chance(Sample { ..off_by(5), iron: all_loose(3, 21, 1) }, (-2.0).exp())
+}
+
+test "with no check to spare there's no verdict" {
+  (decided, absent) = (all_fixed(3, 21, 1), all_fixed(0, 0, 0))
+  expect judge(balanced(sample_of(decided, decided, decided))) == :unchecked
+  expect judge(balanced(sample_of(all_loose(3, 21, 1), absent, absent))) == :unchecked
+}
