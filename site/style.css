@@ -53,3 +53,7 @@ body { background: var(--paper); }
 
 .panel :is(h2, h3, p) { margin-block: 0; }
 .panel h2 { font-family: var(--font-heading); }
+
+.explanation { max-width: 48rem; color: var(--muted-foreground); }
+
+tr:has(.furthest) { --row-background: color-mix(in srgb, var(--primary) 10%, var(--panel)); font-weight: 700; }

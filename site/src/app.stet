@@ -1,5 +1,7 @@
 import ./desk
+import ./views/adjustment_table { AdjustmentTable }
 import ./views/answer { Answer }
+import ./views/closing { Closing }
 import ./views/masthead { Masthead }
 import ./views/notices { Refused, Unfinished }
 import ./views/sheet_form { SheetForm }
@@ -10,7 +12,11 @@ view Page() {
     <SheetForm/>
     <div class="results">
       match desk.outcome {
-        some(:balanced(balance)) => <Answer balance={balance}/>
+        some(:balanced(balance)) => {
+          <Answer balance={balance}/>
+          <AdjustmentTable balance={balance}/>
+          <Closing balance={balance}/>
+        }
         some(:refused(refusal)) => if desk.sample is some(sample) {
           <Refused sample={sample} refusal={refusal}/>
         }

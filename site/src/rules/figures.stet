@@ -1,4 +1,5 @@
 // How numbers are written on the page.
+import ./adjustments { Adjustment, FinePercent }
 import ./assay { Percent }
 import ./numerals { trimmed }
 
@@ -14,6 +15,41 @@ pub fn split_percent(fraction: F64) -> Text {
 
   "{(fraction * 100.0).to_fixed(places)}%"
 }
+
+// Gives a true minus sign or a plus sign to a number, unless all its digits are zeros.
+fn signed(number: Str) -> Text {
+  size = number.strip_prefix("-") else number
+  if size.bytes.all(byte => byte is '0' | '.') { return size }
+  if number.starts_with("-") { "−{size}" } else { "+{size}" }
+}
+
+pub fn signed_sigmas(sigmas: F64) -> Text { "{signed(sigmas.to_fixed(2))}σ" }
+
+fn places_in(percent: Percent) -> Int { points(percent).cut('.').1?.size else 0 }
+
+// An adjusted grade has two more places than its reading. A fixed one looks just as it did.
+fn shown_places(it: Adjustment) -> Int {
+  places = places_in(it.reading.grade)
+  max(places, places_in(it.reading.uncertainty else return places)) + 2
+}
+
+fn rounded(it: Adjustment) -> FinePercent {
+  it.adjusted.round(shown_places(it), :half_even) else panic("a grade is at most 100")
+}
+
+fn with_places(number: FinePercent, places: Int) -> Text { F64(number).to_fixed(places) }
+
+pub fn adjusted(it: Adjustment) -> Text { with_places(rounded(it), shown_places(it)) }
+
+// The move is taken from the rounded grade, so that measured plus moved is adjusted on the page
+// too.
+pub fn moved(it: Adjustment) -> Text {
+  signed(with_places(rounded(it) - it.measured(), shown_places(it)))
+}
+
+pub fn measurement(it: Adjustment) -> Text { "{it.metal.label} in the {it.stream.name}" }
+
+expect signed("-0.00") == "0.00" and signed("-0.10") == "−0.10" and signed("10") == "+10"
 
 test split_percent {
   0.0257952 => "2.58%"

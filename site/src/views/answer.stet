@@ -1,4 +1,7 @@
 // The top of the results: where the copper went, or why the page can't say.
+import ../rules/adjustments
+import ../rules/figures
+import ../rules/verdict
 import ../rules/balance { Balance }
 import ../rules/tally
 import ./flow_bands { FlowBands }
@@ -24,6 +27,21 @@ pub view Answer(balance: Balance) {
       " went to waste."
     </p>
     <Cautions sample={balance.sample}/>
+    <Agreement balance={balance}/>
     <FlowBands balance={balance}/>
   </section>
+}
+
+view Agreement(balance: Balance) {
+  judged = verdict.judge(balance)
+
+  <p class="verdict is-{judged.name}">
+    <strong>"{judged.title}."</strong>
+    if adjustments.furthest(balance) is some(furthest) {
+      " {figures.measurement(furthest)} moved furthest, by {furthest.sigmas().abs().to_fixed(2)} times its uncertainty. "
+    } else {
+      " No measurement had to move. "
+    }
+    <a href="#adjustments">"See the working"</a>
+  </p>
 }

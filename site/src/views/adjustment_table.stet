@@ -1,0 +1,100 @@
+// The nine measurements, and how far each had to move.
+import fields
+import extra/data_table { column }
+import ../rules/adjustments { Adjustment }
+import ../rules/assay { Metal }
+import ../rules/balance { Balance }
+import ../rules/figures
+import ../rules/verdict
+import ./element { Element }
+import ./step { Step }
+
+// The bars reach at least this many sigmas each way, so that small moves look small.
+const least_reach = 3.0
+
+data Row {
+  metal: Metal,
+  measurement: Text,
+  measured: Text,
+  uncertainty: Text,
+  adjusted: Text,
+  moved: Text,
+  sigmas: F64,
+  distance: F64,
+}
+
+Row is fields.Fields
+
+const columns: List<data_table.Column> = [
+  column("measurement", "Measurement"),
+  column("measured", "Lab %", sortable: false, numeric: true),
+  column("uncertainty", "±", sortable: false, numeric: true),
+  column("adjusted", "Adjusted %", sortable: false, numeric: true),
+  column("moved", "Moved", sortable: false, numeric: true),
+  column("distance", "In uncertainties"),
+]
+
+fn row_for(it: Adjustment) -> Row {
+  Row {
+    metal: it.metal,
+    measurement: figures.measurement(it),
+    measured: figures.points(it.reading.grade),
+    uncertainty: it.reading.uncertainty.map(size => figures.points(size)) else "fixed",
+    adjusted: figures.adjusted(it),
+    moved: figures.moved(it),
+    sigmas: it.sigmas(),
+    distance: it.sigmas().abs(),
+  }
+}
+
+pub view AdjustmentTable(balance: Balance) {
+  live rows = adjustments.ranked(balance).map(row_for)
+  live furthest = adjustments.furthest(balance).map(row_for)
+  live reach = max(least_reach, @furthest?.distance else 0.0)
+  live table = data_table.table(@rows, row => row.measurement, columns, default_sort: "-distance")
+
+  <Step id="adjustments" title="What had to move">
+    <p class="explanation">
+      "Each move is measured against its own uncertainty, σ, so that a trace metal and a major one compare fairly. {odds(balance)}"
+    </p>
+    <data_table.Table table={@table} label="Adjustments" cards={false} class="pin-first">
+      view cell(row, field) {
+        match field {
+          "measurement" => <span class="measurement" class.furthest={@furthest == row}>
+            <Element metal={row.metal}/><span class="words">{row.measurement}</span>
+          </span>
+          "distance" => <SigmaBar row={row} reach={@reach}/>
+          else => "{@table.cell_text(row, field)}"
+        }
+      }
+    </data_table.Table>
+  </Step>
+}
+
+fn odds(balance: Balance) -> Text {
+  chance = verdict.chance(balance) else return ""
+  often = if chance < 0.01 {
+    "less than 1 shift"
+  } else if chance > 0.99 {
+    "more than 99 shifts"
+  } else {
+    "about {(chance * 100.0).round().to_int_clamped().with_noun("shift", "shifts")}"
+  }
+
+  "Ordinary lab error would need this much adjustment, or more, on {often} in 100."
+}
+
+view SigmaBar(row: Row, reach: F64) {
+  width = (50.0 * row.distance / reach).round_to(1)
+
+  <span class="sigmas tint-{row.metal.name}">
+    <span class="track">
+      <span
+        class="bar"
+        style.left="{if row.sigmas < 0.0 { 50.0 - width } else { 50.0 }}%"
+        style.width="{width}%"
+      ></span>
+    </span>
+    <span>{figures.signed_sigmas(row.sigmas)}</span>
+  </span>
+}

@@ -1,0 +1,76 @@
+// The figures here were worked out apart from the page, by scanning the textbook formula.
+import test_tabs { BrowserTab, css, open_tab }
+
+with test_tabs
+
+fn rows(tab: BrowserTab) -> List<Text> {
+  cells = tab.texts(css("#adjustments tbody td"))
+  cells.chunks(6).map(row => row.join(" | "))
+}
+
+test "every measurement is listed, with the furthest moved first" {
+  tab = open_tab("/")
+  expect rows(tab) == [
+    "Mo Molybdenum in the feed | 0.021 | 0.001 | 0.02190 | +0.00090 | +0.90σ",
+    "Mo Molybdenum in the concentrate | 0.61 | 0.02 | 0.6007 | −0.0093 | −0.47σ",
+    "Mo Molybdenum in the waste | 0.0068 | 0.0005 | 0.006580 | −0.000220 | −0.44σ",
+    "Fe Iron in the feed | 3.62 | 0.08 | 3.5930 | −0.0270 | −0.34σ",
+    "Fe Iron in the waste | 2.95 | 0.07 | 2.9701 | +0.0201 | +0.29σ",
+    "Cu Copper in the feed | 0.82 | 0.015 | 0.81654 | −0.00346 | −0.23σ",
+    "Cu Copper in the concentrate | 28.4 | 0.3 | 28.436 | +0.036 | +0.12σ",
+    "Cu Copper in the waste | 0.085 | 0.004 | 0.08524 | +0.00024 | +0.06σ",
+    "Fe Iron in the concentrate | 27.1 | 0.4 | 27.117 | +0.017 | +0.04σ",
+  ]
+
+  expect tab.has_text(css("#adjustments"), "on about 47 shifts in 100.")
+  expect tab.texts(css(".verdict")) == [
+    "The assays agree. Molybdenum in the feed moved furthest, by 0.90 times its uncertainty. See the working",
+  ]
+}
+
+test "a bar grows right for a rise and left for a fall, on a scale of three sigmas" {
+  tab = open_tab("/")
+  (rise, fall) = (css("tbody tr:nth-child(1) .bar"), css("tbody tr:nth-child(2) .bar"))
+  expect tab.attribute(rise, "style") == "left: 50%; width: 15.1%;"
+  expect tab.attribute(fall, "style") == "left: 42.2%; width: 7.8%;"
+}
+
+test "the working picks out a suspect sample, however the table is sorted" {
+  tab = open_tab("/")
+  tab.click("A suspect sample")
+  expect tab.texts(css(".verdict strong")) == ["The assays disagree."]
+  expect tab.has_text(css("#adjustments"), "on less than 1 shift in 100.")
+  tab.click("Measurement")
+  expect rows(tab)[0].starts_with("Cu Copper in the concentrate")
+  expect tab.texts(css(".furthest .words")) == ["Molybdenum in the feed"]
+}
+
+test "a fixed measurement doesn't move, even if it's the suspect" {
+  tab = open_tab("/")
+  tab.click("A suspect sample")
+  tab.click("Fix molybdenum in the feed")
+  expect rows(tab).last() == "Mo Molybdenum in the feed | 0.029 | fixed | 0.029 | 0.000 | 0.00σ"
+  expect tab.texts(css(".feed .label.tint-molybdenum")) == ["Molybdenum 27.840 t"]
+}
+
+test "nothing is singled out when the metals agree" {
+  tab = open_tab("/")
+  for metal in ["Copper", "Iron", "Molybdenum"] {
+    for (stream, grade) in [("feed", "2"), ("concentrate", "4"), ("waste", "1")] {
+      tab.type("{metal} grade in the {stream}", grade)
+    }
+  }
+
+  expect tab.has_text(css(".verdict"), "No measurement had to move.")
+  expect tab.count(css(".furthest")) == 0
+}
+
+test "the closing sums add up" {
+  tab = open_tab("/")
+  expect tab.texts(css("#closing dd")) == [
+    "Concentrate 2,476 t + Waste 93,524 t = Feed 96,000 t",
+    "Concentrate 704.16 t + Waste 79.72 t = Feed 783.88 t",
+    "Concentrate 671.5 t + Waste 2,777.8 t = Feed 3,449.3 t",
+    "Concentrate 14.875 t + Waste 6.153 t = Feed 21.028 t",
+  ]
+}

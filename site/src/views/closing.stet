@@ -1,0 +1,25 @@
+// The last step of the working, where a reader can add up each line for themselves.
+import ../rules/balance { Balance }
+import ../rules/bands { Material }
+import ./step { Step }
+
+pub view Closing(balance: Balance) {
+  <Step id="closing" title="Everything adds up">
+    <p class="explanation">
+      "With the adjusted grades, what's fed equals the concentrate plus the waste, to the last digit shown."
+    </p>
+    <dl>
+      for material in Material.all {
+        tonnes = material.tonnes(balance)
+        <div class="tint-{material.name}">
+          <dt>{material.label}</dt>
+          <dd>
+            <span><small>"Concentrate "</small>"{tonnes.text(:concentrate)} t"</span>
+            <span><small>" + Waste "</small>"{tonnes.text(:waste)} t"</span>
+            <strong><small>" = Feed "</small>"{tonnes.text(:feed)} t"</strong>
+          </dd>
+        </div>
+      }
+    </dl>
+  </Step>
+}
