@@ -15,6 +15,7 @@ body { background: var(--paper); }
 
 /* Each material has one color, which whatever is inside reads as --tint. */
 .tint-ore { --tint: light-dark(#857a6c, #9a8f82); }
+.tint-joint { --tint: var(--foreground); }
 .tint-copper { --tint: light-dark(#bd571c, #ee9254); }
 .tint-iron { --tint: light-dark(#3f6a9a, #7fa9d9); }
 .tint-molybdenum { --tint: light-dark(#1b7f6b, #55c2a9); }

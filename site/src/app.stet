@@ -5,6 +5,7 @@ import ./views/closing { Closing }
 import ./views/masthead { Masthead }
 import ./views/notices { Refused, Unfinished }
 import ./views/sheet_form { SheetForm }
+import ./views/story_rows { Stories }
 
 view Page() {
   <Masthead/>
@@ -14,11 +15,13 @@ view Page() {
       match desk.outcome {
         some(:balanced(balance)) => {
           <Answer balance={balance}/>
+          <Stories sample={balance.sample} best={balance.split}/>
           <AdjustmentTable balance={balance}/>
           <Closing balance={balance}/>
         }
         some(:refused(refusal)) => if desk.sample is some(sample) {
           <Refused sample={sample} refusal={refusal}/>
+          <Stories sample={sample} best={none}/>
         }
         none => <Unfinished typed={desk.typed}/>
       }

@@ -76,3 +76,5 @@ pub fn Sample.assay(self, metal: Metal) -> Assay {
     :molybdenum => @molybdenum
   }
 }
+
+pub fn Sample.assays(self) -> List<Assay> { [@copper, @iron, @molybdenum] }

@@ -60,9 +60,9 @@ pub fn reconcile(sample: Sample) -> Outcome {
     == (every split: Split { not can_balance_all(sample, split) })
 
   open = open_to_all(sample) else return :refused(:fixed_conflict)
-  if Metal.all.all(metal => sample.assay(metal).is_silent()) { return :refused(:products_alike) }
+  if sample.assays().all(assay => assay.is_silent()) { return :refused(:products_alike) }
 
-  best = search.best_split(sample, open)
+  best = search.best_split(sample.assays(), open)
   if best.part == 0 { return :refused(:no_concentrate) }
   if best.part == best.whole { return :refused(:no_waste) }
   :balanced(balance_at(sample, best) else never)

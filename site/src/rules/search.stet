@@ -1,6 +1,6 @@
 // Finds the split with the least misfit. The curve can have several valleys, some of them narrow
 // and close to 0% or 100%, so the search surveys all of it and doesn't just walk downhill.
-import ./assay { Metal, Sample }
+import ./assay { Assay }
 import ./moves
 import ./span { Span }
 import ./split { Split, finest_whole, own_split }
@@ -12,8 +12,8 @@ const survey_reach = 21.0
 // The misfit may rise by this much inside a 95% confidence interval.
 const plausible_rise = 3.841
 
-pub fn total_misfit(sample: Sample, split: F64) -> F64 {
-  Metal.all.sum(metal => moves.misfit(sample.assay(metal), split))
+pub fn total_misfit(assays: [Assay], split: F64) -> F64 {
+  assays.sum(assay => moves.misfit(assay, split))
 }
 
 // Returns splits from one end of the span to the other, in order.
@@ -32,11 +32,11 @@ fn survey_points(span: Span) -> List<F64> {
 }
 
 // A ternary search for the bottom of one valley.
-fn valley_floor(sample: Sample, from: F64, to: F64) -> F64 {
+fn valley_floor(assays: [Assay], from: F64, to: F64) -> F64 {
   var left = from, right = to
   while right - left > 1e-12 {
     third = (right - left) / 3.0
-    if total_misfit(sample, left + third) < total_misfit(sample, right - third) {
+    if total_misfit(assays, left + third) < total_misfit(assays, right - third) {
       right -= third
     } else {
       left += third
@@ -46,13 +46,13 @@ fn valley_floor(sample: Sample, from: F64, to: F64) -> F64 {
   (left + right) / 2.0
 }
 
-fn valley_floors(sample: Sample, span: Span) -> List<F64> {
+fn valley_floors(assays: [Assay], span: Span) -> List<F64> {
   points = survey_points(span)
-  heights = points.map(point => total_misfit(sample, point))
+  heights = points.map(point => total_misfit(assays, point))
   var floors = List<F64>()
   for i in 1..points.size - 1 {
     if heights[i] < heights[i - 1] and heights[i] <= heights[i + 1] {
-      floors.push(valley_floor(sample, points[i - 1], points[i + 1]))
+      floors.push(valley_floor(assays, points[i - 1], points[i + 1]))
     }
   }
 
@@ -65,18 +65,18 @@ fn either_side(fraction: F64) -> List<Split> {
   [Split.nearest(fraction - half_step), Split.nearest(fraction + half_step)]
 }
 
-pub fn best_split(sample: Sample, span: Span) -> Split {
+pub fn best_split(assays: [Assay], span: Span) -> Split {
   claim span.has(result)
 
   // The exact splits go first, and a later one has to win by more than rounding noise.
-  own_splits = Metal.all.filter_map(metal => own_split(sample.assay(metal)))
-  floors = valley_floors(sample, span).flat_map(either_side)
-  var best = span.low, least = total_misfit(sample, span.low.fraction())
+  own_splits = assays.filter_map(assay => own_split(assay))
+  floors = valley_floors(assays, span).flat_map(either_side)
+  var best = span.low, least = total_misfit(assays, span.low.fraction())
   for proposed in [span.high] + own_splits + floors {
     invariant span.has(best)
 
     candidate = span.nearest(proposed)
-    misfit = total_misfit(sample, candidate.fraction())
+    misfit = total_misfit(assays, candidate.fraction())
     if misfit < least * (1.0 - 1e-10) { (best, least) = (candidate, misfit) }
   }
 
@@ -84,24 +84,24 @@ pub fn best_split(sample: Sample, span: Span) -> Split {
 }
 
 // Bisects between a split whose misfit is within the limit and one whose misfit isn't.
-fn edge(sample: Sample, limit: F64, from_inside: F64, from_outside: F64) -> F64 {
+fn edge(assays: [Assay], limit: F64, from_inside: F64, from_outside: F64) -> F64 {
   var inside = from_inside, outside = from_outside
   while (outside - inside).abs() > 1e-12 {
     middle = (inside + outside) / 2.0
-    if total_misfit(sample, middle) <= limit { inside = middle } else { outside = middle }
+    if total_misfit(assays, middle) <= limit { inside = middle } else { outside = middle }
   }
 
   inside
 }
 
 // The lowest and highest splits that the assays can't tell from the best, with 95% confidence.
-pub fn plausible_range(sample: Sample, span: Span, best: Split) -> (F64, F64) {
-  limit = total_misfit(sample, best.fraction()) + plausible_rise
-  points = (survey_points(span) + valley_floors(sample, span) + [best.fraction()]).sorted()
-  first = points.find_where(it => total_misfit(sample, it) <= limit) else panic("best is inside")
-  last = points.find_last_where(it => total_misfit(sample, it) <= limit) else first
+pub fn plausible_range(assays: [Assay], span: Span, best: Split) -> (F64, F64) {
+  limit = total_misfit(assays, best.fraction()) + plausible_rise
+  points = (survey_points(span) + valley_floors(assays, span) + [best.fraction()]).sorted()
+  first = points.find_where(it => total_misfit(assays, it) <= limit) else panic("best is inside")
+  last = points.find_last_where(it => total_misfit(assays, it) <= limit) else first
   (
-    edge(sample, limit, points[first], points[max(first - 1, 0)]),
-    edge(sample, limit, points[last], points[min(last + 1, points.size - 1)]),
+    edge(assays, limit, points[first], points[max(first - 1, 0)]),
+    edge(assays, limit, points[last], points[min(last + 1, points.size - 1)]),
   )
 }

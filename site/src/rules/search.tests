@@ -1,28 +1,29 @@
 import random
-import ./assay { Assay, Grade, Reading, Uncertainty }
+import ./assay { Grade, Reading, Sample, Uncertainty }
 import ./samples { all_fixed, assay_of, fixed, loose, ordinary, sample_of }
 import ./span { every_split, open_to_all }
 
 test "the plausible range is where the misfit is within 3.84 of its least" {
-  (low, high) = plausible_range(ordinary, every_split, best_split(ordinary, every_split))
+  (low, high) =
+    plausible_range(ordinary.assays(), every_split, best_split(ordinary.assays(), every_split))
   expect low.is_near(0.0246664, 1e-7) and high.is_near(0.0269434, 1e-7)
 }
 
 test "a wholly fixed metal leaves no range" {
   sample = Sample { ..ordinary, iron: all_fixed(3, 21, 1) }
   span = open_to_all(sample) else panic("one fixed metal can't conflict")
-  expect plausible_range(sample, span, best_split(sample, span)) == (0.1, 0.1)
+  expect plausible_range(sample.assays(), span, best_split(sample.assays(), span)) == (0.1, 0.1)
 }
 
 // Tries evenly spaced splits, and more of them near each end.
 fn expect_nothing_better(sample: Sample) {
   span = open_to_all(sample) else return
-  least = total_misfit(sample, best_split(sample, span).fraction())
+  least = total_misfit(sample.assays(), best_split(sample.assays(), span).fraction())
   for step in 0..=500 {
     for part in [step * 2_000_000, step * step * step, 1_000_000_000 - step * step * step] {
       other = Split { part, whole: 1_000_000_000 }
       if span.has(other) {
-        expect least <= total_misfit(sample, other.fraction()) * (1.0 + 1e-6) + 1e-9
+        expect least <= total_misfit(sample.assays(), other.fraction()) * (1.0 + 1e-6) + 1e-9
       }
     }
   }

@@ -1,6 +1,6 @@
 // Whether the adjustments are small enough to put down to chance. This is a chi-squared test.
 import ./adjustments
-import ./assay { Metal, Sample }
+import ./assay { Sample }
 import ./balance { Balance }
 
 pub table Verdict | title: Str {
@@ -13,7 +13,7 @@ pub table Verdict | title: Str {
 // Each metal that can move is one check, and finding the split uses one up, unless a wholly fixed
 // metal has already decided it.
 fn degrees_of_freedom(sample: Sample) -> Int {
-  assays = Metal.all.map(metal => sample.assay(metal))
+  assays = sample.assays()
   is_decided = assays.any(assay => assay.is_all_fixed() and not assay.is_silent())
   assays.count(assay => not assay.is_all_fixed()) - (if is_decided { 0 } else { 1 })
 }

@@ -1,0 +1,33 @@
+// The split that each metal tells of, beside the one that they settle on.
+import ./assay { Assay, Sample }
+import ./scale { Scale }
+import ./search
+import ./span
+import ./split { Split, own_split }
+
+// A split, with its 95% confidence interval.
+pub data Estimate { split: Split, low: F64, high: F64 }
+
+pub fn own_estimate(assay: Assay) -> Estimate? {
+  own = try own_split(assay)
+  (low, high) = search.plausible_range([assay], try span.open_to_metal(assay), own)
+  Estimate { split: own, low, high }
+}
+
+pub fn joint_estimate(sample: Sample, best: Split) -> Estimate? {
+  (low, high) = search.plausible_range(sample.assays(), try span.open_to_all(sample), best)
+  Estimate { split: best, low, high }
+}
+
+// An axis that shows every split, and the whole of the joint interval. A metal's own interval is
+// cut short if it's so wide that the rest would be squashed.
+pub fn axis_for(own: [Estimate], joint: Estimate?) -> Scale? {
+  var shown = own.map(it => it.split.fraction())
+  if joint is some(it) { shown += [it.low, it.high] }
+  (from, to) = (try shown.min(), try shown.max())
+
+  margin = max(to - from, max(to / 50.0, 1e-6))
+  low = min(from - margin / 4.0, max(from - margin, own.map(it => it.low).min() else from))
+  high = max(to + margin / 4.0, min(to + margin, own.map(it => it.high).max() else to))
+  Scale.covering(max(low, 0.0), min(high, 1.0))
+}
