@@ -6,6 +6,7 @@ import ./views/masthead { Masthead }
 import ./views/notices { Refused, Unfinished }
 import ./views/sheet_form { SheetForm }
 import ./views/story_rows { Stories }
+import ./views/valley_chart { Valley }
 
 view Page() {
   <Masthead/>
@@ -16,6 +17,7 @@ view Page() {
         some(:balanced(balance)) => {
           <Answer balance={balance}/>
           <Stories sample={balance.sample} best={balance.split}/>
+          <Valley best={balance}/>
           <AdjustmentTable balance={balance}/>
           <Closing balance={balance}/>
         }

@@ -2,7 +2,7 @@
 
 .sigmas {
   display: grid;
-  grid-template-columns: minmax(5rem, 1fr) minmax(3.4rem, auto);
+  grid-template-columns: minmax(clamp(3rem, 14vw, 12rem), 1fr) minmax(3.4rem, auto);
   gap: 0.5rem;
   align-items: center;
   font-variant-numeric: tabular-nums;

@@ -1,0 +1,140 @@
+// The second step of the working: what each split would cost, with a slider to try one.
+import ../rules/adjustments
+import ../rules/assay { Metal, Sample }
+import ../rules/balance { Balance, balance_at }
+import ../rules/figures { split_percent }
+import ../rules/scale { Scale }
+import ../rules/span { Span }
+import ../rules/split { Split }
+import ../rules/stories
+import ../rules/valley
+import ./axis { SplitAxis }
+import ./element { Element }
+import ./step { Step }
+
+const slider_steps = 200
+
+pub view Valley(best: Balance) {
+  live open = span.open_to_all(best.sample)
+  live joint = stories.joint_estimate(best.sample, best.split)
+  live across =
+    stories.axis_for(best.sample.assays().filter_map(it => stories.own_estimate(it)), @joint)
+
+  <Step id="valley" title="The split that asks the least">
+    if @open is some(open)
+        and not open.is_one_split()
+        and @joint is some(joint)
+        and @across is some(across) {
+      <p class="explanation">
+        "To balance at a given split, the grades have to move. The misfit adds up the squares of those moves, each in units of its own uncertainty, σ. The answer is where it's least. Drag across the chart to try another."
+      </p>
+      // New figures bring a new axis, so the key puts the slider back on the answer.
+      <Explorer
+        key={best.sample}
+        best={best}
+        open={open}
+        across={across}
+        splits={valley.splits_to_plot(across, joint)}
+      />
+    } else {
+      <p class="explanation">
+        "The fixed grades allow only one split, so there's no other to try."
+      </p>
+    }
+  </Step>
+}
+
+view Explorer(best: Balance, open: Span, across: Scale, splits: List<F64>) {
+  var tried: Split? = none
+  live current = @tried else best.split
+  live trial = balance_at(best.sample, @current)
+  live up = valley.misfit_axis(adjustments.misfit(best))
+  live position = across.position(@current.fraction())
+
+  <div class="explorer">
+    <div class="chart">
+      <div class="plot">
+        <Curves sample={best.sample} open={open} splits={splits} across={across} up={@up}/>
+        <span class="cursor" style.left="{@position.round_to(1)}%">
+          if @trial is some(trial) and @up.position(adjustments.misfit(trial)) <= 100.0 {
+            <span
+              class="ball"
+              style.bottom="{@up.position(adjustments.misfit(trial)).round_to(1)}%"
+            ></span>
+          }
+        </span>
+        <input
+          type="range"
+          min="0"
+          max={slider_steps}
+          aria-label="Split to try"
+          aria-valuetext={split_percent(@current.fraction())}
+          value={(@position * F64(slider_steps) / 100.0).round().to_int_clamped(0, slider_steps)}
+          on.input={@tried = Split.nearest(across.value_at(100.0 * F64(value) / F64(slider_steps)))}
+        />
+      </div>
+      <SplitAxis axis={across}/>
+    </div>
+    <div class="readout">
+      <h3>
+        "{if @tried is none { "The answer," } else { "Trying" }} {split_percent(@current.fraction())}"
+      </h3>
+      <Misfits trial={@trial} split={@current}/>
+      <button class="small" disabled={@tried is none} on.click={@tried = none}>
+        "Back to the answer"
+      </button>
+    </div>
+  </div>
+}
+
+view Curves(sample: Sample, open: Span, splits: List<F64>, across: Scale, up: Scale) {
+  for i, tick in up.ticks() key i {
+    <span class="level" aria-hidden="true" style.bottom="{tick.position}%">
+      <span>{tick.label}</span>
+    </span>
+  }
+  <svg viewBox="0 0 100 100" preserveAspectRatio="none" aria-hidden="true">
+    for metal in Metal.all {
+      assay = sample.assay(metal)
+      allowed = span.open_to_metal(assay) else continue
+      <polyline
+        class="tint-{metal.name}"
+        points={line(valley.curve([assay], allowed, splits, across, up))}
+      />
+    }
+    <polyline
+      class="tint-joint"
+      points={line(valley.curve(sample.assays(), open, splits, across, up))}
+    />
+  </svg>
+}
+
+// The SVG cuts off what's above the chart. The limit only keeps the numbers small.
+fn line(points: [(F64, F64)]) -> Text {
+  points.map(((x, y)) => "{x.to_fixed(2)},{(100.0 - min(y, 1000.0)).to_fixed(2)}").join(" ")
+}
+
+view Misfits(trial: Balance?, split: Split) {
+  if trial is some(found) {
+    <dl>
+      for metal in Metal.all {
+        <div>
+          <dt><Element metal={metal}/>{metal.label}</dt>
+          <dd>{adjustments.metal_misfit(found, metal).to_fixed(2)}</dd>
+        </div>
+      }
+      <div class="total">
+        <dt>"Total misfit"</dt><dd>{adjustments.misfit(found).to_fixed(2)}</dd>
+      </div>
+    </dl>
+    if adjustments.furthest(found) is some(furthest) {
+      <p>
+        "{figures.measurement(furthest)} moves furthest here, by {figures.signed_sigmas(furthest.sigmas())}."
+      </p>
+    }
+  } else if split.part == 0 or split.part == split.whole {
+    <p>"This would leave one product with nothing in it."</p>
+  } else {
+    <p>"The fixed grades rule this split out."</p>
+  }
+}

@@ -1,0 +1,60 @@
+// On the first example the axis runs from 1.5% to 3.5%, so the slider's 130 is 2.80%.
+import test_tabs { BrowserTab, css, open_tab }
+
+with test_tabs
+
+fn readout(tab: BrowserTab) -> List<Text> { tab.texts(css(".readout :is(h3, dd, p)")) }
+
+test "trying another split shows what it costs, and leaves the answer alone" {
+  tab = open_tab("/")
+  answer: List<Text> = [
+    "The answer, 2.58%",
+    "0.07",
+    "0.20",
+    "1.23",
+    "1.50",
+    "Molybdenum in the feed moves furthest here, by +0.90σ.",
+  ]
+  expect readout(tab) == answer
+  tab.type("Split to try", "130")
+  expect readout(tab) == [
+    "Trying 2.80%",
+    "10.76",
+    "0.00",
+    "4.67",
+    "15.43",
+    "Copper in the feed moves furthest here, by +2.79σ.",
+  ]
+  expect tab.attribute(css(".cursor"), "style") == "left: 65%;"
+  expect tab.attribute(css(".ball"), "style") == "bottom: 77.2%;"
+  expect tab.has_text(css(".summary"), "2,476 t (2.58%)")
+  tab.click("Back to the answer")
+  expect readout(tab) == answer and tab.value("Split to try") == "108"
+}
+
+test "each curve passes through its own misfit" {
+  tab = open_tab("/")
+
+  // The misfits at 2.5% are 2.482, 0.393, 0.521 and 3.396, on an axis that's 20 high.
+  for (curve, y) in [
+    ("copper", "87.59"), ("iron", "98.03"), ("molybdenum", "97.40"), ("joint", "83.02"),
+  ] {
+    expect (tab.attribute(css("polyline.tint-{curve}"), "points") else "").contains(" 50.00,{y} ")
+  }
+}
+
+test "new figures put the slider back on the answer" {
+  tab = open_tab("/")
+  tab.type("Split to try", "130")
+  tab.type("Iron grade in the feed", "3.6")
+  expect readout(tab)[0] == "The answer, 2.58%" and tab.is_disabled("Back to the answer")
+}
+
+test "a split that the fixed grades rule out has no misfit" {
+  tab = open_tab("/")
+  tab.click("Fixed by the umpire")
+  tab.type("Split to try", "200")
+  expect readout(tab)[1..] == ["The fixed grades rule this split out."]
+  tab.click("Fix copper in the waste")
+  expect tab.is_visible("The fixed grades allow only one split, so there's no other to try.")
+}
