@@ -1,3 +1,4 @@
+import widgets/tooltips
 import ./desk
 import ./views/adjustment_table { AdjustmentTable }
 import ./views/answer { Answer }
@@ -29,4 +30,5 @@ view Page() {
       }
     </div>
   </main>
+  <tooltips.Tooltips/>
 }

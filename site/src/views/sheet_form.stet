@@ -9,6 +9,24 @@ pub view SheetForm() {
   <section class="sheet panel" aria-labelledby="sheet-title">
     <header>
       <h2 id="sheet-title">"Assay sheet"</h2>
+      <button
+        class="ghost small icon"
+        aria-label="Undo"
+        data-tip="Undo"
+        disabled={not desk.history.can_undo()}
+        on.click={desk.go_back()}
+      >
+        <Icon name={icons.undo_2}/>
+      </button>
+      <button
+        class="ghost small icon"
+        aria-label="Redo"
+        data-tip="Redo"
+        disabled={not desk.history.can_redo()}
+        on.click={desk.go_forward()}
+      >
+        <Icon name={icons.redo_2}/>
+      </button>
       <button class="ghost small" disabled={desk.typed == Sheet {}} on.click={desk.load(Sheet {})}>
         "Clear"
       </button>
@@ -78,6 +96,7 @@ view NumberField(field: Field, is_disabled: Bool = false) {
     disabled={is_disabled}
     value={desk.typed.text(field)}
     on.input={desk.write(field, value)}
+    on.blur={desk.stop_typing()}
   />
 }
 

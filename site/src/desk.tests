@@ -1,0 +1,53 @@
+import test_tabs { css, open_tab }
+
+with test_tabs
+
+const copper = "Copper grade in the feed"
+
+test "Undo brings back figures that an example or Clear replaced" {
+  tab = open_tab("/")
+  expect tab.is_disabled("Undo") and tab.is_disabled("Redo")
+  tab.type(copper, "0.9")
+  tab.click("Swapped labels")
+  tab.click("Swapped labels")
+  tab.click("Clear")
+  tab.click("Undo")
+  expect tab.value(copper) == "0.085"
+  tab.click("Undo")
+  expect tab.value(copper) == "0.9"
+  tab.click("Redo")
+  expect tab.value(copper) == "0.085"
+}
+
+test "a run of typing is one step, and a lock is another" {
+  tab = open_tab("/")
+  for text in ["0", "0.", "0.9"] { tab.type(copper, text) }
+  tab.click("Fix copper in the feed")
+  tab.click("Undo")
+  expect tab.value(copper) == "0.9" and not tab.is_checked("Fix copper in the feed")
+  tab.click("Undo")
+  expect tab.value(copper) == "0.82" and tab.is_disabled("Undo")
+  tab.type(copper, "0.7")
+  expect tab.is_disabled("Redo") and not tab.is_disabled("Undo")
+}
+
+test "two tabs share the sheet, and neither can undo the other's work" {
+  (first, second) = (open_tab("/"), open_tab("/"))
+  first.type(copper, "0.9")
+  second.type("Iron grade in the feed", "3.7")
+  first.type("Ore fed, in tonnes", "500")
+  expect second.is_disabled("Undo")
+  first.click("Undo")
+  expect first.is_disabled("Undo")
+  for tab in [first, second] {
+    expect tab.value(copper) == "0.9" and tab.value("Iron grade in the feed") == "3.7"
+    expect tab.value("Ore fed, in tonnes") == "96000"
+  }
+}
+
+test "the page still calculates when nothing can be saved" {
+  tab = open_tab("/")
+  tab.set_storage_full(true)
+  tab.type("Ore fed, in tonnes", "48000")
+  expect tab.has_text(css(".summary"), "Of 48,000 t of ore, 1,238 t")
+}
