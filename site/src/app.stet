@@ -1,3 +1,4 @@
+import widgets/toasts
 import widgets/tooltips
 import ./desk
 import ./views/adjustment_table { AdjustmentTable }
@@ -5,9 +6,12 @@ import ./views/answer { Answer }
 import ./views/closing { Closing }
 import ./views/masthead { Masthead }
 import ./views/notices { Refused, Unfinished }
+import ./views/sharing
 import ./views/sheet_form { SheetForm }
 import ./views/story_rows { Stories }
 import ./views/valley_chart { Valley }
+
+task open_link { sharing.open_link() }
 
 view Page() {
   <Masthead/>
@@ -30,5 +34,6 @@ view Page() {
       }
     </div>
   </main>
+  <toasts.ToastList/>
   <tooltips.Tooltips/>
 }

@@ -1,9 +1,11 @@
 // How numbers are written on the page.
 import ./adjustments { Adjustment, FinePercent }
-import ./assay { Percent }
+import ./assay { Percent, Reading }
 import ./numerals { trimmed }
 
 pub fn points(percent: Percent) -> Text { trimmed("{percent}") }
+
+pub fn uncertainty(reading: Reading) -> Text { points(reading.uncertainty else return "fixed") }
 
 // A split has two decimals, and more if it's so near an end that it would look like 0% or 100%.
 pub fn split_percent(fraction: F64) -> Text {

@@ -39,7 +39,7 @@ fn row_for(it: Adjustment) -> Row {
     metal: it.metal,
     measurement: figures.measurement(it),
     measured: figures.points(it.reading.grade),
-    uncertainty: it.reading.uncertainty.map(size => figures.points(size)) else "fixed",
+    uncertainty: figures.uncertainty(it.reading),
     adjusted: figures.adjusted(it),
     moved: figures.moved(it),
     sigmas: it.sigmas(),

@@ -9,3 +9,6 @@ h2 em { color: var(--primary-text); font-style: normal; font-weight: 700; }
 .is-strained { --tone: var(--caution); }
 .is-disagree { --tone: var(--alarm); }
 .is-unchecked { --tone: var(--muted-foreground); }
+
+footer { display: flex; flex-wrap: wrap; align-items: center; justify-content: space-between; gap: 0.5rem 1rem; }
+footer small { color: var(--muted-foreground); }

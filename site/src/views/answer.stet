@@ -6,6 +6,7 @@ import ../rules/balance { Balance }
 import ../rules/tally
 import ./flow_bands { FlowBands }
 import ./notices { Cautions }
+import ./sharing { Sharing }
 
 pub view Answer(balance: Balance) {
   (ore, split) = (tally.ore_tonnes(balance), tally.ore_percentages(balance))
@@ -29,6 +30,10 @@ pub view Answer(balance: Balance) {
     <Cautions sample={balance.sample}/>
     <Agreement balance={balance}/>
     <FlowBands balance={balance}/>
+    <footer>
+      <small>"Each band starts as 100% of that material in the feed."</small>
+      <Sharing balance={balance}/>
+    </footer>
   </section>
 }
 

@@ -1,5 +1,4 @@
 figure { margin: 0; container-type: inline-size; }
-figcaption { margin-top: 0.4rem; color: var(--muted-foreground); font-size: 0.8rem; }
 
 .diagram {
   --left: 6.8rem;

@@ -32,9 +32,6 @@ pub view FlowBands(balance: Balance) {
         </div>
       }
     </div>
-    <figcaption>
-      "Every band starts at the same width, which is all of that material in the feed."
-    </figcaption>
   </figure>
 }
 

@@ -1,0 +1,52 @@
+// Ways to take an answer away, and to open one that someone has sent.
+import browser
+import icons { Icon }
+import router
+import widgets/toasts
+import ../desk
+import ../rules/assay { Sample }
+import ../rules/balance { Balance }
+import ../rules/link
+import ../rules/report
+
+pub fn open_link() {
+  text = router.query("assays") else return
+
+  // The figures leave the address, or a reload would put them back over later changes.
+  router.replace("/")
+  if link.read(text) is some(sent) {
+    if sent.sample() == desk.sample { return }
+    desk.load(sent)
+    toasts.show(
+      "These assays came from the link. Undo brings back what was here before.",
+      duration: 10s,
+    )
+  } else {
+    toasts.show("That link is damaged, so the sheet hasn't changed.", kind: :error, duration: 0s)
+  }
+}
+
+action copy_link(sample: Sample) {
+  skip if running
+
+  if await Clipboard.write("{window.origin}/?assays={link.write(sample)}") {
+    toasts.show("Copied a link that holds these assays.", kind: :success)
+  } else {
+    toasts.show("This browser wouldn't copy the link.", kind: :error)
+  }
+}
+
+pub view Sharing(balance: Balance) {
+  <div class="sharing row">
+    <button class="small" on.click={copy_link(balance.sample)}>
+      <Icon name={icons.link}/>"Copy link"
+    </button>
+    <button
+      class="small"
+      on.click={Files.download(File([report.as_csv(balance)], "metal-balance.csv"))}
+    >
+      <Icon name={icons.download}/>"Download CSV"
+    </button>
+    <button class="small" on.click={Window.print()}><Icon name={icons.printer}/>"Print"</button>
+  </div>
+}

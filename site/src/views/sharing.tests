@@ -1,0 +1,54 @@
+import test_tabs { BrowserTab, css, open_tab }
+
+with test_tabs
+
+fn copied_address(tab: BrowserTab) -> Text {
+  tab.click("Copy link")
+  copied = tab.copied() else panic("nothing was copied")
+  "/?{copied.cut('?').1 else ""}"
+}
+
+test "a link shows a friend the same answer, and then gets out of the way" {
+  mine = open_tab("/")
+  mine.click("Fixed by the umpire")
+  theirs = open_tab("/", browser: "friend")
+  theirs.type("Ore fed, in tonnes", "777")
+  theirs.visit(copied_address(mine))
+  expect theirs.texts(css(".label")) == mine.texts(css(".label"))
+  expect theirs.is_checked("Fix copper in the feed") and theirs.address() == "/"
+
+  theirs.click("Undo")
+  theirs.reload()
+  expect theirs.value("Ore fed, in tonnes") == "777"
+}
+
+test "a damaged link changes nothing" {
+  tab = open_tab("/")
+  address = copied_address(tab)
+  tab.type("Ore fed, in tonnes", "777")
+  tab.visit(address.first_bytes(address.size - 6))
+  expect tab.is_visible("That link is damaged, so the sheet hasn't changed.")
+  expect tab.value("Ore fed, in tonnes") == "777"
+}
+
+test "the download has the figures that are on the page" {
+  tab = open_tab("/")
+  tab.click("Download CSV")
+  [file] = tab.downloads() else panic("one file")
+  expect file.name == "metal-balance.csv"
+  expect file.text().lines() == [
+    "Material,Stream,Tonnes,Share %,Lab grade %,Uncertainty,Adjusted grade %,Moved (sigmas)",
+    "All ore,Feed,96000,100.00,,,,",
+    "All ore,Concentrate,2476,2.58,,,,",
+    "All ore,Waste,93524,97.42,,,,",
+    "Copper,Feed,783.88,100.0,0.82,0.015,0.81654,-0.23",
+    "Copper,Concentrate,704.16,89.8,28.4,0.3,28.436,0.12",
+    "Copper,Waste,79.72,10.2,0.085,0.004,0.08524,0.06",
+    "Iron,Feed,3449.3,100.0,3.62,0.08,3.5930,-0.34",
+    "Iron,Concentrate,671.5,19.5,27.1,0.4,27.117,0.04",
+    "Iron,Waste,2777.8,80.5,2.95,0.07,2.9701,0.29",
+    "Molybdenum,Feed,21.028,100.0,0.021,0.001,0.02190,0.90",
+    "Molybdenum,Concentrate,14.875,70.7,0.61,0.02,0.6007,-0.47",
+    "Molybdenum,Waste,6.153,29.3,0.0068,0.0005,0.006580,-0.44",
+  ]
+}
