@@ -55,6 +55,18 @@ body { background: var(--paper); }
 .panel :is(h2, h3, p) { margin-block: 0; }
 .panel h2 { font-family: var(--font-heading); }
 
+/* A focused field is scrolled clear of the bar that floats over the sheet on a phone. */
+html { scroll-padding-bottom: 4rem; }
+
 .explanation { max-width: 48rem; color: var(--muted-foreground); }
 
-tr:has(.furthest) { --row-background: color-mix(in srgb, var(--primary) 10%, var(--panel)); font-weight: 700; }
+#adjustments { container-type: inline-size; }
+#adjustments tr { --row-background: var(--panel); }
+#adjustments thead th { background: var(--panel); }
+#adjustments tr:has(.furthest) { --row-background: color-mix(in srgb, var(--primary) 10%, var(--panel)); font-weight: 700; }
+
+@media print {
+  body { background: none; }
+  .panel { break-inside: avoid; print-color-adjust: exact; }
+  .sharing, .sheet button { display: none; }
+}

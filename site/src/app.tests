@@ -55,3 +55,16 @@ test "a feed out of range is flagged as soon as its three grades are in" {
   tab.type("Iron grade in the feed", "3")
   expect tab.count(css(".flag")) == 0
 }
+
+test "on a phone nothing spills sideways, and the gist stays in sight" {
+  set_time_limit(120s)
+  tab = open_tab("/")
+  tab.resize(360, 740)
+  expect tab.texts(css(".glance")) == ["Split 2.58% · Copper recovery 89.8%"]
+  for example in ["A suspect sample", "Iron out of range", "Swapped labels"] {
+    tab.click(example)
+    expect not tab.overflows_horizontally(css("html"))
+  }
+
+  expect tab.texts(css(".glance")) == ["No answer fits. See why"]
+}

@@ -15,7 +15,8 @@ pub fn split_percent(fraction: F64) -> Text {
     to_end *= 10.0
   }
 
-  "{(fraction * 100.0).to_fixed(places)}%"
+  // The nudge rounds an exact half upward, as the tallies do.
+  "{(fraction * 100.0 + 1e-11).to_fixed(places)}%"
 }
 
 // Gives a true minus sign or a plus sign to a number, unless all its digits are zeros.
@@ -58,5 +59,6 @@ test split_percent {
   0.01      => "1.00%"
   0.000312  => "0.0312%"
   0.99999   => "99.99900%"
+  0.02585   => "2.59%"
   0.0       => "0.00%"
 }

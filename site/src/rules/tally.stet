@@ -84,24 +84,24 @@ pub fn metal_tonnes(balance: Balance, metal: Metal) -> Tally {
   rounded(feed, concentrate, places_for(feed, concentrate, 1000))
 }
 
-fn percentages(part: Amount, whole: Amount) -> Tally {
+fn percentages(part: Amount, whole: Amount, least: Int) -> Tally {
   proved require part <= whole and whole > 0
   claim result.feed * last_place(result.places) == 100 * last_place(0)
 
   feed = 100 * last_place(0)
   concentrate = portion(feed, part, whole)
-  rounded(feed, concentrate, max(1, places_for(feed, concentrate, 100)))
+  rounded(feed, concentrate, max(1, places_for(feed, concentrate, least)))
 }
 
 pub fn ore_percentages(balance: Balance) -> Tally {
-  percentages(balance.split.part, balance.split.whole)
+  percentages(balance.split.part, balance.split.whole, 100)
 }
 
 // The concentrate's percentage is the metal's recovery. There's none if the feed has no such metal.
 pub fn metal_percentages(balance: Balance, metal: Metal) -> Tally? {
   metal_flow = balance.flow(metal)
   if metal_flow.feed == 0 { return none }
-  percentages(metal_flow.concentrate, metal_flow.feed)
+  percentages(metal_flow.concentrate, metal_flow.feed, 10)
 }
 
 pub fn Tally.text(self, stream: Stream) -> Text {

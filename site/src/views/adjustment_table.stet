@@ -2,7 +2,7 @@
 import fields
 import extra/data_table { column }
 import ../rules/adjustments { Adjustment }
-import ../rules/assay { Metal }
+import ../rules/assay { Metal, Stream }
 import ../rules/balance { Balance }
 import ../rules/figures
 import ../rules/verdict
@@ -14,6 +14,7 @@ const least_reach = 3.0
 
 data Row {
   metal: Metal,
+  stream: Stream,
   measurement: Text,
   measured: Text,
   uncertainty: Text,
@@ -29,14 +30,15 @@ const columns: List<data_table.Column> = [
   column("measurement", "Measurement"),
   column("measured", "Lab %", sortable: false, numeric: true),
   column("uncertainty", "±", sortable: false, numeric: true),
-  column("adjusted", "Adjusted %", sortable: false, numeric: true),
+  column("adjusted", "Adjusted", sortable: false, numeric: true),
   column("moved", "Moved", sortable: false, numeric: true),
-  column("distance", "In uncertainties"),
+  column("distance", "In σ"),
 ]
 
 fn row_for(it: Adjustment) -> Row {
   Row {
     metal: it.metal,
+    stream: it.stream,
     measurement: figures.measurement(it),
     measured: figures.points(it.reading.grade),
     uncertainty: figures.uncertainty(it.reading),
@@ -57,11 +59,14 @@ pub view AdjustmentTable(balance: Balance) {
     <p class="explanation">
       "Each move is measured against its own uncertainty, σ, so that a trace metal and a major one compare fairly. {odds(balance)}"
     </p>
-    <data_table.Table table={@table} label="Adjustments" cards={false} class="pin-first">
+    <data_table.Table table={@table} label="Adjustments" cards={false} class="moves">
       view cell(row, field) {
         match field {
           "measurement" => <span class="measurement" class.furthest={@furthest == row}>
-            <Element metal={row.metal}/><span class="words">{row.measurement}</span>
+            <Element metal={row.metal}/>
+            <span class="words">
+              <span class="metal-name">"{row.metal.label} in the "</span>{row.stream.name}
+            </span>
           </span>
           "distance" => <SigmaBar row={row} reach={@reach}/>
           else => "{@table.cell_text(row, field)}"

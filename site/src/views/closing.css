@@ -1,4 +1,4 @@
-dl { display: grid; grid-template-columns: repeat(auto-fit, minmax(11.5rem, 1fr)); gap: 1rem 1.5rem; margin: 0.4rem 0 0; }
+dl { display: grid; grid-template-columns: repeat(auto-fit, minmax(min(11.5rem, 45%), 1fr)); gap: 1rem 1.5rem; margin: 0.4rem 0 0; }
 dl > div { display: block; }
 dt { padding-bottom: 0.3rem; color: var(--tint); font-weight: 700; }
 dd { display: grid; gap: 0.2rem; margin: 0; font-variant-numeric: tabular-nums; }

@@ -8,7 +8,7 @@ section.no-answer.panel {
 
 .no-answer > :global(svg) { width: 2.75rem; height: 2.75rem; color: var(--primary-text); stroke-width: 1.25; }
 .no-answer > :is(p, ul) { max-width: 38rem; }
-.no-answer > .caution { width: 100%; max-width: 44rem; }
+.no-answer > .caution { width: 100%; max-width: 48rem; }
 
 h2 { font-size: 1.8rem; font-weight: 500; }
 ul { display: grid; gap: 0.3rem; margin: 0; padding: 0; font-weight: 600; list-style: none; }

@@ -4,6 +4,7 @@ import ../desk
 import ../rules/assay { Metal, Stream }
 import ../rules/sheet { Field, Sheet }
 import ./element { Element }
+import ./glance { Glance }
 
 pub view SheetForm() {
   <section class="sheet panel" aria-labelledby="sheet-title">
@@ -41,6 +42,7 @@ pub view SheetForm() {
     <p class="footnote">
       "An uncertainty is one standard deviation, in percentage points. A fixed grade never moves."
     </p>
+    <Glance outcome={desk.outcome}/>
   </section>
 }
 

@@ -29,6 +29,7 @@ polyline.tint-joint { stroke-width: 3; }
 .ball { position: absolute; width: 14px; height: 14px; border: 2px solid var(--panel); border-radius: 50%; background: var(--foreground); translate: -50% 50%; }
 
 /* A real slider lies over the chart, unseen, so that the pointer and the keys both work. */
+.plot > input { top: -0.75rem; height: calc(100% + 0.75rem); }
 input { margin: 0; opacity: 0; appearance: none; cursor: ew-resize; touch-action: pan-y; }
 input::-webkit-slider-thumb { width: 1px; height: 15rem; border: 0; appearance: none; }
 input::-moz-range-thumb { width: 1px; height: 15rem; border: 0; }

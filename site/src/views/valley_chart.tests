@@ -58,3 +58,13 @@ test "a split that the fixed grades rule out has no misfit" {
   tab.click("Fix copper in the waste")
   expect tab.is_visible("The fixed grades allow only one split, so there's no other to try.")
 }
+
+test "the pointer and the arrow keys both move the slider" {
+  set_time_limit(120s)
+  tab = open_tab("/")
+  tab.click("Split to try")
+  expect readout(tab)[0] == "Trying 2.50%"
+  tab.press("right")
+  expect readout(tab)[0] == "Trying 2.51%"
+  expect tab.bounding_box("Split to try").width == tab.bounding_box(css(".plot")).width
+}
