@@ -1,5 +1,7 @@
-// Filling in the sheet.
+// Filling in the sheet, and the page as a whole.
 import test_tabs { css, open_tab }
+import ./rules/assay { Sample }
+import ./rules/link
 
 with test_tabs
 
@@ -67,4 +69,35 @@ test "on a phone nothing spills sideways, and the gist stays in sight" {
   }
 
   expect tab.texts(css(".glance")) == ["No answer fits. See why"]
+}
+
+// A minus sign would stop a figure from being read here.
+fn last_places(figure: Str) -> Int {
+  digits = figure.replace(",", "").replace(".", "").replace(" t", "")
+  Int(digits.parse_digits(10) else panic("{figure} isn't a tonnage"))
+}
+
+test "whatever is entered, the page keeps its promises" (sample: Sample) {
+  set_time_limit(300s)
+  tab = open_tab("/?assays={link.write(sample)}")
+  flags = tab.texts(css(".caution")).count(text => text.contains("is out of range"))
+  expect flags == sample.assays().count(assay => {
+    (feed, a, b) = (assay.feed.grade, assay.concentrate.grade, assay.waste.grade)
+    not (a <= feed <= b or b <= feed <= a)
+  })
+
+  expect tab.count(css("#answer")) == 1 and tab.count(css("#stories")) == 1
+  expect not tab.has_text(css("main"), "NaN") and not tab.has_text(css("main"), "-")
+  if tab.count(css(".diagram")) == 0 { return }
+
+  expect tab.count(css(".step")) == 4
+  for material in ["ore", "copper", "iron", "molybdenum"] {
+    figures = tab.texts(css(".tint-{material} .tonnes"))
+    expect last_places(figures[0]) == last_places(figures[1]) + last_places(figures[2])
+  }
+}
+
+test "clicking and typing at random breaks nothing" {
+  set_time_limit(300s)
+  open_tab("/").run_random_steps(60)
 }

@@ -69,6 +69,11 @@ fn fine_tonnes(balance: Balance) -> Fine { balance.sample.tonnes.units * 10_000_
 pub fn ore_tonnes(balance: Balance) -> Tally {
   // The feed is shown just as it was entered.
   claim result.feed * last_place(result.places) == fine_tonnes(balance)
+  claim is_faithful(
+    result,
+    fine_tonnes(balance),
+    fine_tonnes(balance) * balance.split.part / balance.split.whole,
+  )
 
   feed = fine_tonnes(balance)
   concentrate = portion(feed, balance.split.part, balance.split.whole)
@@ -76,7 +81,18 @@ pub fn ore_tonnes(balance: Balance) -> Tally {
   rounded(feed, concentrate, max(entered, places_for(feed, concentrate, 1000)))
 }
 
+// The metal in a stream, in billionths of a tonne. Pure metal has a grade of a billion steps.
+spec fn contained(balance: Balance, metal: Metal, stream: Stream) -> Int {
+  fine_tonnes(balance) * balance.flow(metal).amount(stream) / (1_000_000_000 * balance.split.whole)
+}
+
 pub fn metal_tonnes(balance: Balance, metal: Metal) -> Tally {
+  claim is_faithful(
+    result,
+    contained(balance, metal, :feed),
+    contained(balance, metal, :concentrate),
+  )
+
   metal_flow = balance.flow(metal)
   all_ore = flow.amount(100, balance.split.whole)
   feed = portion(fine_tonnes(balance), metal_flow.feed, all_ore)
