@@ -1,6 +1,8 @@
 import widgets/toasts
 import widgets/tooltips
 import ./desk
+import ./rules/balance { Balance }
+import ./rules/stories { Stories }
 import ./views/adjustment_table { AdjustmentTable }
 import ./views/answer { Answer }
 import ./views/closing { Closing }
@@ -8,7 +10,7 @@ import ./views/masthead { Masthead }
 import ./views/notices { Refused, Unfinished }
 import ./views/sharing
 import ./views/sheet_form { SheetForm }
-import ./views/story_rows { Stories }
+import ./views/story_rows { StoryRows }
 import ./views/valley_chart { Valley }
 
 task open_link { sharing.open_link() }
@@ -19,16 +21,10 @@ view Page() {
     <SheetForm/>
     <div class="results">
       match desk.outcome {
-        some(:balanced(balance)) => {
-          <Answer balance={balance}/>
-          <Stories sample={balance.sample} best={balance.split}/>
-          <Valley best={balance}/>
-          <AdjustmentTable balance={balance}/>
-          <Closing balance={balance}/>
-        }
+        some(:balanced(balance)) => <Results balance={balance}/>
         some(:refused(refusal)) => if desk.sample is some(sample) {
           <Refused sample={sample} refusal={refusal}/>
-          <Stories sample={sample} best={none}/>
+          <StoryRows sample={sample} told={Stories(sample, none)}/>
         }
         none => <Unfinished typed={desk.typed}/>
       }
@@ -36,4 +32,14 @@ view Page() {
   </main>
   <toasts.ToastList/>
   <tooltips.Tooltips/>
+}
+
+view Results(balance: Balance) {
+  live told = Stories(balance.sample, balance.split)
+
+  <Answer balance={balance}/>
+  <StoryRows sample={balance.sample} told={@told}/>
+  <Valley best={balance} told={@told}/>
+  <AdjustmentTable balance={balance}/>
+  <Closing balance={balance}/>
 }

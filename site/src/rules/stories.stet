@@ -8,20 +8,29 @@ import ./split { Split, own_split }
 // A split, with its 95% confidence interval.
 pub data Estimate { split: Split, low: F64, high: F64 }
 
-pub fn own_estimate(assay: Assay) -> Estimate? {
+// `own` is in the order of the metals. There's no axis if there's no split to put on one.
+pub data Stories { own: List<Estimate?>, joint: Estimate?, axis: Scale? }
+
+pub fn Stories.new(sample: Sample, best: Split?) -> Stories {
+  own = sample.assays().map(assay => own_estimate(assay))
+  joint = if best is some(found) { joint_estimate(sample, found) } else { none }
+  Stories { own, joint, axis: axis_for(own.filter_map(it => it), joint) }
+}
+
+fn own_estimate(assay: Assay) -> Estimate? {
   own = try own_split(assay)
   (low, high) = search.plausible_range([assay], try span.open_to_metal(assay), own)
   Estimate { split: own, low, high }
 }
 
-pub fn joint_estimate(sample: Sample, best: Split) -> Estimate? {
+fn joint_estimate(sample: Sample, best: Split) -> Estimate? {
   (low, high) = search.plausible_range(sample.assays(), try span.open_to_all(sample), best)
   Estimate { split: best, low, high }
 }
 
 // An axis that shows every split, and the whole of the joint interval. A metal's own interval is
 // cut short if it's so wide that the rest would be squashed.
-pub fn axis_for(own: [Estimate], joint: Estimate?) -> Scale? {
+fn axis_for(own: [Estimate], joint: Estimate?) -> Scale? {
   var shown = own.map(it => it.split.fraction())
   if joint is some(it) { shown += [it.low, it.high] }
   (from, to) = (try shown.min(), try shown.max())

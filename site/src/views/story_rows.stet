@@ -2,17 +2,12 @@
 import ../rules/assay { Assay, Metal, Sample }
 import ../rules/figures { points, split_percent }
 import ../rules/scale { Scale }
-import ../rules/split { Split }
-import ../rules/stories { Estimate }
+import ../rules/stories { Estimate, Stories }
 import ./axis { SplitAxis }
 import ./element { Element }
 import ./step { Step }
 
-pub view Stories(sample: Sample, best: Split?) {
-  live own = sample.assays().map(assay => stories.own_estimate(assay))
-  live joint = if best is some(found) { stories.joint_estimate(sample, found) } else { none }
-  live axis = stories.axis_for(@own.filter_map(it => it), @joint)
-
+pub view StoryRows(sample: Sample, told: Stories) {
   <Step id="stories" title="Three metals, three stories">
     <p class="explanation">
       "Each metal implies a split of its own: (feed − waste) ÷ (concentrate − waste). The lines are 95% ranges, and a metal with a shorter line has more say."
@@ -20,20 +15,20 @@ pub view Stories(sample: Sample, best: Split?) {
     <div class="rows">
       for metal in Metal.all {
         <div class="story tint-{metal.name}">
-          if @own[Int(metal)] is some(estimate) and @axis is some(axis) {
+          if told.own[Int(metal)] is some(estimate) and told.axis is some(axis) {
             <Caption metal={metal}>
               "{formula(sample.assay(metal))} = "
               <strong>{split_percent(estimate.split.fraction())}</strong>
             </Caption>
-            <Track estimate={estimate} joint={@joint} axis={axis}/>
+            <Track estimate={estimate} joint={told.joint} axis={axis}/>
           } else {
             <Caption metal={metal}>"No split of its own"</Caption>
             <p class="untold">{why_untold(sample.assay(metal))}</p>
           }
         </div>
       }
-      if @axis is some(axis) {
-        if @joint is some(joint) { <Together joint={joint} axis={axis}/> }
+      if told.axis is some(axis) {
+        if told.joint is some(joint) { <Together joint={joint} axis={axis}/> }
         <div class="story"><div class="under"><SplitAxis axis={axis}/></div></div>
       }
     </div>

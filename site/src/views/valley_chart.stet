@@ -6,7 +6,7 @@ import ../rules/figures { split_percent }
 import ../rules/scale { Scale }
 import ../rules/span { Span }
 import ../rules/split { Split }
-import ../rules/stories
+import ../rules/stories { Stories }
 import ../rules/valley
 import ./axis { SplitAxis }
 import ./element { Element }
@@ -14,17 +14,14 @@ import ./step { Step }
 
 const slider_steps = 200
 
-pub view Valley(best: Balance) {
+pub view Valley(best: Balance, told: Stories) {
   live open = span.open_to_all(best.sample)
-  live joint = stories.joint_estimate(best.sample, best.split)
-  live across =
-    stories.axis_for(best.sample.assays().filter_map(it => stories.own_estimate(it)), @joint)
 
   <Step id="valley" title="The split that asks the least">
     if @open is some(open)
         and not open.is_one_split()
-        and @joint is some(joint)
-        and @across is some(across) {
+        and told.joint is some(joint)
+        and told.axis is some(across) {
       <p class="explanation">
         "To balance at a given split, the grades have to move. The misfit adds up the squares of those moves, each in units of its own uncertainty, σ. The answer is where it's least. Drag across the chart to try another."
       </p>
