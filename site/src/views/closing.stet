@@ -6,7 +6,7 @@ import ./step { Step }
 pub view Closing(balance: Balance) {
   <Step id="closing" title="Everything adds up">
     <p class="explanation">
-      "With the adjusted grades, what's fed equals the concentrate plus the waste, to the last digit shown."
+      "With the adjusted grades, what's fed equals the concentrate plus the waste, to the last digit shown. Any rounding is taken up by the waste's last digit."
     </p>
     <dl>
       for material in Material.all {

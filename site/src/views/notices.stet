@@ -36,7 +36,7 @@ table headline(refusal: Refusal) -> Str {
 }
 
 table explanation(refusal: Refusal) -> Str {
-  :fixed_conflict => "No split balances every metal while they stay where they are. Free one of them, or correct it."
+  :fixed_conflict => "No split balances every metal while they stay where they are, and even a tiny difference is a conflict. Free one of them, or correct it."
   :products_alike => "Every metal has the same grade in the concentrate as in the waste, so nothing shows how much went to each."
   :no_concentrate => "The closest fit leaves the concentrate with nothing, or less than nothing. Check whether the feed and waste samples were mixed up."
   :no_waste       => "The closest fit leaves the waste with nothing, or less than nothing. Check whether the feed and concentrate samples were mixed up."
