@@ -51,3 +51,12 @@ test "the page still calculates when nothing can be saved" {
   tab.type("Ore fed, in tonnes", "48000")
   expect tab.has_text(css(".summary"), "Of 48,000 t of ore, 1,238 t")
 }
+
+test "coming back to a field begins a new step" {
+  tab = open_tab("/")
+  tab.type(copper, "0.9")
+  tab.focus("Iron grade in the feed")
+  tab.type(copper, "0.7")
+  tab.click("Undo")
+  expect tab.value(copper) == "0.9"
+}

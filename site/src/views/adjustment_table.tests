@@ -74,3 +74,9 @@ test "the closing sums add up" {
     "Concentrate 14.875 t + Waste 6.153 t = Feed 21.028 t",
   ]
 }
+
+test "the bars' scale grows to fit a move of more than three sigmas" {
+  tab = open_tab("/")
+  tab.click("A suspect sample")
+  expect tab.attribute(css("tbody tr:nth-child(1) .bar"), "style") == "left: 0%; width: 50%;"
+}

@@ -56,3 +56,14 @@ test "an ore with no copper has no recovery" {
   expect tab.texts(css(".answer h2")) == ["There was no copper to recover"]
   expect tab.texts(css(".label.tint-copper")) == ["Copper 0 t", "Copper 0 t", "Copper 0 t"]
 }
+
+test "a label sits where its band ends" {
+  tab = open_tab("/")
+
+  // Copper comes under a heading of 28 pixels and the ore's slot of 34, in a slot of 54.3.
+  expect tab.attribute(css(".concentrate .tint-copper"), "style") == "top: 89.2px;"
+  expect tab.attribute(css(".concentrate .tint-copper .edge"), "style") == "height: 50.3px;"
+  expect (tab.attribute(css(".to-concentrate.tint-copper .body"), "d") else "").contains(
+    "100 64.0 V114.3"
+  )
+}

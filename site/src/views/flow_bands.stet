@@ -65,7 +65,7 @@ view Ribbon(band: Band, product: Stream) {
 }
 
 view Label(balance: Balance, material: Material, stream: Stream, end: End) {
-  <p class="label tint-{material.name}" style.top="{end.middle()}px">
+  <p class="label tint-{material.name}" style.top="{end.middle().round_to(1)}px">
     <span class="edge" style.height="{end.thickness.round_to(1)}px"></span>
     <span class="name">"{material.label} "</span>
     <span class="tonnes">"{material.tonnes(balance).text(stream)} t"</span>

@@ -80,3 +80,24 @@ test "an overfull stream and reversed products are pointed out" {
   expect tab.texts(css(".caution"))
     == ["The concentrate has less copper than the waste. Check whether their labels were swapped."]
 }
+
+test "two fixed grades allow a stretch of splits, which another metal can miss" {
+  tab = open_tab("/")
+  tab.click("Fixed by the umpire")
+  tab.type("Iron grade in the feed", "4")
+  fix_all(tab, "iron")
+  expect tab.texts(css("#answer li")) == [
+    "Copper's fixed grades allow a split from 0.00% to 3.06%.",
+    "Iron's fixed grades allow only a split of 4.35%.",
+  ]
+}
+
+test "a feed that's richer than the concentrate would leave negative waste" {
+  tab = open_tab("/")
+  for (metal, grade) in [("Copper", "30"), ("Iron", "29"), ("Molybdenum", "0.7")] {
+    tab.type("{metal} grade in the feed", grade)
+  }
+
+  expect tab.has_text(css("#answer"), "leaves the waste with nothing")
+  expect tab.count(css(".caution")) == 3 and tab.count(css(".diagram")) == 0
+}

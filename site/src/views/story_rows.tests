@@ -17,6 +17,7 @@ test "the dots and ranges sit at their splits on the axis" {
   expect tab.texts(css("#stories .tick")) == ["1.5%", "2.0%", "2.5%", "3.0%", "3.5%"]
   for (row, left) in [("copper", 54.8), ("iron", 63.7), ("molybdenum", 42.7), ("joint", 54.0)] {
     expect tab.attribute(css(".tint-{row} .dot"), "style") == "left: {left}%;"
+    expect tab.attribute(css(".tint-{row} .guide"), "style") == "left: 54%;"
   }
 
   expect tab.attribute(css(".tint-joint .range"), "style") == "left: 48.3%; right: 40.3%;"

@@ -34,6 +34,7 @@ test "trying another split shows what it costs, and leaves the answer alone" {
 
 test "each curve passes through its own misfit" {
   tab = open_tab("/")
+  expect tab.texts(css(".level")) == ["0", "5", "10", "15", "20"]
 
   // The misfits at 2.5% are 2.482, 0.393, 0.521 and 3.396, on an axis that's 20 high.
   for (curve, y) in [
