@@ -41,6 +41,11 @@ body { background: var(--paper); }
 @media screen and (min-width: 62rem) {
   .desk { grid-template-columns: 23rem minmax(0, 1fr); align-items: start; }
   .desk > .sheet { position: sticky; top: 0.75rem; max-height: calc(100dvh - 1.5rem); overflow-y: auto; }
+
+  /* A figure that's half typed takes the results away for a moment. The page stays about as tall as
+     they were, so that someone who was reading the working doesn't lose their place. */
+  .desk.edited:has(.no-answer) { min-height: 150rem; }
+  .results:has(.no-answer) { position: sticky; top: 0.75rem; overflow-anchor: none; }
 }
 
 .results { display: grid; grid-template-columns: minmax(0, 1fr); gap: 1.25rem; }

@@ -17,7 +17,7 @@ task open_link { sharing.open_link() }
 
 view Page() {
   <Masthead/>
-  <main class="page-width desk">
+  <main class="page-width desk" class.edited={desk.is_edited}>
     <SheetForm/>
     <div class="results">
       match desk.outcome {

@@ -1,5 +1,5 @@
 // Filling in the sheet, and the page as a whole.
-import test_tabs { css, open_tab }
+import test_tabs { css, open_tab, wait }
 import ./rules/assay { Sample }
 import ./rules/link
 
@@ -100,4 +100,29 @@ test "whatever is entered, the page keeps its promises" (sample: Sample) {
 test "clicking and typing at random breaks nothing" {
   set_time_limit(300s)
   open_tab("/").run_random_steps(60)
+}
+
+test "retyping a figure doesn't lose the reader's place in the working" {
+  set_time_limit(120s)
+  tab = open_tab("/")
+  tab.resize(1366, 800)
+  tab.click("See the working")
+  wait(1s)
+  before = tab.bounding_box(css("#adjustments")).y
+  tab.type("Copper uncertainty in the feed", "0")
+  wait(1s)
+  expect 0.0 <= tab.bounding_box(css("#answer")).y < 100.0
+  tab.type("Copper uncertainty in the feed", "0.02")
+  wait(1s)
+  expect tab.bounding_box(css("#adjustments")).y.is_near(before, 2.0)
+}
+
+test "Undo stays put when the focus leaves a half-typed figure" {
+  set_time_limit(120s)
+  tab = open_tab("/")
+  tab.resize(1366, 800)
+  tab.click("See the working")
+  tab.type("Copper uncertainty in the feed", "0")
+  tab.click("Undo")
+  expect tab.value("Copper uncertainty in the feed") == "0.015"
 }

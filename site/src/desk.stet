@@ -20,9 +20,13 @@ pub var history = undo.History<Sheet>.new()
 // A run of keys in one field is a single step of the history.
 var typing_in: Field? = none
 
+// Whether anything has been typed since this sheet was loaded.
+pub var is_edited = false
+
 pub fn write(field: Field, text: Str) {
   if @typing_in != field { begin_step() }
   @typing_in = field
+  @is_edited = true
   @saved.change(it => it.text(field) = text)
 }
 
@@ -36,6 +40,7 @@ pub fn set_fixed(metal: Metal, stream: Stream, is_fixed: Bool) {
 pub fn load(other: Sheet) {
   if other == @typed { return }
   begin_step()
+  @is_edited = false
   @saved.set(other)
 }
 

@@ -32,7 +32,7 @@ h3 {
   white-space: nowrap;
 }
 
-.feed .label { grid-template-columns: 1fr; }
+.feed .label { grid-template-columns: auto; justify-content: end; }
 .name { color: var(--tint); font-weight: 600; }
 strong { text-align: end; }
 
@@ -56,7 +56,8 @@ strong { text-align: end; }
 .grains:nth-child(3n + 1) { stroke-dasharray: 0 19 0 38 0 15; }
 
 /* Pointing at a band or a label brings that material forward. */
-.ribbon, .label { opacity: var(--shown, 1); }
+.ribbon { opacity: var(--shown, 1); }
+.label { opacity: max(var(--shown, 1), 0.55); }
 .diagram:has(.ribbon:hover, .label:hover) { --shown: 0.2; }
 
 .diagram:has(.tint-ore:hover) .tint-ore,
@@ -77,5 +78,5 @@ strong { text-align: end; }
   h3, .label { padding-inline: 0.6rem 0; }
   .feed h3, .feed .label { padding-inline: 0 0.6rem; }
   .label { grid-template-columns: 1fr auto; column-gap: 0.2rem; }
-  .tonnes { grid-row: 2; }
+  .tonnes { grid-area: 2 / 1 / auto / -1; }
 }
