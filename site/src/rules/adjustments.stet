@@ -52,6 +52,12 @@ fn of_metal(balance: Balance, metal: Metal) -> List<Adjustment> {
 // All nine, with the one that moved furthest first. Ties stay in the order of the sheet.
 pub fn ranked(balance: Balance) -> List<Adjustment> {
   claim result.size == 9
+  claim every metal: Metal {
+    every stream: Stream {
+      any it in result { it.metal == metal and it.stream == stream }
+    }
+  }
+
   claim every it in result { it.microsigmas.abs() <= result[0].microsigmas.abs() }
   claim every it in result { 0 <= it.adjusted <= 100 }
   claim every it in result {
