@@ -66,12 +66,12 @@ strong { text-align: end; }
 .diagram:has(.tint-molybdenum:hover) .tint-molybdenum { --shown: 1; }
 
 @media (prefers-reduced-motion: no-preference) {
-  .grains { animation: drift 2.4s linear infinite; }
+  .grains { animation: drift 8s ease-out; }
   h3, .label, .edge, .ribbon, path { transition: 0.3s; transition-property: top, height, opacity, d; }
 }
 
-/* Every pattern of grains is 72 pixels long. */
-@keyframes drift { to { stroke-dashoffset: -72; } }
+/* The grains run for a moment and settle. Each pattern is 72 pixels long, so they end as they began. */
+@keyframes drift { to { stroke-dashoffset: -360; } }
 
 @container (max-width: 34rem) {
   .diagram { --left: 5.4rem; --right: 7.8rem; font-size: 0.72rem; }
