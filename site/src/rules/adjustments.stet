@@ -1,8 +1,7 @@
 // What became of each of the nine measurements. All of it is read back from the balanced flows.
 import ./assay { Metal, Reading, Stream }
 import ./balance { Balance }
-import ./moves
-import ./flow
+import ./flow { Amount }
 
 // Two more places than can be entered, so that a small move still shows.
 pub type FinePercent = Decimal(7)
@@ -23,22 +22,62 @@ pub fn Adjustment.has_moved(self) -> Bool { @microsigmas.abs() >= 5000 }
 
 pub fn Adjustment.measured(self) -> FinePercent { FinePercent.units(@reading.grade.units * 100) }
 
+// The adjusted grade is the metal in the stream's flow over the stream's parts of the ore, to the
+// nearest last place.
+spec fn is_grade_of_flow(it: Adjustment, balance: Balance) -> Bool {
+  (held, parts) = (balance.flow(it.metal).amount(it.stream), balance.split.parts(it.stream))
+  (it.adjusted.units * parts - held).abs() * 2 <= parts
+}
+
+// The move runs from the lab's grade to the flow's, and is counted to the nearest millionth of the
+// uncertainty. A fixed reading has none.
+spec fn is_move_to_flow(it: Adjustment, balance: Balance) -> Bool {
+  (held, parts) = (balance.flow(it.metal).amount(it.stream), balance.split.parts(it.stream))
+  uncertainty = it.reading.uncertainty else return it.microsigmas == 0
+  (shift, sigma) = (held - it.reading.grade.units * 100 * parts, uncertainty.units * 100 * parts)
+  (it.microsigmas * sigma - shift * 1_000_000).abs() * 2 <= sigma
+}
+
+// An amount of metal, in millionths of another. A half is rounded away from zero.
+fn in_millionths(shift: Int, sigma: Amount) -> Int {
+  proved require shift.abs() <= sigma * 10_000_000 and sigma > 0
+  claim (result * sigma - shift * 1_000_000).abs() * 2 <= sigma
+
+  size = Int((i128(shift).abs() * 2_000_000 + sigma) / (i128(sigma) * 2))
+  if shift < 0 { -size } else { size }
+}
+
 fn adjustment(balance: Balance, metal: Metal, stream: Stream) -> Adjustment {
   claim result.metal == metal and result.stream == stream
   claim result.reading == balance.sample.assay(metal).reading(stream)
+  claim is_grade_of_flow(result, balance) and is_move_to_flow(result, balance)
   claim 0 <= result.adjusted <= 100
   claim if result.reading.is_fixed() { result.adjusted == result.measured() }
 
   (reading, parts) = (balance.sample.assay(metal).reading(stream), balance.split.parts(stream))
   held = balance.flow(metal).amount(stream)
-  shift = F64(held - flow.amount(reading.grade, parts)) / F64(flow.steps_per_point * parts)
+  shift = held - flow.amount(reading.grade, parts)
   Adjustment {
     metal,
     stream,
     reading,
     adjusted: FinePercent.units((held + parts / 2) / parts),
-    microsigmas: (moves.in_sigmas(reading, shift) * 1e6).round().to_int_clamped(),
+    microsigmas: if reading.uncertainty is some(uncertainty) {
+      in_millionths(shift, flow.amount(uncertainty, parts))
+    } else {
+      0
+    },
   }
+}
+
+// Anyone who blends the adjusted products at the split gets the adjusted feed, give or take one in
+// the seventh decimal.
+pub proof fn adjusted_grades_balance(balance: Balance, metal: Metal) {
+  spec feed = adjustment(balance, metal, :feed).adjusted.units
+  spec concentrate = adjustment(balance, metal, :concentrate).adjusted.units
+  spec waste = adjustment(balance, metal, :waste).adjusted.units
+  spec (part, whole) = (balance.split.part, balance.split.whole)
+  claim (feed * whole - concentrate * part - waste * (whole - part)).abs() <= whole
 }
 
 fn of_metal(balance: Balance, metal: Metal) -> List<Adjustment> {
@@ -47,6 +86,19 @@ fn of_metal(balance: Balance, metal: Metal) -> List<Adjustment> {
     adjustment(balance, metal, :concentrate),
     adjustment(balance, metal, :waste),
   ]
+}
+
+fn furthest_first(all: [Adjustment]) -> List<Adjustment> {
+  claim result.size == all.size
+  claim every it in all { result.has(it) }
+  claim every it in result { all.has(it) }
+  claim every i in 1..result.size {
+    result[i].microsigmas.abs() <= result[i - 1].microsigmas.abs()
+  }
+
+  claim every it in result { it.microsigmas.abs() <= result[0].microsigmas.abs() }
+
+  all.sorted_by(it => -it.microsigmas.abs())
 }
 
 // All nine, with the one that moved furthest first. Ties stay in the order of the sheet.
@@ -58,6 +110,14 @@ pub fn ranked(balance: Balance) -> List<Adjustment> {
     }
   }
 
+  claim every it in result {
+    is_grade_of_flow(it, balance) and is_move_to_flow(it, balance)
+  }
+
+  claim every i in 1..result.size {
+    result[i].microsigmas.abs() <= result[i - 1].microsigmas.abs()
+  }
+
   claim every it in result { it.microsigmas.abs() <= result[0].microsigmas.abs() }
   claim every it in result { 0 <= it.adjusted <= 100 }
   claim every it in result {
@@ -66,10 +126,29 @@ pub fn ranked(balance: Balance) -> List<Adjustment> {
   }
 
   all = of_metal(balance, :copper) + of_metal(balance, :iron) + of_metal(balance, :molybdenum)
-  all.sorted_by(it => -it.microsigmas.abs())
+  prove every metal: Metal {
+    every stream: Stream {
+      it = all[3 * Int(metal) + Int(stream)]
+      it.metal == metal and it.stream == stream
+    }
+  }
+
+  furthest_first(all)
 }
 
+// The measurement that the page names as having moved furthest.
 pub fn furthest(balance: Balance) -> Adjustment? {
+  claim if result is some(named) {
+    ranked(balance).has(named)
+      and (every it in ranked(balance) { it.microsigmas.abs() <= named.microsigmas.abs() })
+  }
+
+  // It names none just when every move is under 0.005 of its uncertainty.
+  claim (result is none) == (every it in ranked(balance) { it.microsigmas.abs() < 5000 })
+
+  // A fixed grade is never blamed.
+  claim if result is some(named) { named.reading.uncertainty is not none }
+
   first = ranked(balance)[0]
   if first.has_moved() { first } else { none }
 }

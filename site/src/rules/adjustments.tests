@@ -1,6 +1,6 @@
 import ./assay { Sample }
 import ./balance { balance_at }
-import ./samples { all_loose, balanced, ordinary, sample_of }
+import ./samples { all_loose, assay_of, balanced, loose, ordinary, sample_of }
 import ./split { Split }
 
 test "the furthest move is measured in sigmas, and not in points" {
@@ -14,6 +14,26 @@ test "the furthest move is measured in sigmas, and not in points" {
 test "nothing moves when the metals agree" {
   expect furthest(balanced(sample_of(all_loose(2, 4, 1), all_loose(4, 8, 2), all_loose(3, 5, 2))))
     is none
+}
+
+test "a move down can be the furthest, and equal moves stay in the order of the sheet" {
+  // At a half, these have gaps of 6 and -9, and each has a variance of 1 + 1 + 4 = 6.
+  up = assay_of(loose(12, 1), loose(10, 2), loose(2, 4))
+  down = assay_of(loose(3, 1), loose(6, 2), loose(18, 4))
+  found = balance_at(sample_of(up, down, all_loose(1, 1, 1)), Split { part: 1, whole: 2 }) else {
+    panic("loose readings always balance")
+  }
+
+  expect ranked(found)[..6].map(it => (it.metal, it.stream, it.adjusted, it.sigmas())) == [
+    (Metal.iron, Stream.waste, 6, -3.0),
+    (Metal.copper, Stream.waste, 10, 2.0),
+    (Metal.iron, Stream.feed, 4.5, 1.5),
+    (Metal.iron, Stream.concentrate, 3, -1.5),
+    (Metal.copper, Stream.feed, 11, -1.0),
+    (Metal.copper, Stream.concentrate, 12, 1.0),
+  ]
+
+  expect furthest(found) == ranked(found)[0]
 }
 
 test "the adjusted grades blend back to the adjusted feed" (sample: Sample, split: Split) {
