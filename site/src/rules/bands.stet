@@ -11,10 +11,24 @@ pub table Material | label: Str   | metal: Metal? {
 }
 
 pub fn Material.tonnes(self, balance: Balance) -> Tally {
+  claim result == match self {
+    :ore => tally.ore_tonnes(balance)
+    :copper => tally.metal_tonnes(balance, :copper)
+    :iron => tally.metal_tonnes(balance, :iron)
+    :molybdenum => tally.metal_tonnes(balance, :molybdenum)
+  }
+
   tally.metal_tonnes(balance, @metal else return tally.ore_tonnes(balance))
 }
 
 pub fn Material.percentages(self, balance: Balance) -> Tally? {
+  claim result == match self {
+    :ore => some(tally.ore_percentages(balance))
+    :copper => tally.metal_percentages(balance, :copper)
+    :iron => tally.metal_percentages(balance, :iron)
+    :molybdenum => tally.metal_percentages(balance, :molybdenum)
+  }
+
   tally.metal_percentages(balance, @metal else return tally.ore_percentages(balance))
 }
 

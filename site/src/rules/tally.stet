@@ -21,6 +21,10 @@ table last_place(places: Places) -> Int {
   else => 10
 }
 
+pub proof fn a_last_place_is_a_power_of_ten(places: Places) {
+  claim last_place(places) * Int(10).power(places) == 1_000_000_000
+}
+
 // Each figure counts in its last place, so 783.88 is 78388 with two places.
 pub type Tally { feed: Int, concentrate: Int, waste: Int, places: Places }
   claim @feed == @concentrate + @waste
@@ -34,6 +38,12 @@ spec fn is_faithful(tally: Tally, feed: Int, concentrate: Int) -> Bool {
     and (tally.waste * unit - (feed - concentrate)).abs() < unit
 }
 
+// The feed has at least four figures, so that a unit of the last place is a small thing. Eight
+// decimals are the most that are shown.
+spec fn is_detailed(tally: Tally, feed: Int) -> Bool {
+  tally.feed >= 1000 or tally.places == 8 or feed == 0
+}
+
 fn rounded(feed: Fine, concentrate: Fine, places: Places) -> Tally {
   proved require concentrate <= feed
   claim is_faithful(result, feed, concentrate)
@@ -45,6 +55,9 @@ fn rounded(feed: Fine, concentrate: Fine, places: Places) -> Tally {
 
 // Enough places for the smaller product to count to `least`, unless the feed would get too long.
 fn places_for(feed: Fine, concentrate: Fine, least: Int) -> Places {
+  proved require concentrate <= feed and least <= 10_000_000
+  claim feed / last_place(result) >= least or result == 8 or feed == 0
+
   smaller = min(concentrate, feed - concentrate)
   to_show = if smaller > 0 { smaller } else { feed }
   for places in 0..8 {
@@ -68,7 +81,8 @@ fn fine_tonnes(balance: Balance) -> Fine { balance.sample.tonnes.units * 10_000_
 
 pub fn ore_tonnes(balance: Balance) -> Tally {
   // The feed is shown just as it was entered.
-  claim result.feed * last_place(result.places) == fine_tonnes(balance)
+  claim result.feed * last_place(result.places) == balance.sample.tonnes.units * 10_000_000
+  claim is_detailed(result, fine_tonnes(balance))
   claim is_faithful(
     result,
     fine_tonnes(balance),
@@ -87,6 +101,7 @@ spec fn contained(balance: Balance, metal: Metal, stream: Stream) -> Int {
 }
 
 pub fn metal_tonnes(balance: Balance, metal: Metal) -> Tally {
+  claim is_detailed(result, contained(balance, metal, :feed))
   claim is_faithful(
     result,
     contained(balance, metal, :feed),
@@ -100,9 +115,17 @@ pub fn metal_tonnes(balance: Balance, metal: Metal) -> Tally {
   rounded(feed, concentrate, places_for(feed, concentrate, 1000))
 }
 
+// The feed is 100%, with at least one decimal, and the concentrate is `part / whole` of it.
+spec fn is_share(tally: Tally, part: Int, whole: Int) -> Bool {
+  whole > 0
+    and tally.places >= 1
+    and tally.feed * last_place(tally.places) == 100_000_000_000
+    and is_faithful(tally, 100_000_000_000, 100_000_000_000 * part / whole)
+}
+
 fn percentages(part: Amount, whole: Amount, least: Int) -> Tally {
-  proved require part <= whole and whole > 0
-  claim result.feed * last_place(result.places) == 100 * last_place(0)
+  proved require part <= whole and whole > 0 and least <= 10_000_000
+  claim is_share(result, part, whole)
 
   feed = 100 * last_place(0)
   concentrate = portion(feed, part, whole)
@@ -110,17 +133,36 @@ fn percentages(part: Amount, whole: Amount, least: Int) -> Tally {
 }
 
 pub fn ore_percentages(balance: Balance) -> Tally {
+  claim is_share(result, balance.split.part, balance.split.whole)
+
   percentages(balance.split.part, balance.split.whole, 100)
 }
 
 // The concentrate's percentage is the metal's recovery. There's none if the feed has no such metal.
 pub fn metal_percentages(balance: Balance, metal: Metal) -> Tally? {
+  claim (result is none) == (balance.flow(metal).feed == 0)
+  claim if result is some(shares) {
+    is_share(shares, balance.flow(metal).concentrate, balance.flow(metal).feed)
+  }
+
   metal_flow = balance.flow(metal)
   if metal_flow.feed == 0 { return none }
   percentages(metal_flow.concentrate, metal_flow.feed, 10)
 }
 
+// A count of last places, as a decimal with commas between its thousands.
+spec fn written(count: Int, places: Places) -> [u8] {
+  one = Int(10).power(places)
+  whole = decimal_with_commas(count / one)
+  if places == 0 { whole } else { whole + ['.'] + zero_padded(count % one, places) }
+}
+
 pub fn Tally.text(self, stream: Stream) -> Text {
+  claim if stream == :feed { result.bytes == written(@feed, @places) }
+  claim if stream == :concentrate { result.bytes == written(@concentrate, @places) }
+  claim if stream == :waste { result.bytes == written(@waste, @places) }
+  claim not result.has('-')
+
   count = match stream {
     :feed => @feed
     :concentrate => @concentrate
@@ -130,4 +172,17 @@ pub fn Tally.text(self, stream: Stream) -> Text {
   one = Int(10).pow(@places)
   whole = (count / one).with_commas()
   if @places == 0 { whole } else { "{whole}.{(count % one).zero_pad(@places)}" }
+}
+
+// The figure in the headline: how much of the copper that was fed reached the concentrate.
+pub fn copper_recovery(balance: Balance) -> Text? {
+  spec copper = balance.flow(:copper)
+  claim (result is none) == (copper.feed == 0)
+  claim if result is some(text) {
+    metal_percentages(balance, :copper) is some(shares)
+      and is_share(shares, copper.concentrate, copper.feed)
+      and text.bytes == written(shares.concentrate, shares.places) + ['%']
+  }
+
+  "{(try metal_percentages(balance, :copper)).text(:concentrate)}%"
 }

@@ -12,6 +12,7 @@ test "an ordinary shift's tonnes and recoveries" {
   expect texts(metal_tonnes(shift, :molybdenum)) == ["21.028", "14.875", "6.153"]
   expect texts(ore_percentages(shift)) == ["100.00", "2.58", "97.42"]
   expect metal_percentages(shift, :copper).map(texts) == some(["100.0", "89.8", "10.2"])
+  expect copper_recovery(shift) == "89.8%"
 }
 
 test "two halves that would each round up still add up" {
@@ -37,6 +38,7 @@ test "a metal that isn't there has no recovery" {
   barren = balanced(Sample { ..ordinary, molybdenum: all_loose(0, 0, 0) })
   expect texts(metal_tonnes(barren, :molybdenum)) == ["0", "0", "0"]
   expect metal_percentages(barren, :molybdenum) is none
+  expect copper_recovery(balanced(Sample { ..ordinary, copper: all_loose(0, 0, 0) })) is none
 }
 
 fn expect_text_adds_up(tally: Tally) {

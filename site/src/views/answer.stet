@@ -13,8 +13,8 @@ pub view Answer(balance: Balance) {
 
   <section class="answer panel" id="answer">
     <h2>
-      if tally.metal_percentages(balance, :copper) is some(copper) {
-        <em>"{copper.text(:concentrate)}%"</em>
+      if tally.copper_recovery(balance) is some(recovery) {
+        <em>{recovery}</em>
         " of the copper reached the concentrate"
       } else {
         "There was no copper to recover"

@@ -6,8 +6,8 @@ fn in_brief(outcome: Outcome?) -> Text {
   known = outcome else return "Waiting for figures"
   :balanced(balance) = known else return "No answer fits. See why"
   split = "Split {tally.ore_percentages(balance).text(:concentrate)}%"
-  copper = tally.metal_percentages(balance, :copper) else return split
-  "{split} · Copper recovery {copper.text(:concentrate)}%"
+  recovery = tally.copper_recovery(balance) else return split
+  "{split} · Copper recovery {recovery}"
 }
 
 // On a narrow screen the results are below the sheet, so this keeps the gist in sight.
