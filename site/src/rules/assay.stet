@@ -78,3 +78,10 @@ pub fn Sample.assay(self, metal: Metal) -> Assay {
 }
 
 pub fn Sample.assays(self) -> List<Assay> { [@copper, @iron, @molybdenum] }
+
+pub fn Sample.are_products_alike(self) -> Bool {
+  claim result
+    == (every metal: Metal { @assay(metal).concentrate.grade == @assay(metal).waste.grade })
+
+  @copper.is_silent() and @iron.is_silent() and @molybdenum.is_silent()
+}

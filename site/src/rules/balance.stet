@@ -1,9 +1,9 @@
 // The answer: one split, and every metal balanced at it.
 import ./assay { Metal, Sample }
 import ./flow { Flow, respects, settle }
-import ./search
-import ./span { can_balance_all, open_to_all }
-import ./split { Split }
+import ./search { fits_better }
+import ./span { Span, can_balance_all, open_to_all }
+import ./split { Split, agreed_split, explains, own_split }
 
 pub type Balance {
   pub readonly sample: Sample,
@@ -54,15 +54,69 @@ pub type Refusal =
 
 pub type Outcome = balanced(Balance) | refused(Refusal)
 
+// The fixed grades allow this split. Either it needs no adjustment, or no metal's own split that
+// they allow has less misfit.
+spec fn is_unbeaten(sample: Sample, split: Split) -> Bool {
+  beats_own_splits = every metal: Metal {
+    if own_split(sample.assay(metal)) is some(own) and can_balance_all(sample, own) {
+      not fits_better(sample.assays(), own, split)
+    }
+  }
+
+  can_balance_all(sample, split) and (explains(sample, split) or beats_own_splits)
+}
+
+fn chosen_split(sample: Sample, open: Span) -> Split {
+  proved require every split: Split { open.has(split) == can_balance_all(sample, split) }
+  claim is_unbeaten(sample, result)
+  claim if agreed_split(sample) is some(agreed) { result == agreed }
+
+  agreed_split(sample) else search.best_split(sample.assays(), open)
+}
+
 pub fn reconcile(sample: Sample) -> Outcome {
-  claim if result is :balanced(balance) { balance.sample == sample }
+  spec is_possible = any split: Split { can_balance_all(sample, split) }
+  claim if result is :balanced(balance) {
+    balance.sample == sample and is_unbeaten(sample, balance.split)
+  }
+
   claim (result is :refused(:fixed_conflict))
     == (every split: Split { not can_balance_all(sample, split) })
+  claim (result is :refused(:products_alike)) == (is_possible and sample.are_products_alike())
+  claim if result is :refused(:no_concentrate) {
+    any end: Split { end.part == 0 and is_unbeaten(sample, end) }
+  }
+
+  claim if result is :refused(:no_waste) {
+    any end: Split { end.part == end.whole and is_unbeaten(sample, end) }
+  }
+
+  // Assays with no error in them are never turned away, and they give just the true split.
+  claim every truth: Split {
+    if 0 < truth.part < truth.whole
+        and explains(sample, truth)
+        and not sample.are_products_alike() {
+      result is :balanced(balance) and balance.split.is_same(truth)
+    }
+  }
+
+  prove every truth: Split {
+    if explains(sample, truth) { can_balance_all(sample, truth) }
+  } by {
+    flow.a_blend_can_balance(sample.copper, truth)
+    flow.a_blend_can_balance(sample.iron, truth)
+    flow.a_blend_can_balance(sample.molybdenum, truth)
+  }
 
   open = open_to_all(sample) else return :refused(:fixed_conflict)
-  if sample.assays().all(assay => assay.is_silent()) { return :refused(:products_alike) }
+  if sample.are_products_alike() { return :refused(:products_alike) }
 
-  best = search.best_split(sample.assays(), open)
+  best = chosen_split(sample, open)
+  prove is_unbeaten(sample, best)
+  prove every truth: Split {
+    if best.is_same(truth) and 0 < truth.part < truth.whole { 0 < best.part < best.whole }
+  }
+
   if best.part == 0 { return :refused(:no_concentrate) }
   if best.part == best.whole { return :refused(:no_waste) }
   :balanced(balance_at(sample, best) else never)

@@ -1,3 +1,5 @@
+import ./adjustments
+import ./assay { Assay, Grade, Reading }
 import ./samples { all_fixed, all_loose, assay_of, fixed, loose, ordinary, sample_of }
 
 const silent = all_loose(1, 1, 1)
@@ -18,6 +20,34 @@ test "three metals that nearly agree settle between their own splits" {
 
 test "metals that agree give just their own split" {
   expect split_of(sample_of(all_loose(2, 4, 1), all_loose(4, 8, 2), silent)) == 1.0 / 3.0
+}
+
+// Keeps the uncertainties, and puts the feed's grade just where the products blend. The waste's
+// grade gives a little, so that the blend has only five decimals.
+fn without_error(assay: Assay, truth: Split) -> Assay {
+  rich = assay.concentrate.grade.units
+  step = (rich - assay.waste.grade.units) / truth.whole
+  Assay {
+    feed: Reading { ..assay.feed, grade: Grade.units(rich - step * (truth.whole - truth.part)) },
+    concentrate: assay.concentrate,
+    waste: Reading { ..assay.waste, grade: Grade.units(rich - step * truth.whole) },
+  }
+}
+
+type Share = Int where 1 <= it <= 5000
+
+test "assays with no error give the true split, and nothing moves" (
+  drawn: Sample,
+  kept: Share,
+  lost: Share,
+) {
+  truth = Split { part: kept, whole: kept + lost }
+  [copper, iron, molybdenum] = drawn.assays().map(it => without_error(it, truth)) else never
+  sample = sample_of(copper, iron, molybdenum)
+  if sample.are_products_alike() { return }
+
+  found = samples.balanced(sample)
+  expect found.split.is_same(truth) and adjustments.furthest(found) is none
 }
 
 test "of two valleys the deeper one wins, whichever side it's on" {
@@ -54,6 +84,14 @@ test "a feed that's just like its waste leaves no concentrate" {
 
 test "products that are alike in every metal are refused" {
   expect reconcile(sample_of(silent, silent, all_loose(2, 1, 1))) is :refused(:products_alike)
+}
+
+test "products that differ in just one metal are enough" {
+  telling = all_loose(2, 4, 1)
+  unsure = all_loose(1.1, 1, 1)
+  expect is_split(sample_of(telling, silent, silent), 1.0 / 3.0)
+  expect is_split(sample_of(silent, telling, silent), 1.0 / 3.0)
+  expect split_of(sample_of(silent, unsure, telling)) is some(found) and 0.33 < found < 0.34
 }
 
 test "fixed metals that disagree are refused" {

@@ -2,7 +2,7 @@
 // goes in comes out" is a plain sum, with no rounding in it.
 import ./assay { Assay, Grade, Reading, Stream }
 import ./moves
-import ./split { Parts, Split }
+import ./split { Parts, Split, is_blend }
 
 // An amount is a grade, in ten-millionths of a percentage point, times a stream's parts of the ore.
 pub type Amount = Int where 0 <= it <= 1_000_000_000_000_000_000
@@ -52,6 +52,11 @@ pub fn can_balance(assay: Assay, split: Split) -> Bool {
 // `can_balance` turns down only what's really impossible.
 pub proof fn any_flow_shows_a_balance(flow: Flow, assay: Assay, split: Split) {
   claim if respects(flow, assay, split) { can_balance(assay, split) }
+}
+
+// Nor does it turn down assays that balance as they stand.
+pub proof fn a_blend_can_balance(assay: Assay, split: Split) {
+  claim if is_blend(assay, split) { can_balance(assay, split) }
 }
 
 // The amount that least squares asks for, or the nearest to it from `least` to `most`.

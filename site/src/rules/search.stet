@@ -65,22 +65,45 @@ fn either_side(fraction: F64) -> List<Split> {
   [Split.nearest(fraction - half_step), Split.nearest(fraction + half_step)]
 }
 
+// The misfit at one split is less than at another, by more than rounding noise.
+pub spec fn fits_better(assays: [Assay], split: Split, other: Split) -> Bool {
+  total_misfit(assays, split.fraction()) < total_misfit(assays, other.fraction()) * (1.0 - 1e-10)
+}
+
+// Where the least misfit is. Of those that differ only by rounding noise, this takes the first.
+fn first_least(misfits: [F64]) -> Size {
+  claim result < misfits.size
+  claim every it in misfits { not (it < misfits[result] * (1.0 - 1e-10)) }
+
+  var least = F64.infinity()
+  for at, misfit in misfits {
+    invariant not least.is_nan()
+    invariant every it in misfits[..at] { not (it < least) }
+
+    if misfit < least { least = misfit }
+  }
+
+  misfits.find_where(it => not (least < it * (1.0 - 1e-10))) else panic("no misfit is negative")
+}
+
+fn fittest(assays: [Assay], candidates: [Split]) -> Split {
+  claim candidates.has(result)
+  claim every it in candidates { not fits_better(assays, it, result) }
+
+  candidates[first_least(candidates.map(it => total_misfit(assays, it.fraction())))]
+}
+
 pub fn best_split(assays: [Assay], span: Span) -> Split {
   claim span.has(result)
+  claim not fits_better(assays, span.low, result) and not fits_better(assays, span.high, result)
+  claim every assay in assays {
+    if own_split(assay) is some(own) and span.has(own) { not fits_better(assays, own, result) }
+  }
 
   // The exact splits go first, and a later one has to win by more than rounding noise.
   own_splits = assays.filter_map(assay => own_split(assay))
   floors = valley_floors(assays, span).flat_map(either_side)
-  var best = span.low, least = total_misfit(assays, span.low.fraction())
-  for proposed in [span.high] + own_splits + floors {
-    invariant span.has(best)
-
-    candidate = span.nearest(proposed)
-    misfit = total_misfit(assays, candidate.fraction())
-    if misfit < least * (1.0 - 1e-10) { (best, least) = (candidate, misfit) }
-  }
-
-  best
+  fittest(assays, [span.low, span.high] + (own_splits + floors).map(it => span.nearest(it)))
 }
 
 // Bisects between a split whose misfit is within the limit and one whose misfit isn't.

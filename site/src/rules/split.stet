@@ -1,6 +1,6 @@
 // How the ore divided. A split is an exact fraction, so that a metal whose three readings are all
 // fixed can balance exactly, even if it asks for a third.
-import ./assay { Assay, Stream }
+import ./assay { Assay, Sample, Stream }
 
 pub const finest_whole = 1_000_000_000
 
@@ -29,8 +29,10 @@ pub fn Split.parts(self, stream: Stream) -> Parts {
 
 pub fn Split.is_at_most(self, other: Split) -> Bool { @part * other.whole <= other.part * @whole }
 
+pub fn Split.is_same(self, other: Split) -> Bool { @part * other.whole == other.part * @whole }
+
 // Whether the products, blended at this split, have just the feed's grade as it was measured.
-pub spec fn is_blend(assay: Assay, split: Split) -> Bool {
+pub fn is_blend(assay: Assay, split: Split) -> Bool {
   in_concentrate = assay.concentrate.grade.units * split.part
   in_waste = assay.waste.grade.units * (split.whole - split.part)
   assay.feed.grade.units * split.whole == in_concentrate + in_waste
@@ -52,4 +54,50 @@ pub fn own_split(assay: Assay) -> Split? {
 // The flag never falls on assays that some split would explain as they stand.
 pub proof fn a_blend_is_never_flagged(assay: Assay, split: Split) {
   claim if is_blend(assay, split) { assay.outlier() is none }
+}
+
+// Unless a metal is silent, its own split is the only one that explains it.
+proof fn only_the_own_split_blends(assay: Assay, split: Split) {
+  claim if is_blend(assay, split) and not assay.is_silent() {
+    own_split(assay) is some(own) and own.is_same(split)
+  }
+}
+
+proof fn the_same_split_blends(assay: Assay, split: Split, other: Split) {
+  claim if is_blend(assay, split) and other.is_same(split) { is_blend(assay, other) }
+}
+
+// Every metal balances at this split just as it was measured.
+pub fn explains(sample: Sample, split: Split) -> Bool {
+  is_blend(sample.copper, split)
+    and is_blend(sample.iron, split)
+    and is_blend(sample.molybdenum, split)
+}
+
+// Returns the split that needs no adjustment at all, if there's just one.
+pub fn agreed_split(sample: Sample) -> Split? {
+  claim if result is some(agreed) { explains(sample, agreed) }
+  claim every split: Split {
+    if explains(sample, split) and not sample.are_products_alike() {
+      result is some(agreed) and agreed.is_same(split)
+    }
+  }
+
+  telling = try sample.assays().first_where(assay => not assay.is_silent())
+  prove every split: Split {
+    if is_blend(telling, split) { own_split(telling) is some(own) and own.is_same(split) }
+  } by {
+    only_the_own_split_blends(telling, split)
+  }
+
+  own = try own_split(telling)
+  prove every split: Split {
+    if explains(sample, split) { explains(sample, own) }
+  } by {
+    the_same_split_blends(sample.copper, split, own)
+    the_same_split_blends(sample.iron, split, own)
+    the_same_split_blends(sample.molybdenum, split, own)
+  }
+
+  if explains(sample, own) { own } else { none }
 }
