@@ -1,7 +1,10 @@
 import ./assay { Sample }
-import ./balance { balance_at }
-import ./samples { all_loose, assay_of, balanced, loose, ordinary, sample_of }
+import ./balance { balance_at, reconcile }
+import ./samples {
+  all_loose, assay_of, balanced, likely_sample, loose, ordinary, sample_of, wild_sample,
+}
 import ./split { Split }
+import ./textbook
 
 test "the furthest move is measured in sigmas, and not in points" {
   // Copper in the concentrate moves 0.036 points, and this only 0.0009.
@@ -42,5 +45,43 @@ test "the adjusted grades blend back to the adjusted feed" (sample: Sample, spli
     grades = of_metal(found, metal).map(it => F64(it.adjusted))
     blend = split.fraction() * grades[1] + (1.0 - split.fraction()) * grades[2]
     expect (blend - grades[0]).abs() <= 1.001e-7
+  }
+}
+
+// How many points a flow's grade can miss by. A flow is a whole number of amounts, and the floats
+// that propose it are good to about 15 digits of the whole feed. Both count for more in a stream
+// with fewer parts.
+fn rounding(split: Split, stream: Stream) -> F64 {
+  (1e-7 + 1e-13 * F64(split.whole)) / F64(split.parts(stream))
+}
+
+// Each grade, each move and the misfit are as the slow model has them.
+fn expect_textbook_moves(found: Balance) {
+  var misfit_slack = 0.0
+  for it in ranked(found) {
+    fit = textbook.fit(found.sample.assay(it.metal), found.split) else panic("it did balance")
+    wanted = fit.moved[Int(it.stream)]
+    expect (F64(it.adjusted) - wanted.grade).abs() <= rounding(found.split, it.stream) + 0.5e-7
+
+    uncertainty = it.reading.uncertainty else continue
+    slack = rounding(found.split, it.stream) / F64(uncertainty) + 1e-6 * (1.0 + wanted.sigmas.abs())
+    expect (it.sigmas() - wanted.sigmas).abs() <= slack
+    misfit_slack += slack * (slack + 2.0 * wanted.sigmas.abs())
+  }
+
+  expect (misfit(found) - textbook.cost(found.sample.assays(), found.split)).abs() <= misfit_slack
+}
+
+test "the moves at any split are the slow model's" (sample: Sample, split: Split) {
+  expect_textbook_moves(balance_at(sample, split) else return)
+}
+
+test "the moves in any answer are the slow model's" (sample: Sample) {
+  if reconcile(sample) is :balanced(found) { expect_textbook_moves(found) }
+}
+
+test "the moves for lifelike grades are the slow model's" (seed: u64) {
+  if reconcile(each(likely_sample(seed), wild_sample(seed))) is :balanced(found) {
+    expect_textbook_moves(found)
   }
 }

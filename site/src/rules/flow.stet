@@ -7,7 +7,7 @@ import ./split { Parts, Split, is_blend }
 // An amount is a grade, in ten-millionths of a percentage point, times a stream's parts of the ore.
 pub type Amount = Int where 0 <= it <= 1_000_000_000_000_000_000
 
-pub const steps_per_point = 10_000_000
+const steps_per_point = 10_000_000
 
 pub fn amount(grade: Grade, parts: Parts) -> Amount { grade.units * 100 * parts }
 

@@ -16,7 +16,8 @@ fn cost(flow: Flow, assay: Assay, split: Split) -> F64 {
   for stream in Stream.all {
     (reading, parts) = (assay.reading(stream), split.parts(stream))
     shift = F64(flow.amount(stream) - amount(reading.grade, parts))
-    total += moves.in_sigmas(reading, shift / F64(steps_per_point * parts)).powi(2)
+    uncertainty = reading.uncertainty else continue
+    total += (shift / F64(amount(uncertainty, parts))).powi(2)
   }
 
   total

@@ -57,7 +57,7 @@ pub fn best_move(assay: Assay, stream: Stream, split: F64) -> F64 {
 }
 
 // A move as a multiple of the reading's own uncertainty, which is how moves are compared.
-pub fn in_sigmas(reading: Reading, points: F64) -> F64 {
+fn in_sigmas(reading: Reading, points: F64) -> F64 {
   points / F64(reading.uncertainty else return 0.0)
 }
 

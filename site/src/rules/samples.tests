@@ -1,4 +1,5 @@
 // Assays for the tests of the rules.
+import random
 import ./assay { Assay, Grade, Reading, Sample, Uncertainty }
 import ./balance { Balance, reconcile }
 
@@ -32,4 +33,53 @@ pub const ordinary = Sample {
 pub fn balanced(sample: Sample) -> Balance {
   :balanced(found) = reconcile(sample) else panic("this sample should balance")
   found
+}
+
+// Grades and uncertainties are spread over several powers of ten, as real ones are.
+fn random_grade(edit rng: random.Rng) -> F64 { F64(10).pow(2.0 + 4.9 * rng.float()) }
+
+// The lab misses the true grade by up to `error` times its uncertainty. One reading in five is
+// fixed.
+fn random_reading(edit rng: random.Rng, truth: F64, error: F64) -> Reading {
+  uncertainty = truth * F64(10).pow(-2.0 * rng.float())
+  grade = truth + error * uncertainty * (2.0 * rng.float() - 1.0)
+  Reading {
+    grade: Grade.units(grade.to_int_clamped(0, 10_000_000)),
+    uncertainty: if rng.below(5) == 0 {
+      none
+    } else {
+      Uncertainty.units(uncertainty.to_int_clamped(1, 10_000_000))
+    },
+  }
+}
+
+// Nine readings that have nothing to do with each other.
+pub fn wild_sample(seed: u64) -> Sample {
+  var rng = random.new(seed)
+  it = List.filled_by(9, _ => random_reading(edit rng, random_grade(edit rng), 0.0))
+  sample_of(
+    assay_of(it[0], it[1], it[2]),
+    assay_of(it[3], it[4], it[5]),
+    assay_of(it[6], it[7], it[8]),
+  )
+}
+
+fn likely_assay(edit rng: random.Rng, split: F64) -> Assay {
+  (rich, poor) = (random_grade(edit rng), random_grade(edit rng))
+  Assay {
+    feed: random_reading(edit rng, split * rich + (1.0 - split) * poor, 2.0),
+    concentrate: random_reading(edit rng, rich, 2.0),
+    waste: random_reading(edit rng, poor, 2.0),
+  }
+}
+
+// What a lab might report of ore that really did divide.
+pub fn likely_sample(seed: u64) -> Sample {
+  var rng = random.new(seed)
+  split = rng.float().powi(2)
+  sample_of(
+    likely_assay(edit rng, split),
+    likely_assay(edit rng, split),
+    likely_assay(edit rng, split),
+  )
 }

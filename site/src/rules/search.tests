@@ -1,7 +1,10 @@
-import random
-import ./assay { Grade, Reading, Sample, Uncertainty }
-import ./samples { all_fixed, assay_of, fixed, loose, ordinary, sample_of }
+import ./assay { Sample }
+import ./balance { reconcile }
+import ./samples {
+  all_fixed, assay_of, fixed, likely_sample, loose, ordinary, sample_of, wild_sample,
+}
 import ./span { every_split, open_to_all }
+import ./textbook
 
 test "the plausible range is where the misfit is within 3.84 of its least" {
   (low, high) =
@@ -15,17 +18,43 @@ test "a wholly fixed metal leaves no range" {
   expect plausible_range(sample.assays(), span, best_split(sample.assays(), span)) == (0.1, 0.1)
 }
 
-// Tries evenly spaced splits, and more of them near each end.
-fn expect_nothing_better(sample: Sample) {
-  span = open_to_all(sample) else return
-  least = total_misfit(sample.assays(), best_split(sample.assays(), span).fraction())
+// Evenly spaced splits, and more of them near each end.
+fn scan() -> List<Split> {
+  var parts = List<Int>()
   for step in 0..=500 {
-    for part in [step * 2_000_000, step * step * step, 1_000_000_000 - step * step * step] {
-      other = Split { part, whole: 1_000_000_000 }
-      if span.has(other) {
-        expect least <= total_misfit(sample.assays(), other.fraction()) * (1.0 + 1e-6) + 1e-9
-      }
-    }
+    parts += [step * 2_000_000, step * step * step, 1_000_000_000 - step * step * step]
+  }
+
+  parts.map(part => Split { part, whole: 1_000_000_000 })
+}
+
+// The splits that are 1, 10, 100 and so on billionths to either side.
+fn around(split: Split) -> List<Split> {
+  middle = split.part * 1_000_000_000 / split.whole
+  var parts = List<Int>()
+  for size in 0..7 {
+    parts += [middle - Int(10).pow(size), middle + Int(10).pow(size)]
+  }
+
+  parts.map(part => Split { part: part.clamp(0, 1_000_000_000), whole: 1_000_000_000 })
+}
+
+// The page's split, or the end that it refuses, is judged by the slow model and not by its own
+// misfit.
+fn expect_nothing_better(sample: Sample) {
+  assays = [sample.copper, sample.iron, sample.molybdenum]
+  chosen = match reconcile(sample) {
+    :balanced(found) => found.split
+    :refused(:no_concentrate) => Split { part: 0, whole: 1 }
+    :refused(:no_waste) => Split { part: 1, whole: 1 }
+    :refused(:products_alike) => best_split(assays, open_to_all(sample) else panic("no conflict"))
+    :refused(:fixed_conflict) => return
+  }
+
+  least = textbook.cost(assays, chosen)
+  expect least.is_finite()
+  for other in scan() + around(chosen) {
+    expect least <= textbook.cost(assays, other) * (1.0 + 1e-6) + 1e-9
   }
 }
 
@@ -40,32 +69,32 @@ test "a valley beside a steep wall isn't lost to rounding" {
   expect_nothing_better(sample_of(copper, all_fixed(0, 0, 0), molybdenum))
 }
 
-// Grades and uncertainties are spread over several powers of ten, as real ones are.
-fn random_reading(edit rng: random.Rng) -> Reading {
-  grade = F64(10).pow(2.0 + 4.9 * rng.float())
-  uncertainty = grade * F64(10).pow(-2.0 * rng.float())
-  Reading {
-    grade: Grade.units(grade.to_int_clamped(0, 10_000_000)),
-    uncertainty: if rng.below(5) == 0 {
-      none
-    } else {
-      Uncertainty.units(uncertainty.to_int_clamped(1, 10_000_000))
-    },
-  }
-}
-
-fn random_assay(edit rng: random.Rng) -> Assay {
-  Assay {
-    feed: random_reading(edit rng),
-    concentrate: random_reading(edit rng),
-    waste: random_reading(edit rng),
-  }
-}
-
 test "a scan finds no better split, for metals that disagree wildly" (seed: u64) {
   set_time_limit(120s)
-  var rng = random.new(seed)
-  expect_nothing_better(
-    sample_of(random_assay(edit rng), random_assay(edit rng), random_assay(edit rng))
-  )
+  expect_nothing_better(wild_sample(seed))
+}
+
+test "a scan finds no better split, for assays with lab error in them" (seed: u64) {
+  set_time_limit(120s)
+  expect_nothing_better(likely_sample(seed))
+}
+
+test "the plausible range ends where the slow model's misfit has risen by 3.84" (seed: u64) {
+  sample = likely_sample(seed)
+  :balanced(found) = reconcile(sample) else return
+  open = open_to_all(sample) else panic("it did balance")
+  limit = textbook.cost(sample.assays(), found.split) + 3.841
+  (low, high) = plausible_range(sample.assays(), open, found.split)
+  expect low <= found.split.fraction() <= high
+
+  for (end, outward) in [(low, -1e-8), (high, 1e-8)] {
+    (inside, outside) = (end - outward, end + outward)
+    if low <= inside <= high {
+      expect textbook.cost(sample.assays(), Split.nearest(inside)) <= limit
+    }
+
+    if 0.0 <= outside <= 1.0 {
+      expect textbook.cost(sample.assays(), Split.nearest(outside)) > limit
+    }
+  }
 }
