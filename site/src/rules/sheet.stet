@@ -1,6 +1,7 @@
 // The assay sheet just as it's typed, which may be half filled or wrong.
 import json { Json }
 import ./assay { Assay, Metal, Outlier, Reading, Sample, Stream }
+import ./cautions
 import ./numerals { Mistake, read_grade, read_tonnes, read_uncertainty }
 
 // The uncertainty is kept while a grade is fixed, so that it's there when the grade is freed.
@@ -54,6 +55,13 @@ pub fn Sheet.text(self, field: Field) -> edit Text {
 }
 
 pub fn Sheet.mistake(self, field: Field) -> Mistake? {
+  claim (result is none) == match field {
+    :tonnes => read_tonnes(@tonnes) succeeds
+    :grade(metal, stream) => read_grade(@entry(metal, stream).grade) succeeds
+    :uncertainty(metal, stream) =>
+      @entry(metal, stream).is_fixed or read_uncertainty(@entry(metal, stream).uncertainty) succeeds
+  }
+
   text = @text(field)
   {
     match field {
@@ -82,22 +90,72 @@ pub fn Sheet.unfinished(self) -> List<Field> {
   fields.filter(field => @mistake(field) is not none)
 }
 
+// The reading has the entry's grade, and its uncertainty unless the entry is marked as fixed.
+spec fn is_read_from(reading: Reading, entry: Entry) -> Bool {
+  has_uncertainty = if entry.is_fixed {
+    reading.uncertainty is none
+  } else {
+    read_uncertainty(entry.uncertainty) returns size and reading.uncertainty == some(size)
+  }
+
+  has_uncertainty and read_grade(entry.grade) returns grade and reading.grade == grade
+}
+
+spec fn is_valid(entry: Entry) -> Bool {
+  read_grade(entry.grade) succeeds
+    and (entry.is_fixed or read_uncertainty(entry.uncertainty) succeeds)
+}
+
 fn Entry.read(self) -> Reading fails Mistake {
-  claim if succeeds { result.is_fixed() == @is_fixed }
+  claim if succeeds {
+    result.is_fixed() == @is_fixed and is_read_from(result, self)
+  }
+
+  claim succeeds == is_valid(self)
 
   grade = read_grade(@grade)
   if @is_fixed { return Reading { grade, uncertainty: none } }
   Reading { grade, uncertainty: read_uncertainty(@uncertainty) }
 }
 
+fn Entry.grade_alone(self) -> Reading? {
+  Reading { grade: read_grade(@grade) catch _ { return none }, uncertainty: none }
+}
+
 // This needs only the metal's three grades, so the flag shows before the sheet is finished.
 pub fn Sheet.outlier(self, metal: Metal) -> Outlier? {
-  var grades = Sheet { ..self }
-  for stream in Stream.all { grades.entry(metal, stream).is_fixed = true }
-  (try grades.assay(metal)).outlier()
+  claim if read_grade(@text(:grade(metal, :feed))) returns feed
+      and read_grade(@text(:grade(metal, :concentrate))) returns concentrate
+      and read_grade(@text(:grade(metal, :waste))) returns waste {
+    (result == some(:richer)) == (feed > concentrate and feed > waste)
+      and (result == some(:leaner)) == (feed < concentrate and feed < waste)
+  } else {
+    result is none
+  }
+
+  Entries { feed, concentrate, waste } = @entries(metal)
+  grades = Assay {
+    feed: try feed.grade_alone(),
+    concentrate: try concentrate.grade_alone(),
+    waste: try waste.grade_alone(),
+  }
+
+  grades.outlier()
+}
+
+// Once the sheet is finished, the flags beside its fields are the ones in the answer.
+pub proof fn the_flags_agree(sheet: Sheet, metal: Metal, side: Outlier) {
+  claim if sheet.sample() is some(sample) {
+    (sheet.outlier(metal) == some(side)) == cautions.about(sample).has(:out_of_range(metal, side))
+  }
 }
 
 fn Sheet.assay(self, metal: Metal) -> Assay? {
+  claim (result is not none) == (every stream: Stream { is_valid(@entry(metal, stream)) })
+  claim if result is some(assay) {
+    every stream: Stream { is_read_from(assay.reading(stream), @entry(metal, stream)) }
+  }
+
   Entries { feed, concentrate, waste } = @entries(metal)
   (Assay { feed: feed.read(), concentrate: concentrate.read(), waste: waste.read() }) catch _ {
     return none
@@ -113,6 +171,23 @@ pub fn Sheet.sample(self) -> Sample? {
       }
     }
   }
+
+  // Every figure in the sums comes from its own field.
+  claim if result is some(sample) { read_tonnes(@tonnes) returns fed and sample.tonnes == fed }
+  claim if result is some(sample) {
+    every metal: Metal {
+      every stream: Stream {
+        is_read_from(sample.assay(metal).reading(stream), @entry(metal, stream))
+      }
+    }
+  }
+
+  // A sheet is turned down only for a figure that can't be read.
+  spec are_entries_valid = every metal: Metal {
+    every stream: Stream { is_valid(@entry(metal, stream)) }
+  }
+
+  claim (result is not none) == (read_tonnes(@tonnes) succeeds and are_entries_valid)
 
   Sample {
     tonnes: read_tonnes(@tonnes) catch _ { return none },

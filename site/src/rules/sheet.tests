@@ -18,3 +18,22 @@ test "there's a sample just when no field is unfinished" (example: Example, fiel
   typed.text(field) = each("", "0", "1", "101", "x")
   expect (typed.sample() is not none) == typed.unfinished().is_empty()
 }
+
+test "a flag needs only its own metal's three grades" (metal: Metal) {
+  var typed = Sheet {}
+  typed.entry(metal, :concentrate) = Entry { grade: "27", uncertainty: "?" }
+  typed.entry(metal, :waste).grade = "3"
+  for (feed, wanted) in [
+    ("27,00001", some(Outlier.richer)),
+    ("27", none),
+    ("3", none),
+    ("2.99999", some(Outlier.leaner)),
+    ("", none),
+    ("101", none),
+  ] {
+    typed.entry(metal, :feed).grade = feed
+    for other in Metal.all {
+      expect typed.outlier(other) == (if other == metal { wanted } else { none })
+    }
+  }
+}
