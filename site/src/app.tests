@@ -1,6 +1,6 @@
 // Filling in the sheet, and the page as a whole.
 import test_tabs { css, open_tab, wait }
-import ./rules/assay { Sample }
+import ./rules/assay { Metal, Sample }
 import ./rules/link
 
 with test_tabs
@@ -80,11 +80,24 @@ fn last_places(figure: Str) -> Int {
 test "whatever is entered, the page keeps its promises" (sample: Sample) {
   set_time_limit(300s)
   tab = open_tab("/?assays={link.write(sample)}")
-  flags = tab.texts(css(".caution")).count(text => text.contains("is out of range"))
-  expect flags == sample.assays().count(assay => {
+  var out_of_range = List<Text>()
+  for metal in Metal.all {
+    assay = sample.assay(metal)
     (feed, a, b) = (assay.feed.grade, assay.concentrate.grade, assay.waste.grade)
-    not (a <= feed <= b or b <= feed <= a)
-  })
+    beside_fields = tab.texts(css(".metal[aria-label={metal.label}] .flag"))
+    if a <= feed <= b or b <= feed <= a {
+      expect beside_fields.is_empty()
+    } else {
+      side = if feed > a { "richer" } else { "leaner" }
+      expect beside_fields == ["The feed is {side} than both products."]
+      out_of_range.push(metal.label)
+    }
+  }
+
+  expect tab.texts(css(".caution")).filter_map(text => {
+    (metal, some(_)) = text.cut_text(" is out of range") else return none
+    Text(metal)
+  }) == out_of_range
 
   expect tab.count(css("#answer")) == 1 and tab.count(css("#stories")) == 1
   expect not tab.has_text(css("main"), "NaN") and not tab.has_text(css("main"), "-")
