@@ -73,5 +73,5 @@ html { scroll-padding-bottom: 4rem; }
 @media print {
   body { background: none; }
   .panel { break-inside: avoid; print-color-adjust: exact; }
-  .sharing, .sheet button { display: none; }
+  .screen-only, .sharing, .sheet button { display: none; }
 }

@@ -47,6 +47,6 @@ view Agreement(balance: Balance) {
     } else {
       " No measurement had to move. "
     }
-    <a href="#adjustments">"See the working"</a>
+    <a class="screen-only" href="#adjustments">"See the working"</a>
   </p>
 }

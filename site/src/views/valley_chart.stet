@@ -23,7 +23,8 @@ pub view Valley(best: Balance, told: Stories) {
         and told.joint is some(joint)
         and told.axis is some(across) {
       <p class="explanation">
-        "To balance at a given split, the grades have to move. The misfit adds up the squares of those moves, each in units of its own uncertainty, σ. The answer is where it's least. Drag across the chart to try another."
+        "To balance at a given split, the grades have to move. The misfit adds up the squares of those moves, each in units of its own uncertainty, σ. The answer is where it's least. "
+        <span class="screen-only">"Drag across the chart to try another."</span>
       </p>
       // New figures bring a new axis, so the key puts the slider back on the answer.
       <Explorer
@@ -47,6 +48,14 @@ view Explorer(best: Balance, open: Span, across: Scale, splits: List<F64>) {
   live trial = balance_at(best.sample, @current)
   live up = valley.misfit_axis(adjustments.misfit(best))
   live position = across.position(@current.fraction())
+
+  // On paper, a split that was only being tried would pass for part of the answer.
+  task print_the_answer {
+    loop {
+      await Window.wait_for(["beforeprint"])
+      @tried = none
+    }
+  }
 
   <div class="explorer">
     <div class="chart">

@@ -1,0 +1,122 @@
+// The page with its print styles. A test's tab isn't cut into sheets, so these measure whether each
+// panel would fit on one.
+import test_tabs { BrowserTab, css, open_tab }
+
+with test_tabs
+
+// The pixels that are left inside margins of 15 mm.
+table Paper | width: Int | height: Int {
+  a4        | 680        | 1009
+  letter    | 702        | 942
+}
+
+fn start_printing(tab: BrowserTab, paper: Paper = :a4) {
+  tab.resize(paper.width, paper.height)
+  tab.set_printing(true)
+}
+
+fn is_printed(tab: BrowserTab, selector: Str) -> Bool {
+  boxes = tab.bounding_boxes(css(selector))
+  boxes.size == tab.count(css(selector)) > 0
+    and boxes.all(box => box.width > 1.0 and box.height > 1.0)
+}
+
+fn expect_it_fits(tab: BrowserTab, paper: Paper) {
+  expect not tab.overflows_horizontally(css("html"))
+  for panel in tab.bounding_boxes(css(".panel")) { expect panel.height <= F64(paper.height) }
+
+  // A box that scrolls on a screen is just cut off on paper.
+  for (panel, parts) in [
+    (".sheet", "input"),
+    ("#answer", ":is(.name, .tonnes, strong)"),
+    ("#adjustments", ":is(td, .sigmas > span)"),
+    ("#closing", "dd > *"),
+  ] {
+    if tab.count(css("{panel} {parts}")) == 0 { continue }
+    frame = tab.bounding_box(css(panel))
+    for part in tab.bounding_boxes(css("{panel} {parts}")) {
+      expect frame.x <= part.x and part.x + part.width <= frame.x + frame.width
+    }
+  }
+}
+
+test "the printout has the sheet, the answer and all of the working" {
+  set_time_limit(120s)
+  tab = open_tab("/")
+  tab.click("Iron out of range")
+  tab.click("Fix copper in the feed")
+  figures = css(":is(.answer h2, .summary, .label, .caption, td, dd)")
+  on_screen = tab.texts(figures)
+  start_printing(tab)
+  expect tab.texts(figures) == on_screen
+  for part in [
+    "h1", ".sheet input", ".locked svg", ".flag", ".caution", ".answer h2", ".summary", ".verdict",
+    ".ribbon .body", ".label .tonnes", ".caption", ".plot svg", ".ball", ".readout dd", "td",
+    "#closing dd",
+  ] {
+    expect (part, is_printed(tab, part)) == (part, true)
+  }
+}
+
+test "the printout leaves out what only works on a screen" {
+  set_time_limit(120s)
+  tab = open_tab("/?assays=damaged")
+  controls: List<Text> = [
+    "Print",
+    "Copy link",
+    "Download CSV",
+    "Undo",
+    "Clear",
+    "A suspect sample",
+    "See the working",
+    "Drag across the chart to try another.",
+    "Back to the answer",
+    "That link is damaged, so the sheet hasn't changed.",
+  ]
+
+  expect controls.filter(it => tab.is_visible(it)) == controls
+  start_printing(tab)
+  expect controls.filter(it => tab.is_visible(it)) == []
+  expect not tab.is_visible(css(".glance"))
+}
+
+test "the printout shows the answer, and not a split that was being tried" {
+  set_time_limit(120s)
+  tab = open_tab("/")
+  for _ in 0..2 {
+    tab.type("Split to try", "130")
+    expect tab.texts(css(".readout h3")) == ["Trying 2.80%"]
+    start_printing(tab)
+    expect tab.texts(css(".readout :is(h3, p)"))
+      == ["The answer, 2.58%", "Molybdenum in the feed moves furthest here, by +0.90σ."]
+    tab.set_printing(false)
+  }
+}
+
+test "a refusal is printed with its reason, and with no tonnage" {
+  set_time_limit(120s)
+  tab = open_tab("/")
+  tab.click("Swapped labels")
+  start_printing(tab)
+  expect tab.is_visible("No real split fits these assays") and is_printed(tab, ".no-answer p")
+  expect tab.count(css(".results .tonnes")) == 0
+  expect_it_fits(tab, :a4)
+}
+
+// The most tonnes, the most decimals, five cautions, and moves of millions of sigmas.
+const longest = "/?assays=999999999.99"
+  + "_45.67891_0.00001_98.76543_0.00001_10.12345_0.00001"
+  + "_99.99999_0.00003_49.99999_0.00003_49.99998_0.00003"
+  + "_0.00001_0.00003_60.12345_0.00003_60.12346_0.00003_end"
+
+test "each panel fits on a sheet, even with the longest figures" {
+  set_time_limit(120s)
+  for address in ["/", longest] {
+    tab = open_tab(address)
+    for paper in Paper.all {
+      start_printing(tab, paper)
+      expect tab.count(css(".panel")) == 6
+      expect_it_fits(tab, paper)
+    }
+  }
+}
