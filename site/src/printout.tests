@@ -93,6 +93,17 @@ test "the printout shows the answer, and not a split that was being tried" {
   }
 }
 
+test "the Print button starts the printing" {
+  set_time_limit(120s)
+  tab = open_tab("/")
+  tab.set_printing(false)  // This runs the test in Chromium, which can print.
+  tab.type("Split to try", "130")
+  tab.click("Print")
+
+  // Only the browser's notice that it's about to print puts the slider back.
+  expect tab.texts(css(".readout h3")) == ["The answer, 2.58%"]
+}
+
 test "a refusal is printed with its reason, and with no tonnage" {
   set_time_limit(120s)
   tab = open_tab("/")

@@ -47,3 +47,11 @@ test "no part of a link is a link" (sample: Sample) {
   text = write(sample)
   for size in 0..text.size { expect read(text.first_bytes(size)) is none }
 }
+
+test "a link with a figure too many, too few or unreadable is refused" {
+  figures = "_1_0.1".repeat(9)
+  expect read("10{figures}_end") is not none
+  for damaged in ["10{figures}_1", "10{figures.first_bytes(50)}", "ten{figures}", "0{figures}"] {
+    expect read("{damaged}_end") is none
+  }
+}

@@ -80,3 +80,16 @@ test "the bars' scale grows to fit a move of more than three sigmas" {
   tab.click("A suspect sample")
   expect tab.attribute(css("tbody tr:nth-child(1) .bar"), "style") == "left: 0%; width: 50%;"
 }
+
+test "no odds are given when nothing is left to cross-check" {
+  tab = open_tab("/")
+  for metal in ["Iron", "Molybdenum"] {
+    for stream in ["feed", "concentrate", "waste"] {
+      tab.type("{metal} grade in the {stream}", "1")
+      tab.click("Fix {metal.lower_ascii()} in the {stream}")
+    }
+  }
+
+  expect tab.texts(css(".verdict strong")) == ["Nothing is left to cross-check."]
+  expect not tab.has_text(css("#adjustments"), "in 100")
+}

@@ -52,3 +52,17 @@ test "the download has the figures that are on the page" {
     "Molybdenum,Waste,6.153,29.3,0.0068,0.0005,0.006580,-0.44",
   ]
 }
+
+test "a link to the assays that are already here leaves the sheet as it was typed" {
+  tab = open_tab("/")
+  tab.type("Copper grade in the feed", "0,820")
+  tab.visit(copied_address(tab))
+  expect tab.value("Copper grade in the feed") == "0,820" and tab.is_disabled("Undo")
+}
+
+test "the download gives no share of a metal that isn't there" {
+  tab = open_tab("/")
+  for stream in ["feed", "concentrate", "waste"] { tab.type("Copper grade in the {stream}", "0") }
+  tab.click("Download CSV")
+  expect tab.downloads()[0].text().lines()[5] == "Copper,Concentrate,0,,0,0.3,0.000,0.00"
+}

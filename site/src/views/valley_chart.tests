@@ -69,3 +69,11 @@ test "the pointer and the arrow keys both move the slider" {
   expect readout(tab)[0] == "Trying 2.51%"
   expect tab.bounding_box("Split to try").width == tab.bounding_box(css(".plot")).width
 }
+
+test "the slider's ends show no misfit if they'd leave a product empty" {
+  tab = open_tab("/?assays=100{"_2_5_3_5_1_5".repeat(3)}_end")
+  for (step, split) in [("0", "0.00%"), ("200", "100.00%")] {
+    tab.type("Split to try", step)
+    expect readout(tab) == ["Trying {split}", "This would leave one product with nothing in it."]
+  }
+}
