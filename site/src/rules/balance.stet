@@ -54,8 +54,8 @@ pub type Refusal =
 
 pub type Outcome = balanced(Balance) | refused(Refusal)
 
-// The fixed grades allow this split. Either it needs no adjustment, or no metal's own split that
-// they allow has less misfit.
+// The fixed grades allow this split. Either it needs no adjustment, or there's no less misfit at
+// the lowest or highest split that they allow, or at any metal's own.
 spec fn is_unbeaten(sample: Sample, split: Split) -> Bool {
   beats_own_splits = every metal: Metal {
     if own_split(sample.assay(metal)) is some(own) and can_balance_all(sample, own) {
@@ -63,11 +63,14 @@ spec fn is_unbeaten(sample: Sample, split: Split) -> Bool {
     }
   }
 
-  can_balance_all(sample, split) and (explains(sample, split) or beats_own_splits)
+  beats_ends = open_to_all(sample) is some(open)
+    and not fits_better(sample.assays(), open.low, split)
+    and not fits_better(sample.assays(), open.high, split)
+  can_balance_all(sample, split) and (explains(sample, split) or (beats_own_splits and beats_ends))
 }
 
 fn chosen_split(sample: Sample, open: Span) -> Split {
-  proved require every split: Split { open.has(split) == can_balance_all(sample, split) }
+  proved require open_to_all(sample) == some(open)
   claim is_unbeaten(sample, result)
   claim if agreed_split(sample) is some(agreed) { result == agreed }
 
