@@ -69,11 +69,23 @@ spec fn is_unbeaten(sample: Sample, split: Split) -> Bool {
   can_balance_all(sample, split) and (explains(sample, split) or (beats_own_splits and beats_ends))
 }
 
+// The fixed grades can't rule out a split at which nothing has to move.
+proof fn no_error_is_no_conflict(sample: Sample) {
+  claim every split: Split {
+    if explains(sample, split) { can_balance_all(sample, split) }
+  } by {
+    flow.a_blend_can_balance(sample.copper, split)
+    flow.a_blend_can_balance(sample.iron, split)
+    flow.a_blend_can_balance(sample.molybdenum, split)
+  }
+}
+
 fn chosen_split(sample: Sample, open: Span) -> Split {
   proved require open_to_all(sample) == some(open)
   claim is_unbeaten(sample, result)
   claim if agreed_split(sample) is some(agreed) { result == agreed }
 
+  proof no_error_is_no_conflict(sample)
   agreed_split(sample) else search.best_split(sample.assays(), open)
 }
 
@@ -103,19 +115,11 @@ pub fn reconcile(sample: Sample) -> Outcome {
     }
   }
 
-  prove every truth: Split {
-    if explains(sample, truth) { can_balance_all(sample, truth) }
-  } by {
-    flow.a_blend_can_balance(sample.copper, truth)
-    flow.a_blend_can_balance(sample.iron, truth)
-    flow.a_blend_can_balance(sample.molybdenum, truth)
-  }
-
+  proof no_error_is_no_conflict(sample)
   open = open_to_all(sample) else return :refused(:fixed_conflict)
   if sample.are_products_alike() { return :refused(:products_alike) }
 
   best = chosen_split(sample, open)
-  prove is_unbeaten(sample, best)
   prove every truth: Split {
     if best.is_same(truth) and 0 < truth.part < truth.whole { 0 < best.part < best.whole }
   }

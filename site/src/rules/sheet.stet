@@ -148,6 +148,9 @@ pub proof fn the_flags_agree(sheet: Sheet, metal: Metal, side: Outlier) {
   claim if sheet.sample() is some(sample) {
     (sheet.outlier(metal) == some(side)) == cautions.about(sample).has(:out_of_range(metal, side))
   }
+
+  // Both come down to the same three grades.
+  prove if sheet.sample() is some(sample) { sheet.outlier(metal) == sample.assay(metal).outlier() }
 }
 
 fn Sheet.assay(self, metal: Metal) -> Assay? {

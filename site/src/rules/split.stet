@@ -32,7 +32,7 @@ pub fn Split.is_at_most(self, other: Split) -> Bool { @part * other.whole <= oth
 pub fn Split.is_same(self, other: Split) -> Bool { @part * other.whole == other.part * @whole }
 
 // Whether the products, blended at this split, have just the feed's grade as it was measured.
-pub fn is_blend(assay: Assay, split: Split) -> Bool {
+pub spec fn is_blend(assay: Assay, split: Split) -> Bool {
   in_concentrate = assay.concentrate.grade.units * split.part
   in_waste = assay.waste.grade.units * (split.whole - split.part)
   assay.feed.grade.units * split.whole == in_concentrate + in_waste
@@ -56,22 +56,19 @@ pub proof fn a_blend_is_never_flagged(assay: Assay, split: Split) {
   claim if is_blend(assay, split) { assay.outlier() is none }
 }
 
-// Unless a metal is silent, its own split is the only one that explains it.
-proof fn only_the_own_split_blends(assay: Assay, split: Split) {
-  claim if is_blend(assay, split) and not assay.is_silent() {
-    own_split(assay) is some(own) and own.is_same(split)
-  }
-}
-
-proof fn the_same_split_blends(assay: Assay, split: Split, other: Split) {
-  claim if is_blend(assay, split) and other.is_same(split) { is_blend(assay, other) }
-}
-
 // Every metal balances at this split just as it was measured.
-pub fn explains(sample: Sample, split: Split) -> Bool {
+pub spec fn explains(sample: Sample, split: Split) -> Bool {
   is_blend(sample.copper, split)
     and is_blend(sample.iron, split)
     and is_blend(sample.molybdenum, split)
+}
+
+// A metal agrees with its own split, or with any if its three grades are all the same.
+fn agrees(assay: Assay, split: Split) -> Bool {
+  claim result == is_blend(assay, split)
+
+  own = own_split(assay) else return assay.outlier() is none
+  own.is_same(split)
 }
 
 // Returns the split that needs no adjustment at all, if there's just one.
@@ -86,11 +83,11 @@ pub fn agreed_split(sample: Sample) -> Split? {
   telling = try sample.assays().first_where(assay => not assay.is_silent())
   prove every split: Split {
     if is_blend(telling, split) { own_split(telling) is some(own) and own.is_same(split) }
-  } by {
-    only_the_own_split_blends(telling, split)
   }
 
   own = try own_split(telling)
+
+  // Two fractions of the same size give the same blend.
   prove every split: Split {
     if explains(sample, split) { explains(sample, own) }
   } by {
@@ -99,5 +96,9 @@ pub fn agreed_split(sample: Sample) -> Split? {
     the_same_split_blends(sample.molybdenum, split, own)
   }
 
-  if explains(sample, own) { own } else { none }
+  if sample.assays().all(assay => agrees(assay, own)) { own } else { none }
+}
+
+proof fn the_same_split_blends(assay: Assay, split: Split, other: Split) {
+  claim if is_blend(assay, split) and other.is_same(split) { is_blend(assay, other) }
 }
