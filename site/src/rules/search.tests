@@ -79,8 +79,7 @@ test "a scan finds no better split, for assays with lab error in them" (seed: u6
   expect_nothing_better(likely_sample(seed))
 }
 
-test "the plausible range ends where the slow model's misfit has risen by 3.84" (seed: u64) {
-  sample = likely_sample(seed)
+fn expect_textbook_range(sample: Sample) {
   :balanced(found) = reconcile(sample) else return
   open = open_to_all(sample) else panic("it did balance")
   limit = textbook.cost(sample.assays(), found.split) + 3.841
@@ -88,13 +87,31 @@ test "the plausible range ends where the slow model's misfit has risen by 3.84" 
   expect low <= found.split.fraction() <= high
 
   for (end, outward) in [(low, -1e-8), (high, 1e-8)] {
-    (inside, outside) = (end - outward, end + outward)
+    // The misfit can drop at just 0% or 100%, where one product's grades stop counting.
+    inside = if end == 0.0 or end == 1.0 { end } else { end - outward }
     if low <= inside <= high {
       expect textbook.cost(sample.assays(), Split.nearest(inside)) <= limit
     }
 
-    if 0.0 <= outside <= 1.0 {
-      expect textbook.cost(sample.assays(), Split.nearest(outside)) > limit
+    if 0.0 <= end + outward <= 1.0 {
+      expect textbook.cost(sample.assays(), Split.nearest(end + outward)) > limit
     }
   }
+}
+
+test "the plausible range ends where the slow model's misfit has risen by 3.84" (seed: u64) {
+  set_time_limit(120s)
+  expect_textbook_range(likely_sample(seed))
+}
+
+test "the range reaches 100% if just that split fits nearly as well as the answer" {
+  // The iron in the waste has to go to zero at any split that leaves some waste.
+  sample = sample_of(
+    assay_of(loose(0.35344, 0.00411), loose(7.78092, 3.01549), loose(0.00409, 0.00008)),
+    assay_of(fixed(0), loose(3.4048, 6.76853), loose(64.91888, 8.05678)),
+    assay_of(loose(0.40489, 0.18716), loose(12.53763, 1.50891), loose(0.32905, 0.01292)),
+  )
+
+  expect plausible_range(sample.assays(), every_split, samples.balanced(sample).split).1 == 1.0
+  expect_textbook_range(sample)
 }
