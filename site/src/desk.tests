@@ -1,4 +1,4 @@
-import test_tabs { css, open_tab }
+import test_tabs { BrowserTab, css, open_tab }
 
 with test_tabs
 
@@ -59,4 +59,25 @@ test "coming back to a field begins a new step" {
   tab.type(copper, "0.7")
   tab.click("Undo")
   expect tab.value(copper) == "0.9"
+}
+
+fn link_to(tonnes: Int) -> Text { "/?assays={tonnes}{"_2_0.1_4_0.1_1_0.1".repeat(3)}_end" }
+
+fn is_in_storage(tab: BrowserTab, figure: Str) -> Bool {
+  tab.stored_keys(:local).any(key => (tab.stored(:local, key) else "").contains("\"{figure}\""))
+}
+
+test "opening a link in another tab doesn't destroy the figures that were typed" {
+  mine = open_tab("/")
+  mine.type(copper, "0.9137")
+  open_tab(link_to(500)).close()
+  expect is_in_storage(mine, "0.9137")
+}
+
+test "looking at an example doesn't destroy the figures that were typed" {
+  tab = open_tab("/")
+  tab.type(copper, "0.9137")
+  tab.click("A suspect sample")
+  tab.reload()
+  expect is_in_storage(tab, "0.9137")
 }
