@@ -1,4 +1,5 @@
 import test_tabs { BrowserTab, css, open_tab }
+import ./rules/examples { Example }
 
 with test_tabs
 
@@ -80,4 +81,29 @@ test "looking at an example doesn't destroy the figures that were typed" {
   tab.click("A suspect sample")
   tab.reload()
   expect is_in_storage(tab, "0.9137")
+}
+
+type Deed = write | try_example(Example) | follow_link | open_link_beside | reload
+type Deeds = List<Deed> where it.size <= 8
+
+test "figures stay in the browser until they're typed over or cleared" (deeds: Deeds) {
+  set_time_limit(300s)
+  tab = open_tab("/")
+  var written = List<Text>(), is_last_on_sheet = false
+  for at, deed in [Deed.write] + deeds {
+    match deed {
+      :write => {
+        if is_last_on_sheet { _ = written.pop() }
+        written.push("0.9{at}1")
+        tab.type(copper, "0.9{at}1")
+      }
+      :try_example(example) => tab.click(example.title)
+      :follow_link => tab.visit(link_to(500 + at))
+      :open_link_beside => open_tab(link_to(500 + at)).close()
+      :reload => tab.reload()
+    }
+
+    if deed != :reload { is_last_on_sheet = deed == :write }
+    expect written.filter(figure => not is_in_storage(tab, figure)) == []
+  }
 }
