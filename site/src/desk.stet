@@ -1,21 +1,31 @@
-// The page's state. Only the sheet is stored, and everything else follows from it.
+// The page's state. Only sheets are stored, and everything else follows from them.
 import storage
 import extra/undo
 import ./rules/assay { Metal, Stream }
 import ./rules/balance { reconcile }
+import ./rules/drawer
 import ./rules/examples { Example }
 import ./rules/sheet { Field, Sheet }
 
 live saved =
   storage.slot("copper-sheet", Example.ordinary.sheet(), on.outside_change: forget_history())
 
+live saved_earlier =
+  storage.slot("copper-earlier-sheets", List<Sheet>(), on.outside_change: forget_history())
+
 pub live typed = @saved.value
+pub live earlier = @saved_earlier.value
 
 // These are none while the sheet is unfinished.
 pub live sample = @typed.sample()
 pub live outcome = @sample.map(it => reconcile(it))
 
-pub var history = undo.History<Sheet>.new()
+// Undo moves both together, or it could take a sheet off the desk without putting it away.
+pub data Papers { typed: Sheet, earlier: List<Sheet> }
+
+live papers = Papers { typed: @typed, earlier: @earlier }
+
+pub var history = undo.History<Papers>.new()
 
 // A run of keys in one field is a single step of the history.
 var typing_in: Field? = none
@@ -37,28 +47,45 @@ pub fn set_fixed(metal: Metal, stream: Stream, is_fixed: Bool) {
   @saved.change(it => it.entry(metal, stream).is_fixed = is_fixed)
 }
 
+// The sheet that was here is put away, since Undo doesn't outlast its tab.
 pub fn load(other: Sheet) {
   if other == @typed { return }
   begin_step()
+  replaced = copy @typed
+  @saved_earlier.change(it => it = drawer.after_swap(it, replaced, other))
+  start_on(other)
+}
+
+pub fn clear() {
+  begin_step()
+  start_on(Sheet {})
+}
+
+fn start_on(other: Sheet) {
   @is_edited = false
   @saved.set(other)
 }
 
 fn begin_step() {
   stop_typing()
-  @history.record(@typed)
+  @history.record(@papers)
 }
 
 pub fn go_back() {
   stop_typing()
-  var earlier = copy @typed
-  if @history.undo(edit earlier) { @saved.set(earlier) }
+  var before = copy @papers
+  if @history.undo(edit before) { restore(before) }
 }
 
 pub fn go_forward() {
   stop_typing()
-  var later = copy @typed
-  if @history.redo(edit later) { @saved.set(later) }
+  var later = copy @papers
+  if @history.redo(edit later) { restore(later) }
+}
+
+fn restore(it: Papers) {
+  @saved_earlier.set(it.earlier)
+  @saved.set(it.typed)
 }
 
 // Another tab has changed the sheet, and an undo here would erase its work.

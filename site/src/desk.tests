@@ -1,4 +1,4 @@
-import test_tabs { BrowserTab, css, open_tab }
+import test_tabs { BrowserTab, css, open_tab, role }
 import ./rules/examples { Example }
 
 with test_tabs
@@ -83,21 +83,21 @@ test "looking at an example doesn't destroy the figures that were typed" {
   expect is_in_storage(tab, "0.9137")
 }
 
-type Deed = write | try_example(Example) | follow_link | open_link_beside | reload
-type Deeds = List<Deed> where it.size <= 8
+type Deed = write | try_example | follow_link | open_link_beside | reload
 
-test "figures stay in the browser until they're typed over or cleared" (deeds: Deeds) {
-  set_time_limit(300s)
+test "figures stay in the browser until they're typed over or cleared" {
+  set_time_limit(120s)
+  deeds = [Deed.write, each(Deed.all), each(Deed.all)]
   tab = open_tab("/")
   var written = List<Text>(), is_last_on_sheet = false
-  for at, deed in [Deed.write] + deeds {
+  for at, deed in deeds {
     match deed {
       :write => {
         if is_last_on_sheet { _ = written.pop() }
         written.push("0.9{at}1")
         tab.type(copper, "0.9{at}1")
       }
-      :try_example(example) => tab.click(example.title)
+      :try_example => tab.click(Example.all[at].title)
       :follow_link => tab.visit(link_to(500 + at))
       :open_link_beside => open_tab(link_to(500 + at)).close()
       :reload => tab.reload()
@@ -106,4 +106,53 @@ test "figures stay in the browser until they're typed over or cleared" (deeds: D
     if deed != :reload { is_last_on_sheet = deed == :write }
     expect written.filter(figure => not is_in_storage(tab, figure)) == []
   }
+}
+
+fn earlier_sheets(tab: BrowserTab) -> List<Text> {
+  if not tab.is_visible("Earlier sheets") { return [] }
+  tab.click("Earlier sheets")
+  titles = tab.texts(role(:menuitem))
+  tab.press("escape")
+  titles
+}
+
+const my_sheet = "96000 t · Cu 0.9137 · Fe 3.62 · Mo 0.021"
+
+test "a sheet that two links replaced can be brought back whole" {
+  mine = open_tab("/")
+  mine.type(copper, "0.9137")
+  mine.type("Iron uncertainty in the waste", "0,")
+  mine.click("Fix copper in the waste")
+  for tonnes in [500, 600] { open_tab(link_to(tonnes)).close() }
+  mine.reload()
+  expect earlier_sheets(mine) == ["500 t · Cu 2 · Fe 2 · Mo 2", my_sheet]
+
+  mine.click("Earlier sheets")
+  mine.click(my_sheet)
+  expect mine.value(copper) == "0.9137" and mine.value("Iron uncertainty in the waste") == "0,"
+  expect mine.is_checked("Fix copper in the waste")
+  expect earlier_sheets(mine) == ["600 t · Cu 2 · Fe 2 · Mo 2", "500 t · Cu 2 · Fe 2 · Mo 2"]
+}
+
+test "Undo puts a sheet back among the earlier ones, and Clear deletes it" {
+  tab = open_tab("/")
+  tab.type(copper, "0.9137")
+  tab.click("A suspect sample")
+  tab.click("Swapped labels")
+  for target in ["Earlier sheets", my_sheet, "Undo"] { tab.click(target) }
+  tab.reload()
+  expect earlier_sheets(tab) == [my_sheet]
+
+  for target in ["Earlier sheets", my_sheet, "Clear"] { tab.click(target) }
+  expect earlier_sheets(tab) == [] and not is_in_storage(tab, "0.9137")
+}
+
+test "the keyboard can bring back the only earlier sheet, and keeps its place" {
+  tab = open_tab("/")
+  tab.type(copper, "0.9137")
+  tab.click("A suspect sample")
+  tab.press_in("Earlier sheets", "enter")
+  tab.press("enter")
+  tab.press("tab")
+  expect tab.value(copper) == "0.9137" and tab.is_focused("Ore fed, in tonnes")
 }

@@ -18,7 +18,7 @@ pub fn open_link() {
     if sent.sample() == desk.sample { return }
     desk.load(sent)
     toasts.show(
-      "These assays came from the link. Undo brings back what was here before.",
+      "These assays came from the link. Any figures that they replaced are under Earlier sheets.",
       duration: 10s,
     )
   } else {

@@ -3,6 +3,7 @@ import icons { Icon }
 import ../desk
 import ../rules/assay { Metal, Stream }
 import ../rules/sheet { Field, Sheet }
+import ./earlier_sheets { EarlierSheets }
 import ./element { Element }
 import ./glance { Glance }
 
@@ -28,10 +29,11 @@ pub view SheetForm() {
       >
         <Icon name={icons.redo_2}/>
       </button>
-      <button class="ghost small" disabled={desk.typed == Sheet {}} on.click={desk.load(Sheet {})}>
+      <button class="ghost small" disabled={desk.typed == Sheet {}} on.click={desk.clear()}>
         "Clear"
       </button>
     </header>
+    if not desk.earlier.is_empty() { <EarlierSheets/> }
     <div class="tonnes">
       <span>"Ore fed"</span>
       <NumberField field={:tonnes}/>

@@ -1,0 +1,23 @@
+// The way back to a sheet that an example or a link took the place of.
+import icons { Icon }
+import widgets/menus
+import ../desk
+import ../rules/assay { Metal }
+import ../rules/sheet { Sheet }
+
+fn figure(typed: Str) -> Text { if typed.is_blank() { "?" } else { typed.trim().first_bytes(14) } }
+
+// A sheet has no name, so it goes by its feed.
+fn title(it: Sheet) -> Text {
+  grades = Metal.all.map(metal => "{metal.symbol} {figure(it.entry(metal, :feed).grade)}")
+  "{figure(it.tonnes)} t · {grades.join(" · ")}"
+}
+
+pub view EarlierSheets() {
+  <menus.Menu class="small">
+    view label() { <Icon name={icons.archive}/>"Earlier sheets" }
+    for i, it in desk.earlier key i {
+      <menus.MenuItem on.click={desk.load(it)}>{title(it)}</menus.MenuItem>
+    }
+  </menus.Menu>
+}
