@@ -156,3 +156,13 @@ test "the keyboard can bring back the only earlier sheet, and keeps its place" {
   tab.press("tab")
   expect tab.value(copper) == "0.9137" and tab.is_focused("Ore fed, in tonnes")
 }
+
+test "the page says that the figures are saved only while they are" {
+  tab = open_tab("/")
+  tab.set_storage_full(true)
+  tab.type(copper, "0.9137")
+  expect not is_in_storage(tab, "0.9137") and not tab.has_text(css(".masthead"), "They're saved")
+  tab.set_storage_full(false)
+  tab.type(copper, "0.9138")
+  expect is_in_storage(tab, "0.9138") and tab.has_text(css(".masthead"), "They're saved")
+}
