@@ -15,6 +15,7 @@ live saved_earlier =
 
 pub live typed = @saved.value
 pub live earlier = @saved_earlier.value
+pub live is_saved = not @saved.has_failed
 
 // These are none while the sheet is unfinished.
 pub live sample = @typed.sample()

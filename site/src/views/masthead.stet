@@ -24,9 +24,12 @@ pub view Masthead() {
         }
       </div>
       <p class="story">
-        {
-          @chosen?.story
-            else "These are your own figures. They're saved in this browser, and sent nowhere."
+        if @chosen is some(example) {
+          {example.story}
+        } else if desk.is_saved {
+          "These are your own figures. They're saved in this browser, and sent nowhere."
+        } else {
+          "This browser couldn't save these figures, so they'll be gone when the page is closed."
         }
       </p>
     </div>
