@@ -2,6 +2,7 @@
 import ./assay { Metal, Reading, Stream }
 import ./balance { Balance }
 import ./flow { Amount }
+import ./split { explains }
 
 // Two more places than can be entered, so that a small move still shows.
 pub type FinePercent = Decimal(7)
@@ -145,6 +146,9 @@ pub fn furthest(balance: Balance) -> Adjustment? {
 
   // It names none just when every move is under 0.005 of its uncertainty.
   claim (result is none) == (every it in ranked(balance) { it.microsigmas.abs() < 5000 })
+
+  // "No measurement had to move" is said just when the lab's own figures balance.
+  claim (result is none) == explains(balance.sample, balance.split)
 
   // A fixed grade is never blamed.
   claim if result is some(named) { named.reading.uncertainty is not none }

@@ -5,7 +5,9 @@ import ../desk
 import ../rules/assay { Metal }
 import ../rules/sheet { Sheet }
 
-fn figure(typed: Str) -> Text { if typed.is_blank() { "?" } else { typed.trim().first_bytes(14) } }
+fn figure(typed: Str) -> Text {
+  if typed.is_blank() { "?" } else { typed.trim().first_bytes(14) }
+}
 
 // A sheet has no name, so it goes by its feed.
 fn title(it: Sheet) -> Text {
