@@ -66,11 +66,12 @@ fn expect_adjustments(tab: BrowserTab, sample: Sample, split: Split) {
   }
 
   named = tab.texts(css(".furthest .words"))
-  if most < 0.005 {
+  if most == 0.0 {
     expect named.is_empty()
   } else {
     expect distances.any(((name, sigmas)) => named == [name] and sigmas >= most - 1e-5)
-    expect tab.has_text(css(".verdict"), "{named[0]} moved furthest, by {most.to_fixed(2)} times")
+    distance = if most < 0.005 { "less than 0.01" } else { most.to_fixed(2) }
+    expect tab.has_text(css(".verdict"), "{named[0]} moved furthest, by {distance} times")
   }
 }
 

@@ -2,7 +2,7 @@
 import ./assay { Metal, Reading, Stream }
 import ./balance { Balance }
 import ./flow { Amount }
-import ./split { explains }
+import ./split { explains, is_blend }
 
 // Two more places than can be entered, so that a small move still shows.
 pub type FinePercent = Decimal(7)
@@ -14,12 +14,11 @@ pub data Adjustment {
   adjusted: FinePercent,
   // The move, in millionths of the reading's uncertainty.
   microsigmas: Int,
+  // Even a move that rounds to nothing counts.
+  has_moved: Bool,
 }
 
 pub fn Adjustment.sigmas(self) -> F64 { F64(@microsigmas) / 1e6 }
-
-// A move that would print as 0.00 sigmas is only rounding.
-pub fn Adjustment.has_moved(self) -> Bool { @microsigmas.abs() >= 5000 }
 
 pub fn Adjustment.measured(self) -> FinePercent { FinePercent.units(@reading.grade.units * 100) }
 
@@ -34,8 +33,10 @@ spec fn is_grade_of_flow(it: Adjustment, balance: Balance) -> Bool {
 // uncertainty. A fixed reading has none.
 spec fn is_move_to_flow(it: Adjustment, balance: Balance) -> Bool {
   (held, parts) = (balance.flow(it.metal).amount(it.stream), balance.split.parts(it.stream))
+  shift = held - it.reading.grade.units * 100 * parts
+  if it.has_moved != (shift != 0) { return false }
   uncertainty = it.reading.uncertainty else return it.microsigmas == 0
-  (shift, sigma) = (held - it.reading.grade.units * 100 * parts, uncertainty.units * 100 * parts)
+  sigma = uncertainty.units * 100 * parts
   (it.microsigmas * sigma - shift * 1_000_000).abs() * 2 <= sigma
 }
 
@@ -54,6 +55,7 @@ fn adjustment(balance: Balance, metal: Metal, stream: Stream) -> Adjustment {
   claim is_grade_of_flow(result, balance) and is_move_to_flow(result, balance)
   claim 0 <= result.adjusted <= 100
   claim if result.reading.is_fixed() { result.adjusted == result.measured() }
+  claim if result.has_moved { not result.reading.is_fixed() } else { result.microsigmas == 0 }
 
   (reading, parts) = (balance.sample.assay(metal).reading(stream), balance.split.parts(stream))
   held = balance.flow(metal).amount(stream)
@@ -68,6 +70,7 @@ fn adjustment(balance: Balance, metal: Metal, stream: Stream) -> Adjustment {
     } else {
       0
     },
+    has_moved: shift != 0,
   }
 }
 
@@ -82,6 +85,11 @@ pub proof fn adjusted_grades_balance(balance: Balance, metal: Metal) {
 }
 
 fn of_metal(balance: Balance, metal: Metal) -> List<Adjustment> {
+  claim result.size == 3
+  claim every stream: Stream { result[Int(stream)] == adjustment(balance, metal, stream) }
+  claim (result[0].has_moved or result[1].has_moved or result[2].has_moved)
+    != is_blend(balance.sample.assay(metal), balance.split)
+
   [
     adjustment(balance, metal, :feed),
     adjustment(balance, metal, :concentrate),
@@ -93,6 +101,7 @@ fn furthest_first(all: [Adjustment]) -> List<Adjustment> {
   claim result.size == all.size
   claim every it in all { result.has(it) }
   claim every it in result { all.has(it) }
+  claim (any it in result { it.has_moved }) == (any it in all { it.has_moved })
   claim every i in 1..result.size {
     result[i].microsigmas.abs() <= result[i - 1].microsigmas.abs()
   }
@@ -126,6 +135,12 @@ pub fn ranked(balance: Balance) -> List<Adjustment> {
     it.reading == reading and (if reading.is_fixed() { it.adjusted == it.measured() })
   }
 
+  claim every it in result {
+    if it.has_moved { not it.reading.is_fixed() } else { it.microsigmas == 0 }
+  }
+
+  claim (any it in result { it.has_moved }) != explains(balance.sample, balance.split)
+
   all = of_metal(balance, :copper) + of_metal(balance, :iron) + of_metal(balance, :molybdenum)
   prove every metal: Metal {
     every stream: Stream {
@@ -134,6 +149,7 @@ pub fn ranked(balance: Balance) -> List<Adjustment> {
     }
   }
 
+  prove (any it in all { it.has_moved }) != explains(balance.sample, balance.split)
   furthest_first(all)
 }
 
@@ -144,17 +160,18 @@ pub fn furthest(balance: Balance) -> Adjustment? {
       and (every it in ranked(balance) { it.microsigmas.abs() <= named.microsigmas.abs() })
   }
 
-  // It names none just when every move is under 0.005 of its uncertainty.
-  claim (result is none) == (every it in ranked(balance) { it.microsigmas.abs() < 5000 })
-
   // "No measurement had to move" is said just when the lab's own figures balance.
   claim (result is none) == explains(balance.sample, balance.split)
 
   // A fixed grade is never blamed.
   claim if result is some(named) { named.reading.uncertainty is not none }
 
-  first = ranked(balance)[0]
-  if first.has_moved() { first } else { none }
+  all = ranked(balance)
+  if all[0].has_moved { return all[0] }
+
+  // Every move is under a millionth of its uncertainty, so they tie with the grades that stood
+  // still.
+  all.first_where(it => it.has_moved)
 }
 
 // The sum of the squares of one metal's moves, in sigmas.

@@ -1,9 +1,9 @@
 // The answer: one split, and every metal balanced at it.
 import ./assay { Metal, Sample }
-import ./flow { Flow, respects, settle }
+import ./flow { Flow, is_as_measured, respects, settle }
 import ./search { fits_better }
 import ./span { Span, can_balance_all, open_to_all }
-import ./split { Split, agreed_split, explains, own_split }
+import ./split { Split, agreed_split, explains, is_blend, own_split }
 
 pub type Balance {
   pub readonly sample: Sample,
@@ -17,6 +17,11 @@ pub type Balance {
   claim respects(@copper, @sample.copper, @split)
   claim respects(@iron, @sample.iron, @split)
   claim respects(@molybdenum, @sample.molybdenum, @split)
+  // A metal is left alone just when it balances as it was measured.
+  claim is_as_measured(@copper, @sample.copper, @split) == is_blend(@sample.copper, @split)
+  claim is_as_measured(@iron, @sample.iron, @split) == is_blend(@sample.iron, @split)
+  claim is_as_measured(@molybdenum, @sample.molybdenum, @split)
+    == is_blend(@sample.molybdenum, @split)
 
 pub fn Balance.flow(self, metal: Metal) -> Flow {
   claim respects(result, @sample.assay(metal), @split)

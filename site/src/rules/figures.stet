@@ -28,6 +28,11 @@ fn signed(number: Str) -> Text {
 
 pub fn signed_sigmas(sigmas: F64) -> Text { "{signed(sigmas.to_fixed(2))}σ" }
 
+// The size of a move that did happen, which is never given as nothing.
+pub fn distance(it: Adjustment) -> Text {
+  if it.microsigmas.abs() < 5000 { "less than 0.01" } else { it.sigmas().abs().to_fixed(2) }
+}
+
 fn places_in(percent: Percent) -> Int { points(percent).cut('.').1?.size else 0 }
 
 // An adjusted grade has two more places than its reading. A fixed one looks just as it did.

@@ -35,6 +35,13 @@ pub spec fn respects(flow: Flow, assay: Assay, split: Split) -> Bool {
   }
 }
 
+// No reading has moved at all.
+pub spec fn is_as_measured(flow: Flow, assay: Assay, split: Split) -> Bool {
+  every stream: Stream {
+    flow.amount(stream) == amount(assay.reading(stream).grade, split.parts(stream))
+  }
+}
+
 // The amounts that a stream could hold after adjustment.
 data Room { least: Amount, most: Amount }
 
@@ -75,6 +82,13 @@ fn nearest(assay: Assay, split: Split, stream: Stream, least: Amount, most: Amou
 pub fn settle(assay: Assay, split: Split) -> Flow {
   proved require can_balance(assay, split)
   claim respects(result, assay, split)
+  claim is_as_measured(result, assay, split) == is_blend(assay, split)
+
+  // The floats' rounding mustn't move a metal that already balances.
+  fed = amount(assay.feed.grade, split.parts(:feed))
+  kept = amount(assay.concentrate.grade, split.parts(:concentrate))
+  lost = amount(assay.waste.grade, split.parts(:waste))
+  if fed == kept + lost { return Flow { feed: fed, concentrate: kept, waste: lost } }
 
   feed_room = room(assay, split, :feed)
   (rich, poor) = (room(assay, split, :concentrate), room(assay, split, :waste))
