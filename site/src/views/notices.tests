@@ -101,3 +101,13 @@ test "a feed that's richer than the concentrate would leave negative waste" {
   expect tab.has_text(css("#answer"), "leaves the waste with nothing")
   expect tab.count(css(".caution")) == 3 and tab.count(css(".diagram")) == 0
 }
+
+test "an answer whose metals outweigh their stream is flagged" {
+  tab = open_tab("/")
+  tab.type("Copper grade in the feed", "2.1")
+  tab.type("Copper uncertainty in the concentrate", "30")
+  expect tab.texts(css(".concentrate .tonnes")) == ["2,393 t", "1,935.89 t", "649.1 t", "14.463 t"]
+  expect tab.texts(css(".caution")) == [
+    "Once adjusted, the three metals in the concentrate weigh more than the whole of it, so this answer can't be right.",
+  ]
+}
