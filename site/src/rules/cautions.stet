@@ -1,5 +1,6 @@
 // Things about a sample that a mineralogist should look into, whether or not it balances.
 import ./assay { Metal, Outlier, Percent, Sample, Stream }
+import ./balance { Balance }
 
 pub type Caution =
   | out_of_range(Metal, Outlier)
@@ -27,6 +28,24 @@ pub fn about(sample: Sample) -> List<Caution> {
     .map(stream => Caution.overfull(stream))
   if sample.copper.concentrate.grade < sample.copper.waste.grade { found.push(:products_reversed) }
   found
+}
+
+// The metals in a stream weigh more than it does. Pure metal has a grade of a billion steps.
+spec fn is_impossible(balance: Balance, stream: Stream) -> Bool {
+  metals = balance.flow(:copper).amount(stream)
+    + balance.flow(:iron).amount(stream)
+    + balance.flow(:molybdenum).amount(stream)
+  metals > 1_000_000_000 * balance.split.parts(stream)
+}
+
+// The flags that go with an answer.
+pub fn about_answer(balance: Balance) -> List<Caution> {
+  claim every it in about(balance.sample) { result.has(it) }
+  claim every stream: Stream {
+    if is_impossible(balance, stream) { result.has(:overfull(stream)) }
+  }
+
+  about(balance.sample)
 }
 
 fn is_overfull(sample: Sample, stream: Stream) -> Bool {

@@ -1,5 +1,6 @@
 // The top of the results: where the copper went, or why the page can't say.
 import ../rules/adjustments
+import ../rules/cautions
 import ../rules/figures
 import ../rules/verdict
 import ../rules/balance { Balance }
@@ -27,7 +28,7 @@ pub view Answer(balance: Balance) {
       <strong>"{ore.text(:waste)} t ({split.text(:waste)}%)"</strong>
       " went to waste."
     </p>
-    <Cautions sample={balance.sample}/>
+    <Cautions found={cautions.about_answer(balance)} sample={balance.sample}/>
     <Agreement balance={balance}/>
     <FlowBands balance={balance}/>
     <footer>

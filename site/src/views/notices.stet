@@ -55,7 +55,7 @@ pub view Refused(sample: Sample, refusal: Refusal) {
         }
       </ul>
     }
-    <Cautions sample={sample}/>
+    <Cautions found={cautions.about(sample)} sample={sample}/>
   </section>
 }
 
@@ -80,8 +80,8 @@ fn describe(caution: Caution, sample: Sample) -> Text {
   }
 }
 
-pub view Cautions(sample: Sample) {
-  for i, caution in cautions.about(sample) key i {
+pub view Cautions(found: List<Caution>, sample: Sample) {
+  for i, caution in found key i {
     <p class="caution"><Icon name={icons.flag}/><span>{describe(caution, sample)}</span></p>
   }
 }
