@@ -1,17 +1,24 @@
 // Things about a sample that a mineralogist should look into, whether or not it balances.
 import ./assay { Metal, Outlier, Percent, Sample, Stream }
 import ./balance { Balance }
+import ./flow
 
 pub type Caution =
   | out_of_range(Metal, Outlier)
   // The three metals add up to more than the whole stream.
   | overfull(Stream)
+  // They do so only once they're adjusted, since the fit limits each metal by itself.
+  | overfilled(Stream)
   // The concentrate has less copper than the waste, so their labels may be swapped.
   | products_reversed
 
 fn out_of_range(sample: Sample, metal: Metal) -> List<Caution> {
   side = sample.assay(metal).outlier() else return []
   [:out_of_range(metal, side)]
+}
+
+fn overfull(sample: Sample, stream: Stream) -> List<Caution> {
+  if is_overfull(sample, stream) { [:overfull(stream)] } else { [] }
 }
 
 pub fn about(sample: Sample) -> List<Caution> {
@@ -21,11 +28,14 @@ pub fn about(sample: Sample) -> List<Caution> {
     }
   }
 
+  claim every stream: Stream {
+    result.has(:overfull(stream)) == is_overfull(sample, stream)
+      and not result.has(:overfilled(stream))
+  }
+
   var found =
     out_of_range(sample, :copper) + out_of_range(sample, :iron) + out_of_range(sample, :molybdenum)
-  found += Stream.all
-    .filter(stream => is_overfull(sample, stream))
-    .map(stream => Caution.overfull(stream))
+  found += overfull(sample, :feed) + overfull(sample, :concentrate) + overfull(sample, :waste)
   if sample.copper.concentrate.grade < sample.copper.waste.grade { found.push(:products_reversed) }
   found
 }
@@ -42,10 +52,20 @@ spec fn is_impossible(balance: Balance, stream: Stream) -> Bool {
 pub fn about_answer(balance: Balance) -> List<Caution> {
   claim every it in about(balance.sample) { result.has(it) }
   claim every stream: Stream {
-    if is_impossible(balance, stream) { result.has(:overfull(stream)) }
+    result.has(:overfilled(stream))
+      == (is_impossible(balance, stream) and not result.has(:overfull(stream)))
   }
 
   about(balance.sample)
+    + overfilled(balance, :feed)
+    + overfilled(balance, :concentrate)
+    + overfilled(balance, :waste)
+}
+
+fn overfilled(balance: Balance, stream: Stream) -> List<Caution> {
+  metals = Metal.all.sum(metal => balance.flow(metal).amount(stream))
+  is_too_much = metals > flow.amount(100, balance.split.parts(stream))
+  if is_too_much and not is_overfull(balance.sample, stream) { [:overfilled(stream)] } else { [] }
 }
 
 fn is_overfull(sample: Sample, stream: Stream) -> Bool {

@@ -75,6 +75,7 @@ fn describe(caution: Caution, sample: Sample) -> Text {
       "{metal.label} is out of range. At {points(feed.grade)}%, the feed is {side.name} than both of its products ({products})."
     }
     :overfull(stream) => "The three grades in the {stream.name} add up to more than 100%."
+    :overfilled(stream) => "Once adjusted, the three metals in the {stream.name} weigh more than the whole of it, so this answer can't be right."
     :products_reversed =>
       "The concentrate has less copper than the waste. Check whether their labels were swapped."
   }

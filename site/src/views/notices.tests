@@ -2,6 +2,8 @@ import test_tabs { BrowserTab, css, open_tab }
 
 with test_tabs
 
+const overfilled = "Once adjusted, the three metals in the concentrate weigh more than the whole of it, so this answer can't be right."
+
 fn heading(tab: BrowserTab) -> List<Text> { tab.texts(css("#answer h2")) }
 
 fn fix_all(tab: BrowserTab, metal: Str) {
@@ -70,8 +72,10 @@ test "products that are alike can't reveal the split" {
 
 test "an overfull stream and reversed products are pointed out" {
   tab = open_tab("/")
+
+  // The lab's grades come to just 100%, and the adjusted ones to 100.11%.
   tab.type("Iron grade in the concentrate", "70.99")
-  expect tab.count(css(".caution")) == 0
+  expect tab.texts(css(".caution")) == [overfilled]
   tab.type("Iron grade in the concentrate", "71")
   expect tab.texts(css(".caution"))
     == ["The three grades in the concentrate add up to more than 100%."]
@@ -107,7 +111,5 @@ test "an answer whose metals outweigh their stream is flagged" {
   tab.type("Copper grade in the feed", "2.1")
   tab.type("Copper uncertainty in the concentrate", "30")
   expect tab.texts(css(".concentrate .tonnes")) == ["2,393 t", "1,935.89 t", "649.1 t", "14.463 t"]
-  expect tab.texts(css(".caution")) == [
-    "Once adjusted, the three metals in the concentrate weigh more than the whole of it, so this answer can't be right.",
-  ]
+  expect tab.texts(css(".caution")) == [overfilled]
 }
