@@ -66,3 +66,15 @@ test "the download gives no share of a metal that isn't there" {
   tab.click("Download CSV")
   expect tab.downloads()[0].text().lines()[5] == "Copper,Concentrate,0,,0,0.3,0.000,0.00"
 }
+
+fn download(tab: BrowserTab) -> Text {
+  tab.click("Download CSV")
+  (tab.downloads().last() else panic("nothing was downloaded")).text()
+}
+
+test "the download flags a feed that's out of range" {
+  tab = open_tab("/")
+  tab.click("Iron out of range")
+  flagged = download(tab).lines().filter(line => line.contains("out of range"))
+  expect flagged.size == 1 and flagged[0].starts_with("Iron,Feed,")
+}
