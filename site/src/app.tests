@@ -108,6 +108,11 @@ test "whatever is entered, the page keeps its promises" (sample: Sample) {
     figures = tab.texts(css(".tint-{material} .tonnes"))
     expect last_places(figures[0]) == last_places(figures[1]) + last_places(figures[2])
   }
+
+  // Whatever the page warns of goes with the figures when they're downloaded.
+  tab.click("Download CSV")
+  file = tab.downloads()[0].text()
+  expect tab.texts(css(".caution, .verdict strong")).filter(it => not file.contains(it)) == []
 }
 
 test "clicking and typing at random breaks nothing" {
