@@ -1,6 +1,7 @@
 // Things about a sample that a mineralogist should look into, whether or not it balances.
-import ./assay { Metal, Outlier, Percent, Sample, Stream }
+import ./assay { Assay, Metal, Outlier, Percent, Sample, Stream }
 import ./balance { Balance }
+import ./figures { points }
 import ./flow
 
 pub type Caution =
@@ -11,6 +12,20 @@ pub type Caution =
   | overfilled(Stream)
   // The concentrate has less copper than the waste, so their labels may be swapped.
   | products_reversed
+
+pub fn Caution.describe(self, sample: Sample) -> Text {
+  match self {
+    :out_of_range(metal, side) => {
+      Assay { feed, concentrate, waste } = sample.assay(metal)
+      products = "{points(concentrate.grade)}% and {points(waste.grade)}%"
+      "{metal.label} is out of range. At {points(feed.grade)}%, the feed is {side.name} than both of its products ({products})."
+    }
+    :overfull(stream) => "The three grades in the {stream.name} add up to more than 100%."
+    :overfilled(stream) => "Once adjusted, the three metals in the {stream.name} weigh more than the whole of it, so this answer can't be right."
+    :products_reversed =>
+      "The concentrate has less copper than the waste. Check whether their labels were swapped."
+  }
+}
 
 fn out_of_range(sample: Sample, metal: Metal) -> List<Caution> {
   side = sample.assay(metal).outlier() else return []

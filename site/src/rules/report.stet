@@ -1,14 +1,16 @@
 // The balance as a CSV file, with a row for each material in each stream.
 import csv
 import ./adjustments { Adjustment }
-import ./assay { Stream }
+import ./assay { Metal, Stream }
 import ./balance { Balance }
 import ./bands { Material }
+import ./cautions { Caution }
 import ./figures
+import ./verdict
 
 const header: List<Text> = [
   "Material", "Stream", "Tonnes", "Share %", "Lab grade %", "Uncertainty", "Adjusted grade %",
-  "Moved (sigmas)",
+  "Moved (sigmas)", "Notes",
 ]
 
 fn grade_cells(adjustment: Adjustment?) -> List<Text> {
@@ -21,6 +23,22 @@ fn grade_cells(adjustment: Adjustment?) -> List<Text> {
   ]
 }
 
+// The metal and the stream whose row a flag goes in. The rows of all the ore have no metal.
+fn row_of(caution: Caution) -> (Metal?, Stream) {
+  match caution {
+    :out_of_range(metal, _) => (metal, :feed)
+    :overfull(stream) | :overfilled(stream) => (none, stream)
+    :products_reversed => (some(:copper), :concentrate)
+  }
+}
+
+// The first row also has the verdict.
+fn notes(balance: Balance, material: Material, stream: Stream) -> Text {
+  var found = cautions.about_answer(balance).filter(it => row_of(it) == (material.metal, stream)).map(it => it.describe(balance.sample))
+  if material == :ore and stream == :feed { found.insert(0, "{verdict.judge(balance).title}.") }
+  found.join(" ")
+}
+
 pub fn as_csv(balance: Balance) -> Text {
   moved = adjustments.ranked(balance)
   var out = csv.Writer.for_programs(',')
@@ -30,7 +48,8 @@ pub fn as_csv(balance: Balance) -> Text {
       tonnes = material.tonnes(balance).text(stream).replace(",", "")
       share = material.percentages(balance)?.text(stream) else ""
       adjustment = moved.first_where(it => material.metal == it.metal and it.stream == stream)
-      out.write_row([material.label, stream.label, tonnes, share] + grade_cells(adjustment))
+      cells = [material.label, stream.label, tonnes, share] + grade_cells(adjustment)
+      out.write_row(cells + [notes(balance, material, stream)])
     }
   }
 

@@ -3,7 +3,7 @@ import icons { Icon }
 import ../rules/assay { Assay, Metal, Sample }
 import ../rules/balance { Refusal }
 import ../rules/cautions { Caution }
-import ../rules/figures { points, split_percent }
+import ../rules/figures { split_percent }
 import ../rules/sheet { Sheet }
 import ../rules/span
 
@@ -67,22 +67,8 @@ fn allowed_splits(assay: Assay) -> Text? {
   if open.is_one_split() { "only a split of {low}" } else { "a split from {low} to {high}" }
 }
 
-fn describe(caution: Caution, sample: Sample) -> Text {
-  match caution {
-    :out_of_range(metal, side) => {
-      Assay { feed, concentrate, waste } = sample.assay(metal)
-      products = "{points(concentrate.grade)}% and {points(waste.grade)}%"
-      "{metal.label} is out of range. At {points(feed.grade)}%, the feed is {side.name} than both of its products ({products})."
-    }
-    :overfull(stream) => "The three grades in the {stream.name} add up to more than 100%."
-    :overfilled(stream) => "Once adjusted, the three metals in the {stream.name} weigh more than the whole of it, so this answer can't be right."
-    :products_reversed =>
-      "The concentrate has less copper than the waste. Check whether their labels were swapped."
-  }
-}
-
 pub view Cautions(found: List<Caution>, sample: Sample) {
   for i, caution in found key i {
-    <p class="caution"><Icon name={icons.flag}/><span>{describe(caution, sample)}</span></p>
+    <p class="caution"><Icon name={icons.flag}/><span>{caution.describe(sample)}</span></p>
   }
 }

@@ -37,19 +37,19 @@ test "the download has the figures that are on the page" {
   [file] = tab.downloads() else panic("one file")
   expect file.name == "metal-balance.csv"
   expect file.text().lines() == [
-    "Material,Stream,Tonnes,Share %,Lab grade %,Uncertainty,Adjusted grade %,Moved (sigmas)",
-    "All ore,Feed,96000,100.00,,,,",
-    "All ore,Concentrate,2476,2.58,,,,",
-    "All ore,Waste,93524,97.42,,,,",
-    "Copper,Feed,783.88,100.0,0.82,0.015,0.81654,-0.23",
-    "Copper,Concentrate,704.16,89.8,28.4,0.3,28.436,0.12",
-    "Copper,Waste,79.72,10.2,0.085,0.004,0.08524,0.06",
-    "Iron,Feed,3449.3,100.0,3.62,0.08,3.5930,-0.34",
-    "Iron,Concentrate,671.5,19.5,27.1,0.4,27.117,0.04",
-    "Iron,Waste,2777.8,80.5,2.95,0.07,2.9701,0.29",
-    "Molybdenum,Feed,21.028,100.0,0.021,0.001,0.02190,0.90",
-    "Molybdenum,Concentrate,14.875,70.7,0.61,0.02,0.6007,-0.47",
-    "Molybdenum,Waste,6.153,29.3,0.0068,0.0005,0.006580,-0.44",
+    "Material,Stream,Tonnes,Share %,Lab grade %,Uncertainty,Adjusted grade %,Moved (sigmas),Notes",
+    "All ore,Feed,96000,100.00,,,,,The assays agree.",
+    "All ore,Concentrate,2476,2.58,,,,,",
+    "All ore,Waste,93524,97.42,,,,,",
+    "Copper,Feed,783.88,100.0,0.82,0.015,0.81654,-0.23,",
+    "Copper,Concentrate,704.16,89.8,28.4,0.3,28.436,0.12,",
+    "Copper,Waste,79.72,10.2,0.085,0.004,0.08524,0.06,",
+    "Iron,Feed,3449.3,100.0,3.62,0.08,3.5930,-0.34,",
+    "Iron,Concentrate,671.5,19.5,27.1,0.4,27.117,0.04,",
+    "Iron,Waste,2777.8,80.5,2.95,0.07,2.9701,0.29,",
+    "Molybdenum,Feed,21.028,100.0,0.021,0.001,0.02190,0.90,",
+    "Molybdenum,Concentrate,14.875,70.7,0.61,0.02,0.6007,-0.47,",
+    "Molybdenum,Waste,6.153,29.3,0.0068,0.0005,0.006580,-0.44,",
   ]
 }
 
@@ -64,7 +64,7 @@ test "the download gives no share of a metal that isn't there" {
   tab = open_tab("/")
   for stream in ["feed", "concentrate", "waste"] { tab.type("Copper grade in the {stream}", "0") }
   tab.click("Download CSV")
-  expect tab.downloads()[0].text().lines()[5] == "Copper,Concentrate,0,,0,0.3,0.000,0.00"
+  expect tab.downloads()[0].text().lines()[5] == "Copper,Concentrate,0,,0,0.3,0.000,0.00,"
 }
 
 fn download(tab: BrowserTab) -> Text {
