@@ -78,3 +78,10 @@ test "the download flags a feed that's out of range" {
   flagged = download(tab).lines().filter(line => line.contains("out of range"))
   expect flagged.size == 1 and flagged[0].starts_with("Iron,Feed,")
 }
+
+test "the download gives no sign to a move that rounds to nothing" {
+  tab = open_tab("/")
+  tab.type("Iron uncertainty in the concentrate", "0.001")
+  tab.type("Iron grade in the feed", "3.5")
+  expect download(tab).lines()[8].ends_with(",27.1,0.001,27.10000,0.00,")
+}
