@@ -19,7 +19,7 @@ fn grade_cells(adjustment: Adjustment?) -> List<Text> {
     figures.points(it.reading.grade),
     figures.uncertainty(it.reading),
     figures.adjusted(it),
-    it.sigmas().to_fixed(2),
+    it.sigmas().round_to(2).to_fixed(2),
   ]
 }
 
