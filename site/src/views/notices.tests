@@ -113,3 +113,14 @@ test "an answer whose metals outweigh their stream is flagged" {
   expect tab.texts(css(".concentrate .tonnes")) == ["2,393 t", "1,935.89 t", "649.1 t", "14.463 t"]
   expect tab.texts(css(".caution")) == [overfilled]
 }
+
+test "fixed metals that only just conflict are shown with enough decimals to see it" {
+  tab = open_tab("/")
+  tab.type("Iron grade in the feed", "3.577")
+  fix_all(tab, "copper")
+  fix_all(tab, "iron")
+  expect tab.texts(css("#answer li")) == [
+    "Copper's fixed grades allow only a split of 2.5958%.",
+    "Iron's fixed grades allow only a split of 2.5963%.",
+  ]
+}
