@@ -1,4 +1,7 @@
 import test_tabs { BrowserTab, css, open_tab }
+import ../rules/assay { Grade }
+import ../rules/link
+import ../rules/samples { all_fixed, all_loose, sample_of }
 
 with test_tabs
 
@@ -123,4 +126,15 @@ test "fixed metals that only just conflict are shown with enough decimals to see
     "Copper's fixed grades allow only a split of 2.5958%.",
     "Iron's fixed grades allow only a split of 2.5963%.",
   ]
+}
+
+test "however close two conflicting splits are, the lower one reads as lower" {
+  whole = Int(10).pow(each(2..=7))
+  part = each(1, whole / 3, whole - 2)
+  lower = all_fixed(Grade.units(part), Grade.units(whole - 1), 0)
+  higher = all_fixed(Grade.units(part + 1), Grade.units(whole), 0)
+  tab = open_tab("/?assays={link.write(sample_of(lower, higher, all_loose(1, 1, 1)))}")
+  shown = tab.texts(css("#answer li"))
+    .filter_map(it => (try it.cut_last(' ').1).replace("%.", "").to_float())
+  expect shown.size == 2 and shown[0] < shown[1]
 }
