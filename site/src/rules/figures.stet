@@ -2,21 +2,39 @@
 import ./adjustments { Adjustment, FinePercent }
 import ./assay { Percent, Reading }
 import ./numerals { trimmed }
+import ./split { Split }
 
 pub fn points(percent: Percent) -> Text { trimmed("{percent}") }
 
 pub fn uncertainty(reading: Reading) -> Text { points(reading.uncertainty else return "fixed") }
 
 // A split has two decimals, and more if it's so near an end that it would look like 0% or 100%.
-pub fn split_percent(fraction: F64) -> Text {
+pub fn split_percent(fraction: F64, least_places: Int = 2) -> Text {
   var places = 2, to_end = min(fraction, 1.0 - fraction) * 100.0
   while 0.0 < to_end < 0.9999 and places < 7 {
     places += 1
     to_end *= 10.0
   }
 
+  places = max(places, least_places)
+
   // The nudge rounds an exact half upward, as the tallies do.
-  "{(fraction * 100.0 + 1e-11).to_fixed(places)}%"
+  nudge = min(1e-11, F64(10).powi(-places - 3))
+  "{(fraction * 100.0 + nudge).to_fixed(places)}%"
+}
+
+// Enough decimals that no two different splits are written alike.
+pub fn places_to_tell_apart(splits: [Split]) -> Int {
+  var places = 2
+  for split in splits {
+    for other in splits {
+      if split.is_same(other) { continue }
+      apart = 100.0 * (split.fraction() - other.fraction()).abs()
+      places = max(places, (1.5 / apart).log10().ceil().to_int_clamped(0, 13))
+    }
+  }
+
+  places
 }
 
 // Gives a true minus sign or a plus sign to a number, unless all its digits are zeros.

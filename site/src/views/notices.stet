@@ -48,9 +48,11 @@ pub view Refused(sample: Sample, refusal: Refusal) {
     <h2>{headline(refusal)}</h2>
     <p>{explanation(refusal)}</p>
     if refusal == :fixed_conflict {
+      spans = sample.assays().filter_map(assay => span.open_to_metal(assay))
+      places = figures.places_to_tell_apart(spans.flat_map(it => [it.low, it.high]))
       <ul>
         for metal in Metal.all {
-          allowed = allowed_splits(sample.assay(metal)) else continue
+          allowed = allowed_splits(sample.assay(metal), places) else continue
           <li>"{metal.label}'s fixed grades allow {allowed}."</li>
         }
       </ul>
@@ -60,9 +62,10 @@ pub view Refused(sample: Sample, refusal: Refusal) {
 }
 
 // It's none if this metal rules nothing out.
-fn allowed_splits(assay: Assay) -> Text? {
+fn allowed_splits(assay: Assay, places: Int) -> Text? {
   open = span.open_to_metal(assay) else return "no split at all"
-  (low, high) = (split_percent(open.low.fraction()), split_percent(open.high.fraction()))
+  low = split_percent(open.low.fraction(), least_places: places)
+  high = split_percent(open.high.fraction(), least_places: places)
   if open.is_everything() { return none }
   if open.is_one_split() { "only a split of {low}" } else { "a split from {low} to {high}" }
 }
