@@ -77,3 +77,16 @@ test "the slider's ends show no misfit if they'd leave a product empty" {
     expect readout(tab) == ["Trying {split}", "This would leave one product with nothing in it."]
   }
 }
+
+test "a huge misfit's labels aren't cut off at the edge of a phone" {
+  set_time_limit(120s)
+  tab = open_tab("/")
+  tab.resize(360, 740)
+  tab.type("Iron grade in the waste", "100")
+  for reading in ["iron in the waste", "molybdenum in the feed", "molybdenum in the concentrate"] {
+    tab.click("Fix {reading}")
+  }
+
+  tab.type("Iron uncertainty in the feed", "0.008")
+  expect tab.bounding_boxes(css(".level > span")).all(label => label.x >= 0.0)
+}
