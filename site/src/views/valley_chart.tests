@@ -90,3 +90,34 @@ test "a huge misfit's labels aren't cut off at the edge of a phone" {
   tab.type("Iron uncertainty in the feed", "0.008")
   expect tab.bounding_boxes(css(".level > span")).all(label => label.x >= 0.0)
 }
+
+// Each metal's feed, concentrate and waste. They agree, nearly agree or are wildly apart.
+const gradings: List<List<Text>> = [
+  ["0.82 28.4 0.085", "3.577 27.1 2.95", "0.02246 0.61 0.0068"],
+  ["0.82 28.4 0.085", "3.62 27.1 2.95", "0.021 0.61 0.0068"],
+  ["45 98 10", "99 49.9 49.8", "0 60.1 60.2"],
+  ["99.99999 100 0", "0 0 0", "0 0 0"],
+]
+
+test "the charts' labels are whole and apart, at any scale" {
+  set_time_limit(300s)
+  tab = open_tab("/")
+  tab.resize(each(360, 680, 1000), 800)
+  for grading in gradings {
+    for uncertainty in ["1", "0.01", "0.001", "0.00001"] {
+      figures = grading.flat_map(it => it.words().list().map(grade => "_{grade}_{uncertainty}"))
+      tab.visit("/?assays=100{figures.join("")}_end")
+      for (panel, labels) in [
+        ("#stories", ".tick"), ("#valley", ".tick"), ("#valley", ".level > span"),
+      ] {
+        frame = tab.bounding_box(css(panel))
+        boxes = tab.bounding_boxes(css("{panel} {labels}"))
+        expect boxes.size >= 2
+        for i, box in boxes {
+          expect frame.x <= box.x and box.x + box.width <= frame.x + frame.width
+          if labels == ".tick" and i > 0 { expect boxes[i - 1].x + boxes[i - 1].width <= box.x }
+        }
+      }
+    }
+  }
+}
