@@ -35,6 +35,13 @@ pub fn Scale.ticks(self, factor: F64 = 1.0) -> List<Tick> {
   })
 }
 
+// From a million up, the labels share a power of ten, as in 0.5e6 and 1.0e6.
+pub fn Scale.short_ticks(self) -> List<Tick> {
+  if @high() < 1e6 { return @ticks() }
+  power = (@high().log10() + 1e-6).floor().to_int_clamped()
+  @ticks(factor: F64(10).powi(-power)).map(tick => Tick { ..tick, label: "{tick.label}e{power}" })
+}
+
 fn labels(low: F64, high: F64) -> Text {
   Scale.covering(low, high).ticks(factor: 100.0).map(tick => tick.label).join(" ")
 }
@@ -42,3 +49,6 @@ fn labels(low: F64, high: F64) -> Text {
 expect labels(0.0, 1.0) == "0 20 40 60 80 100"
 expect labels(0.0191, 0.0338) == "1.5 2.0 2.5 3.0 3.5"
 expect labels(0.0252, 0.0258) == "2.52 2.53 2.54 2.55 2.56 2.57 2.58"
+
+expect Scale.covering(0.0, 1.8e13).short_ticks().map(tick => tick.label).join(" ")
+  == "0.0e13 0.5e13 1.0e13 1.5e13 2.0e13"

@@ -94,7 +94,7 @@ view Explorer(best: Balance, open: Span, across: Scale, splits: List<F64>) {
 }
 
 view Curves(sample: Sample, open: Span, splits: List<F64>, across: Scale, up: Scale) {
-  for i, tick in up.ticks() key i {
+  for i, tick in up.short_ticks() key i {
     <span class="level" aria-hidden="true" style.bottom="{tick.position}%">
       <span>{tick.label}</span>
     </span>

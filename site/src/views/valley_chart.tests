@@ -91,12 +91,14 @@ test "a huge misfit's labels aren't cut off at the edge of a phone" {
   expect tab.bounding_boxes(css(".level > span")).all(label => label.x >= 0.0)
 }
 
-// Each metal's feed, concentrate and waste. They agree, nearly agree or are wildly apart.
+// Each metal's feed, concentrate and waste. They agree, nearly agree, are wildly apart, or give a
+// split that is close to an end.
 const gradings: List<List<Text>> = [
   ["0.82 28.4 0.085", "3.577 27.1 2.95", "0.02246 0.61 0.0068"],
   ["0.82 28.4 0.085", "3.62 27.1 2.95", "0.021 0.61 0.0068"],
-  ["45 98 10", "99 49.9 49.8", "0 60.1 60.2"],
+  ["30 98 1", "70 98 1", "50 98 1"],
   ["99.99999 100 0", "0 0 0", "0 0 0"],
+  ["0.00012 100 0", "0 0 0", "0 0 0"],
 ]
 
 test "the charts' labels are whole and apart, at any scale" {
