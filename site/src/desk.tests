@@ -166,3 +166,12 @@ test "the page says that the figures are saved only while they are" {
   tab.type(copper, "0.9138")
   expect is_in_storage(tab, "0.9138") and tab.has_text(css(".masthead"), "They're saved")
 }
+
+test "an earlier sheet's long title fits on a phone" {
+  set_time_limit(120s)
+  tab = open_tab("/?assays=999999999.99{"_45.67891_1".repeat(9)}_end")
+  tab.click("A suspect sample")
+  tab.resize(360, 740)
+  tab.click("Earlier sheets")
+  expect not tab.overflows_horizontally(role(:menu))
+}

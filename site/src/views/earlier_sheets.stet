@@ -19,7 +19,7 @@ pub view EarlierSheets() {
   <menus.Menu class="small">
     view label() { <Icon name={icons.archive}/>"Earlier sheets" }
     for i, it in desk.earlier key i {
-      <menus.MenuItem on.click={desk.load(it)}>{title(it)}</menus.MenuItem>
+      <menus.MenuItem on.click={desk.load(it)}><span>{title(it)}</span></menus.MenuItem>
     }
   </menus.Menu>
 }

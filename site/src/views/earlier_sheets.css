@@ -1,0 +1,2 @@
+/* A long title wraps on a phone. */
+span { white-space: normal; }
