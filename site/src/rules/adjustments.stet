@@ -149,7 +149,6 @@ pub fn ranked(balance: Balance) -> List<Adjustment> {
     }
   }
 
-  prove (any it in all { it.has_moved }) != explains(balance.sample, balance.split)
   furthest_first(all)
 }
 

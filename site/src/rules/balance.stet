@@ -79,6 +79,7 @@ proof fn no_error_is_no_conflict(sample: Sample) {
   claim every split: Split {
     if explains(sample, split) { can_balance_all(sample, split) }
   } by {
+    // The reason is the same for each metal.
     flow.a_blend_can_balance(sample.copper, split)
     flow.a_blend_can_balance(sample.iron, split)
     flow.a_blend_can_balance(sample.molybdenum, split)

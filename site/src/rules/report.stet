@@ -34,7 +34,9 @@ fn row_of(caution: Caution) -> (Metal?, Stream) {
 
 // The first row also has the verdict.
 fn notes(balance: Balance, material: Material, stream: Stream) -> Text {
-  var found = cautions.about_answer(balance).filter(it => row_of(it) == (material.metal, stream)).map(it => it.describe(balance.sample))
+  var found = cautions.about_answer(balance)
+    .filter(it => row_of(it) == (material.metal, stream))
+    .map(it => it.describe(balance.sample))
   if material == :ore and stream == :feed { found.insert(0, "{verdict.judge(balance).title}.") }
   found.join(" ")
 }

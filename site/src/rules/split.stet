@@ -90,15 +90,7 @@ pub fn agreed_split(sample: Sample) -> Split? {
   // Two fractions of the same size give the same blend.
   prove every split: Split {
     if explains(sample, split) { explains(sample, own) }
-  } by {
-    the_same_split_blends(sample.copper, split, own)
-    the_same_split_blends(sample.iron, split, own)
-    the_same_split_blends(sample.molybdenum, split, own)
   }
 
   if sample.assays().all(assay => agrees(assay, own)) { own } else { none }
-}
-
-proof fn the_same_split_blends(assay: Assay, split: Split, other: Split) {
-  claim if is_blend(assay, split) and other.is_same(split) { is_blend(assay, other) }
 }
