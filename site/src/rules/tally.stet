@@ -150,10 +150,10 @@ pub fn metal_percentages(balance: Balance, metal: Metal) -> Tally? {
   percentages(metal_flow.concentrate, metal_flow.feed, 10)
 }
 
-// A count of last places, as a decimal with commas between its thousands.
+// A count of last places, as a decimal with no-break spaces between its thousands.
 spec fn written(count: Int, places: Places) -> [u8] {
   one = Int(10).power(places)
-  whole = decimal_with_commas(count / one)
+  whole = decimal_with_commas(count / one).replace(",", "\u{a0}")
   if places == 0 { whole } else { whole + ['.'] + zero_padded(count % one, places) }
 }
 
@@ -162,6 +162,9 @@ pub fn Tally.text(self, stream: Stream) -> Text {
   claim if stream == :concentrate { result.bytes == written(@concentrate, @places) }
   claim if stream == :waste { result.bytes == written(@waste, @places) }
   claim not result.has('-')
+
+  // A Chilean reader would take a comma for a decimal mark.
+  claim not result.has(',')
 
   count = match stream {
     :feed => @feed
