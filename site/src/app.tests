@@ -73,7 +73,7 @@ test "on a phone nothing spills sideways, and the gist stays in sight" {
 
 // A minus sign would stop a figure from being read here.
 fn last_places(figure: Str) -> Int {
-  digits = figure.replace(",", "").replace(".", "").replace(" t", "")
+  digits = figure.replace(" t", "").replace(" ", "").replace(".", "")
   Int(digits.parse_digits(10) else panic("{figure} isn't a tonnage"))
 }
 

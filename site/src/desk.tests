@@ -50,7 +50,7 @@ test "the page still calculates when nothing can be saved" {
   tab = open_tab("/")
   tab.set_storage_full(true)
   tab.type("Ore fed, in tonnes", "48000")
-  expect tab.has_text(css(".summary"), "Of 48,000 t of ore, 1,238 t")
+  expect tab.has_text(css(".summary"), "Of 48\u{a0}000 t of ore, 1\u{a0}238 t")
 }
 
 test "coming back to a field begins a new step" {
@@ -116,7 +116,8 @@ fn earlier_sheets(tab: BrowserTab) -> List<Text> {
   titles
 }
 
-const my_sheet = "96000 t · Cu 0.9137 · Fe 3.62 · Mo 0.021"
+const my_sheet = "96\u{a0}000 t · Cu 0.9137 · Fe 3.62 · Mo 0.021"
+const my_sheet_as_read = my_sheet.replace("\u{a0}", " ")
 
 test "a sheet that two links replaced can be brought back whole" {
   mine = open_tab("/")
@@ -125,7 +126,7 @@ test "a sheet that two links replaced can be brought back whole" {
   mine.click("Fix copper in the waste")
   for tonnes in [500, 600] { open_tab(link_to(tonnes)).close() }
   mine.reload()
-  expect earlier_sheets(mine) == ["500 t · Cu 2 · Fe 2 · Mo 2", my_sheet]
+  expect earlier_sheets(mine) == ["500 t · Cu 2 · Fe 2 · Mo 2", my_sheet_as_read]
 
   mine.click("Earlier sheets")
   mine.click(my_sheet)
@@ -141,7 +142,7 @@ test "Undo puts a sheet back among the earlier ones, and Clear deletes it" {
   tab.click("Swapped labels")
   for target in ["Earlier sheets", my_sheet, "Undo"] { tab.click(target) }
   tab.reload()
-  expect earlier_sheets(tab) == [my_sheet]
+  expect earlier_sheets(tab) == [my_sheet_as_read]
 
   for target in ["Earlier sheets", my_sheet, "Clear"] { tab.click(target) }
   expect earlier_sheets(tab) == [] and not is_in_storage(tab, "0.9137")

@@ -52,7 +52,7 @@ test "the printout has the sheet, the answer and all of the working" {
   for part in [
     "h1", ".sheet input", ".locked svg", ".flag", ".caution", ".answer h2", ".summary", ".verdict",
     ".ribbon .body", ".label .tonnes", ".caption", ".plot svg", ".ball", ".readout dd", "td",
-    "#closing dd",
+    "#closing dd", ".answer footer small",
   ] {
     expect (part, is_printed(tab, part)) == (part, true)
   }

@@ -10,7 +10,7 @@ import ./rules/textbook { Moved }
 with test_tabs
 
 fn number(shown: Str) -> F64 {
-  plain = shown.replace("−", "-").replace(",", "").replace("%", "").replace("σ", "")
+  plain = shown.replace("−", "-").replace(" ", "").replace("%", "").replace("σ", "")
   plain.to_float() else panic("{shown} isn't a number")
 }
 

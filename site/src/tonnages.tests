@@ -1,5 +1,5 @@
-// How tonnages are written, wherever they are on the page. A test reads every kind of space as an
-// ordinary one, so it's tally.stet that says which kind this is.
+// How tonnages are written, wherever they are on the page. `texts` gives every kind of space as an
+// ordinary one, and `has_text` tells them apart.
 import test_tabs { BrowserTab, css, open_tab, role }
 
 with test_tabs
@@ -9,6 +9,7 @@ const ore_fed = "Ore fed, in tonnes"
 test "a space marks thousands, and a point marks decimals" {
   tab = open_tab("/")
   expect tab.texts(css(".concentrate .tonnes")) == ["2 476 t", "704.16 t", "671.5 t", "14.875 t"]
+  expect tab.has_text(css(".feed .tint-iron"), "3\u{a0}449.3 t")
 }
 
 test "Ore fed takes any of four spaces between its thousands" {
@@ -59,5 +60,47 @@ test "every tonnage is written one way, whatever its size and however the feed w
     expect is_well_written(kept)
     expect kept.replace(" ", "").to_float() == typed.replace(" ", "").replace(",", ".").to_float()
     tab.press("escape")
+  }
+}
+
+test "a note under the bands says which mark is which" {
+  note = "A point marks decimals, and a space marks thousands."
+  expect open_tab("/").has_text(css(".answer footer"), note)
+}
+
+test "a point or a comma between thousands is refused, and isn't repeated as a tonnage" {
+  tab = open_tab("/")
+  tab.type(ore_fed, each("96,000", "96.000"))
+  expect tab.count(css(".summary")) == 0
+  expect tab.texts(css(".advice")) == [
+    "Ore fed, in tonnes should be written like 96000, 96 000 or 12.5, with at most 2 decimals. Only a space can mark thousands.",
+  ]
+
+  for target in ["An ordinary shift", "Earlier sheets"] { tab.click(target) }
+  expect tab.texts(role(:menuitem)) == ["? t · Cu 0.82 · Fe 3.62 · Mo 0.021"]
+}
+
+test "the limit on Ore fed is written as a tonnage is" {
+  tab = open_tab("/")
+  tab.type(ore_fed, "1 000 000 001")
+  expect tab.texts(css(".advice")) == ["Ore fed, in tonnes has to be from 0.01 to 1 000 000 000."]
+}
+
+test "on a phone, a billion tonnes aren't split between lines or cut off" {
+  set_time_limit(120s)
+  tab = open_tab("/")
+  tab.type(ore_fed, "1 000 000 000")
+  expect tab.texts(css(".tint-ore .tonnes")) == ["1 000 000 000 t", "25 795 196 t", "974 204 804 t"]
+  for width in [320, 360, 390] {
+    tab.resize(width, 740)
+    expect not tab.overflows_horizontally(css("html, .summary, #closing dd"))
+    panel = tab.bounding_box(css("#answer"))
+    for it in tab.bounding_boxes(css(".label .tonnes, .summary strong")) {
+      expect panel.x < it.x and it.x + it.width < panel.x + panel.width and it.height < 25.0
+    }
+
+    // A label that's too long for its column would run under its band.
+    bands_begin = tab.bounding_box(css(".feed .tint-ore .edge")).x
+    for it in tab.bounding_boxes(css(".feed .tonnes")) { expect it.x + it.width <= bands_begin }
   }
 }

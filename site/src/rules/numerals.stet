@@ -10,8 +10,8 @@ pub table Mistake      | advice: Str {
   over_100             | "can't be more than 100%."
   zero_uncertainty     | "has to be more than 0. To hold the grade still, mark it as fixed."
   relative_uncertainty | "is in percentage points, with no % sign. 2% of a grade of 0.8 is 0.016."
-  not_tonnes           | "should be written like 96000 or 12.5, with no thousands mark and at most 2 decimals."
-  tonnes_out_of_range  | "has to be from 0.01 to 1000000000."
+  not_tonnes           | "should be written like 96000, 96\u{a0}000 or 12.5, with at most 2 decimals. Only a space can mark thousands."
+  tonnes_out_of_range  | "has to be from 0.01 to 1\u{a0}000\u{a0}000\u{a0}000."
 }
 
 fn is_digits(text: Str) -> Bool { text.bytes.all(byte => byte.is_digit()) }
@@ -43,8 +43,16 @@ pub fn read_uncertainty(typed: Str) -> Uncertainty fails Mistake {
   Uncertainty.of(read_grade(typed)) else fail Mistake.zero_uncertainty
 }
 
+// Sets off the thousands before the point by a space that never breaks a line.
+pub fn grouped(number: Str) -> Text { number.with_commas().replace(",", "\u{a0}") }
+
+// Takes out each ordinary, no-break, thin or narrow no-break space.
+pub fn ungrouped(number: Str) -> Text {
+  number.replace(" ", "").replace("\u{a0}", "").replace("\u{2009}", "").replace("\u{202f}", "")
+}
+
 pub fn read_tonnes(typed: Str) -> FeedTonnes fails Mistake {
-  units = read_units(typed.replace(" ", ""), Tonnes.places) catch mistake {
+  units = read_units(ungrouped(typed), Tonnes.places) catch mistake {
     fail if mistake is :not_a_number | :too_precise { Mistake.not_tonnes } else { mistake }
   }
 

@@ -6,6 +6,7 @@ import ./balance { Balance }
 import ./bands { Material }
 import ./cautions { Caution }
 import ./figures
+import ./numerals { ungrouped }
 import ./verdict
 
 const header: List<Text> = [
@@ -47,7 +48,7 @@ pub fn as_csv(balance: Balance) -> Text {
   out.write_row(header)
   for material in Material.all {
     for stream in Stream.all {
-      tonnes = material.tonnes(balance).text(stream).replace(",", "")
+      tonnes = ungrouped(material.tonnes(balance).text(stream))
       share = material.percentages(balance)?.text(stream) else ""
       adjustment = moved.first_where(it => material.metal == it.metal and it.stream == stream)
       cells = [material.label, stream.label, tonnes, share] + grade_cells(adjustment)

@@ -3,6 +3,7 @@
 import ./assay { Metal, Stream }
 import ./balance { Balance }
 import ./flow { Amount }
+import ./numerals { grouped }
 
 // Billionths of a tonne, or of one percent.
 type Fine = Int where 0 <= it <= 1_000_000_000_000_000_000
@@ -173,7 +174,7 @@ pub fn Tally.text(self, stream: Stream) -> Text {
   }
 
   one = Int(10).pow(@places)
-  whole = (count / one).with_commas()
+  whole = grouped("{count / one}")
   if @places == 0 { whole } else { "{whole}.{(count % one).zero_pad(@places)}" }
 }
 

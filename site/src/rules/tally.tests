@@ -1,13 +1,17 @@
-import ./assay { Sample }
+import ./assay { FeedTonnes, Sample }
 import ./balance { balance_at }
+import ./numerals { Mistake, read_tonnes }
 import ./samples { all_loose, balanced, ordinary, sample_of }
 import ./split { Split }
 
-fn texts(tally: Tally) -> List<Text> { Stream.all.map(stream => tally.text(stream)) }
+// A no-break space is given as "_", so that it can be seen.
+fn texts(tally: Tally) -> List<Text> {
+  Stream.all.map(stream => tally.text(stream).replace("\u{a0}", "_"))
+}
 
 test "an ordinary shift's tonnes and recoveries" {
   shift = balanced(ordinary)
-  expect texts(ore_tonnes(shift)) == ["96,000", "2,476", "93,524"]
+  expect texts(ore_tonnes(shift)) == ["96_000", "2_476", "93_524"]
   expect texts(metal_tonnes(shift, :copper)) == ["783.88", "704.16", "79.72"]
   expect texts(metal_tonnes(shift, :molybdenum)) == ["21.028", "14.875", "6.153"]
   expect texts(ore_percentages(shift)) == ["100.00", "2.58", "97.42"]
@@ -18,12 +22,12 @@ test "an ordinary shift's tonnes and recoveries" {
 test "two halves that would each round up still add up" {
   assay = all_loose(2, 3, 1)
   halves = balanced(Sample { ..sample_of(assay, assay, assay), tonnes: 2001 })
-  expect texts(ore_tonnes(halves)) == ["2,001", "1,001", "1,000"]
+  expect texts(ore_tonnes(halves)) == ["2_001", "1_001", "1_000"]
 }
 
 test "the feed keeps the decimals that it was entered with" {
   shift = balanced(Sample { ..ordinary, tonnes: 96_000.25 })
-  expect texts(ore_tonnes(shift)) == ["96,000.25", "2,476.35", "93,523.90"]
+  expect texts(ore_tonnes(shift)) == ["96_000.25", "2_476.35", "93_523.90"]
 }
 
 test "the smallest and largest feeds" {
@@ -31,7 +35,7 @@ test "the smallest and largest feeds" {
     (Sample { ..ordinary, tonnes: 0.01 }, Sample { ..ordinary, tonnes: 1_000_000_000 })
   expect texts(metal_tonnes(balanced(bench), :molybdenum))
     == ["0.00000219", "0.00000155", "0.00000064"]
-  expect texts(metal_tonnes(balanced(decade), :molybdenum)) == ["219,044", "154,944", "64,100"]
+  expect texts(metal_tonnes(balanced(decade), :molybdenum)) == ["219_044", "154_944", "64_100"]
 }
 
 test "a metal that isn't there has no recovery" {
@@ -43,7 +47,7 @@ test "a metal that isn't there has no recovery" {
 
 fn expect_text_adds_up(tally: Tally) {
   [feed, concentrate, waste] = texts(tally).map(text => {
-    text.replace(",", "").replace(".", "").parse_digits(10) else panic("{text} isn't a figure")
+    text.replace("_", "").replace(".", "").parse_digits(10) else panic("{text} isn't a figure")
   }) else panic("there are three streams")
 
   expect feed == concentrate + waste
@@ -53,4 +57,13 @@ test "the printed digits add up" (sample: Sample, split: Split) {
   found = balance_at(sample, split) else return
   expect_text_adds_up(ore_tonnes(found))
   for metal in Metal.all { expect_text_adds_up(metal_tonnes(found, metal)) }
+}
+
+test "Ore fed takes back the page's own figure, up to two decimals" (tonnes: FeedTonnes) {
+  fed = ore_tonnes(balanced(Sample { ..ordinary, tonnes }))
+  if fed.places <= 2 {
+    expect read_tonnes(fed.text(:feed)) == tonnes
+  } else {
+    expect read_tonnes(fed.text(:feed)) fails Mistake.not_tonnes
+  }
 }

@@ -32,7 +32,9 @@ pub view Answer(balance: Balance) {
     <Agreement balance={balance}/>
     <FlowBands balance={balance}/>
     <footer>
-      <small>"Each band starts as 100% of that material in the feed."</small>
+      <small>
+        "Each band starts as 100% of that material in the feed. A point marks decimals, and a space marks thousands."
+      </small>
       <Sharing balance={balance}/>
     </footer>
   </section>

@@ -7,24 +7,24 @@ test "the headline gives the copper's recovery and the ore's split" {
   tab = open_tab("/")
   expect tab.texts(css(".answer h2")) == ["89.8% of the copper reached the concentrate"]
   expect tab.texts(css(".summary")) == [
-    "Of 96,000 t of ore, 2,476 t (2.58%) became concentrate and 93,524 t (97.42%) went to waste.",
+    "Of 96 000 t of ore, 2 476 t (2.58%) became concentrate and 93 524 t (97.42%) went to waste.",
   ]
 }
 
 test "each band is labeled with tonnages that add up" {
   tab = open_tab("/")
   expect tab.texts(css(".feed .label"))
-    == ["All ore 96,000 t", "Copper 783.88 t", "Iron 3,449.3 t", "Molybdenum 21.028 t"]
+    == ["All ore 96 000 t", "Copper 783.88 t", "Iron 3 449.3 t", "Molybdenum 21.028 t"]
   expect tab.texts(css(".concentrate .label")) == [
-    "All ore 2,476 t 2.58%",
+    "All ore 2 476 t 2.58%",
     "Copper 704.16 t 89.8%",
     "Iron 671.5 t 19.5%",
     "Molybdenum 14.875 t 70.7%",
   ]
   expect tab.texts(css(".waste .label")) == [
-    "All ore 93,524 t 97.42%",
+    "All ore 93 524 t 97.42%",
     "Copper 79.72 t 10.2%",
-    "Iron 2,777.8 t 80.5%",
+    "Iron 2 777.8 t 80.5%",
     "Molybdenum 6.153 t 29.3%",
   ]
 }

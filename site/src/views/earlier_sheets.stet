@@ -3,16 +3,23 @@ import icons { Icon }
 import widgets/menus
 import ../desk
 import ../rules/assay { Metal }
+import ../rules/numerals { grouped, read_tonnes, trimmed }
 import ../rules/sheet { Sheet }
 
 fn figure(typed: Str) -> Text {
   if typed.is_blank() { "?" } else { typed.trim().first_bytes(14) }
 }
 
+// One that was refused, such as "96,000", could be taken two ways, so it isn't repeated here.
+fn tonnage(typed: Str) -> Text {
+  tonnes = read_tonnes(typed) catch _ { return "?" }
+  grouped(trimmed("{tonnes}"))
+}
+
 // A sheet has no name, so it goes by its feed.
 fn title(it: Sheet) -> Text {
   grades = Metal.all.map(metal => "{metal.symbol} {figure(it.entry(metal, :feed).grade)}")
-  "{figure(it.tonnes)} t · {grades.join(" · ")}"
+  "{tonnage(it.tonnes)} t · {grades.join(" · ")}"
 }
 
 pub view EarlierSheets() {

@@ -113,7 +113,7 @@ test "an answer whose metals outweigh their stream is flagged" {
   tab = open_tab("/")
   tab.type("Copper grade in the feed", "2.1")
   tab.type("Copper uncertainty in the concentrate", "30")
-  expect tab.texts(css(".concentrate .tonnes")) == ["2,393 t", "1,935.89 t", "649.1 t", "14.463 t"]
+  expect tab.texts(css(".concentrate .tonnes")) == ["2 393 t", "1 935.89 t", "649.1 t", "14.463 t"]
   expect tab.texts(css(".caution")) == [overfilled]
 }
 
