@@ -1,5 +1,12 @@
 // The flag on an answer whose split is little better than a guess.
 import test_tabs { BrowserTab, css, open_tab }
+import ./rules/assay { Sample }
+import ./rules/balance { reconcile }
+import ./rules/examples { Example }
+import ./rules/link
+import ./rules/samples { likely_sample, wild_sample }
+import ./rules/search
+import ./rules/span
 
 with test_tabs
 
@@ -51,4 +58,57 @@ test "a split is flagged if its waste could more than double, until fixed grades
   expect flags(tab) == [flag("84.34%", "95.66%")]
   tab.click("Fix copper in the feed")
   expect tab.has_text(css("#stories"), "90.00%, set by fixed grades") and flags(tab) == []
+}
+
+// search.tests checks the range's ends against the slow model.
+fn could_double(sample: Sample) -> Bool {
+  :balanced(found) = reconcile(sample) else return false
+  open = span.open_to_all(sample) else panic("it did balance")
+  (low, high) = search.plausible_range(sample.assays(), open, found.split)
+  max(high / low, (1.0 - low) / (1.0 - high)) > 2.0
+}
+
+// It's the last flag, it has step 1's figures, and the brief line and the download say so too.
+fn expect_flagged(tab: BrowserTab) {
+  range = tab.texts(css(".tint-joint .caption p"))[0].cut_text("in a range of ").1 else ""
+  (low, high) = range.cut_text(" to ")
+  wanted = flag(low, high else "")
+  expect flags(tab).last() == wanted and flags(tab).count(it => it.contains("poorly")) == 1
+  expect tab.texts(css(".glance"))[0].ends_with("% · Poorly known")
+  [row] = download(tab).filter(it => it.contains("poorly")) else panic("just one row has the flag")
+  expect row.starts_with("All ore,Concentrate,") and row.replace("\"", "").ends_with(wanted)
+}
+
+fn expect_unflagged(tab: BrowserTab) {
+  var said = flags(tab) + [tab.texts(css(".glance"))[0]]
+  if tab.count(css(".answer")) > 0 { said += download(tab) }
+  expect said.filter(it => it.lower_ascii().contains("poorly")) == []
+}
+
+fn open_phone() -> BrowserTab {
+  tab = open_tab("/")
+  tab.resize(360, 740)
+  tab
+}
+
+test "the page, its brief line and its download flag a split just when a product could double" {
+  set_time_limit(300s)
+  samples = List.filled_by(24, seed => likely_sample(u64(seed)))
+    + List.filled_by(12, seed => wild_sample(u64(seed)))
+  expect 8 <= samples.count(could_double) <= 28
+
+  tab = open_phone()
+  for sample in samples {
+    tab.visit("/?assays={link.write(sample)}")
+    if could_double(sample) { expect_flagged(tab) } else { expect_unflagged(tab) }
+  }
+}
+
+test "no example is poorly known, and nor is the one that's refused" {
+  set_time_limit(120s)
+  tab = open_phone()
+  for example in Example.all {
+    tab.click(example.title)
+    expect_unflagged(tab)
+  }
 }
