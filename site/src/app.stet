@@ -21,10 +21,12 @@ view Page() {
     <SheetForm/>
     <div class="results">
       match desk.outcome {
-        some(:balanced(balance)) => <Results balance={balance}/>
-        some(:refused(refusal)) => if desk.sample is some(sample) {
+        some(:balanced(balance)) => if desk.told is some(told) {
+          <Results balance={balance} told={told}/>
+        }
+        some(:refused(refusal)) => if desk.sample is some(sample) and desk.told is some(told) {
           <Refused sample={sample} refusal={refusal}/>
-          <StoryRows sample={sample} told={Stories(sample, none)}/>
+          <StoryRows sample={sample} told={told}/>
         }
         none => <Unfinished typed={desk.typed}/>
       }
@@ -34,12 +36,10 @@ view Page() {
   <tooltips.Tooltips/>
 }
 
-view Results(balance: Balance) {
-  live told = Stories(balance.sample, balance.split)
-
-  <Answer balance={balance}/>
-  <StoryRows sample={balance.sample} told={@told}/>
-  <Valley best={balance} told={@told}/>
+view Results(balance: Balance, told: Stories) {
+  <Answer balance={balance} joint={told.joint}/>
+  <StoryRows sample={balance.sample} told={told}/>
+  <Valley best={balance} told={told}/>
   <AdjustmentTable balance={balance}/>
   <Closing balance={balance}/>
 }

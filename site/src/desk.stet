@@ -6,6 +6,7 @@ import ./rules/balance { reconcile }
 import ./rules/drawer
 import ./rules/examples { Example }
 import ./rules/sheet { Field, Sheet }
+import ./rules/stories { Stories }
 
 live saved =
   storage.slot("copper-sheet", Example.ordinary.sheet(), on.outside_change: forget_history())
@@ -20,6 +21,9 @@ pub live is_saved = not @saved.has_failed
 // These are none while the sheet is unfinished.
 pub live sample = @typed.sample()
 pub live outcome = @sample.map(it => reconcile(it))
+pub live told = @sample.map(it => Stories(it, @best_split))
+
+live best_split = if @outcome is some(:balanced(found)) { some(found.split) } else { none }
 
 // Undo moves both together, or it could take a sheet off the desk without putting it away.
 pub data Papers { typed: Sheet, earlier: List<Sheet> }

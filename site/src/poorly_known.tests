@@ -112,3 +112,20 @@ test "no example is poorly known, and nor is the one that's refused" {
     expect_unflagged(tab)
   }
 }
+
+test "the brief line fits a phone, and says so even with no copper to recover" {
+  set_time_limit(120s)
+  tab = open_phone()
+  tab.visit(barely_separated)
+  expect tab.texts(css(".glance")) == ["Split 49.1% · Copper recovery 50.4% · Poorly known"]
+  expect not tab.overflows_horizontally(css("html, .glance"))
+  for stream in ["feed", "concentrate", "waste"] { tab.type("Copper grade in the {stream}", "0") }
+  expect tab.texts(css(".glance")) == ["Split 48.8% · Poorly known"]
+}
+
+test "the flag is printed" {
+  set_time_limit(120s)
+  tab = open_tab(barely_separated)
+  tab.set_printing(true)
+  expect tab.is_visible(flag("0.00%", "100.00%"))
+}

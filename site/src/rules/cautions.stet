@@ -1,8 +1,9 @@
 // Things about a sample that a mineralogist should look into, whether or not it balances.
 import ./assay { Assay, Metal, Outlier, Percent, Sample, Stream }
 import ./balance { Balance }
-import ./figures { points }
+import ./figures { points, split_percent }
 import ./flow
+import ./stories { Estimate }
 
 pub type Caution =
   | out_of_range(Metal, Outlier)
@@ -12,6 +13,8 @@ pub type Caution =
   | overfilled(Stream)
   // The concentrate has less copper than the waste, so their labels may be swapped.
   | products_reversed
+  // The reconciled range is so wide that the answer is little better than a guess.
+  | poorly_known(Estimate)
 
 pub fn Caution.describe(self, sample: Sample) -> Text {
   match self {
@@ -24,6 +27,7 @@ pub fn Caution.describe(self, sample: Sample) -> Text {
     :overfilled(stream) => "Once adjusted, the three metals in the {stream.name} weigh more than the whole of it, so this answer can't be right."
     :products_reversed =>
       "The concentrate has less copper than the waste. Check whether their labels were swapped."
+    :poorly_known(range) => "The split is poorly known. Anything from {split_percent(range.low)} to {split_percent(range.high)} fits these assays."
   }
 }
 
@@ -48,6 +52,9 @@ pub fn about(sample: Sample) -> List<Caution> {
       and not result.has(:overfilled(stream))
   }
 
+  // These are all that a refusal gets.
+  claim every it in result { it is not :poorly_known(_) }
+
   var found =
     out_of_range(sample, :copper) + out_of_range(sample, :iron) + out_of_range(sample, :molybdenum)
   found += overfull(sample, :feed) + overfull(sample, :concentrate) + overfull(sample, :waste)
@@ -63,21 +70,36 @@ spec fn is_impossible(balance: Balance, stream: Stream) -> Bool {
   metals > 1_000_000_000 * balance.split.parts(stream)
 }
 
-// The flags that go with an answer.
-pub fn about_answer(balance: Balance) -> List<Caution> {
+// The flags that go with an answer, whose reconciled range is `joint`.
+pub fn about_answer(balance: Balance, joint: Estimate?) -> List<Caution> {
   claim every it in about(balance.sample) { result.has(it) }
   claim every stream: Stream {
     result.has(:overfilled(stream))
       == (is_impossible(balance, stream) and not result.has(:overfull(stream)))
   }
 
+  // A poorly known split is flagged last, with its own range, and no other split is.
+  claim if joint is some(range) and range.is_poorly_known() {
+    result.last() is some(:poorly_known(flagged)) and identical(flagged, range)
+  } else {
+    every it in result { it is not :poorly_known(_) }
+  }
+
   about(balance.sample)
     + overfilled(balance, :feed)
     + overfilled(balance, :concentrate)
     + overfilled(balance, :waste)
+    + poorly_known(joint)
+}
+
+fn poorly_known(joint: Estimate?) -> List<Caution> {
+  if joint is some(range) and range.is_poorly_known() { [:poorly_known(range)] } else { [] }
 }
 
 fn overfilled(balance: Balance, stream: Stream) -> List<Caution> {
+  claim result.has(:overfilled(stream))
+    == (is_impossible(balance, stream) and not is_overfull(balance.sample, stream))
+
   metals = Metal.all.sum(metal => balance.flow(metal).amount(stream))
   is_too_much = metals > flow.amount(100, balance.split.parts(stream))
   if is_too_much and not is_overfull(balance.sample, stream) { [:overfilled(stream)] } else { [] }

@@ -7,6 +7,7 @@ import ./bands { Material }
 import ./cautions { Caution }
 import ./figures
 import ./numerals { ungrouped }
+import ./stories { joint_estimate }
 import ./verdict
 
 const header: List<Text> = [
@@ -30,12 +31,13 @@ fn row_of(caution: Caution) -> (Metal?, Stream) {
     :out_of_range(metal, _) => (metal, :feed)
     :overfull(stream) | :overfilled(stream) => (none, stream)
     :products_reversed => (some(:copper), :concentrate)
+    :poorly_known(_) => (none, :concentrate)
   }
 }
 
 // The first row also has the verdict.
-fn notes(balance: Balance, material: Material, stream: Stream) -> Text {
-  var found = cautions.about_answer(balance)
+fn notes(balance: Balance, flags: [Caution], material: Material, stream: Stream) -> Text {
+  var found = flags
     .filter(it => row_of(it) == (material.metal, stream))
     .map(it => it.describe(balance.sample))
   if material == :ore and stream == :feed { found.insert(0, "{verdict.judge(balance).title}.") }
@@ -44,6 +46,7 @@ fn notes(balance: Balance, material: Material, stream: Stream) -> Text {
 
 pub fn as_csv(balance: Balance) -> Text {
   moved = adjustments.ranked(balance)
+  flags = cautions.about_answer(balance, joint_estimate(balance.sample, balance.split))
   var out = csv.Writer.for_programs(',')
   out.write_row(header)
   for material in Material.all {
@@ -52,7 +55,7 @@ pub fn as_csv(balance: Balance) -> Text {
       share = material.percentages(balance)?.text(stream) else ""
       adjustment = moved.first_where(it => material.metal == it.metal and it.stream == stream)
       cells = [material.label, stream.label, tonnes, share] + grade_cells(adjustment)
-      out.write_row(cells + [notes(balance, material, stream)])
+      out.write_row(cells + [notes(balance, flags, material, stream)])
     }
   }
 

@@ -8,6 +8,19 @@ import ./split { Split, own_split }
 // A split, with its 95% confidence interval.
 pub data Estimate { split: Split, low: F64, high: F64 }
 
+// Fixed grades can end a range at just 60% and 80%. Floats put that waste a hair over double.
+const rounding_noise = 1e-15
+
+// Across the range, the most concentrate is more than twice the least, or the most waste is.
+pub fn Estimate.is_poorly_known(self) -> Bool {
+  // An answer isn't firm if one of its products might be nothing, and a single split always is.
+  claim if @low == 0.0 and @high > 0.0 { result }
+  claim if @high == 1.0 and 0.0 <= @low <= 0.999_999_999_9 { result }
+  claim if 0.0 <= @low <= 1.0 and @high == @low { not result }
+
+  @high > 2.0 * @low or 1.0 - @low > 2.0 * (1.0 - @high) + rounding_noise
+}
+
 // `own` is in the order of the metals. There's no axis if there's no split to put on one.
 pub data Stories { own: List<Estimate?>, joint: Estimate?, axis: Scale? }
 
@@ -23,7 +36,7 @@ fn own_estimate(assay: Assay) -> Estimate? {
   Estimate { split: own, low, high }
 }
 
-fn joint_estimate(sample: Sample, best: Split) -> Estimate? {
+pub fn joint_estimate(sample: Sample, best: Split) -> Estimate? {
   (low, high) = search.plausible_range(sample.assays(), try span.open_to_all(sample), best)
   Estimate { split: best, low, high }
 }

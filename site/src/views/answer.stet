@@ -4,12 +4,13 @@ import ../rules/cautions
 import ../rules/figures
 import ../rules/verdict
 import ../rules/balance { Balance }
+import ../rules/stories { Estimate }
 import ../rules/tally
 import ./flow_bands { FlowBands }
 import ./notices { Cautions }
 import ./sharing { Sharing }
 
-pub view Answer(balance: Balance) {
+pub view Answer(balance: Balance, joint: Estimate?) {
   (ore, split) = (tally.ore_tonnes(balance), tally.ore_percentages(balance))
 
   <section class="answer panel" id="answer">
@@ -28,7 +29,7 @@ pub view Answer(balance: Balance) {
       <strong>"{ore.text(:waste)} t ({split.text(:waste)}%)"</strong>
       " went to waste."
     </p>
-    <Cautions found={cautions.about_answer(balance)} sample={balance.sample}/>
+    <Cautions found={cautions.about_answer(balance, joint)} sample={balance.sample}/>
     <Agreement balance={balance}/>
     <FlowBands balance={balance}/>
     <footer>

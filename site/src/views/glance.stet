@@ -1,16 +1,18 @@
 import icons { Icon }
 import ../rules/balance { Outcome }
+import ../rules/stories { Estimate }
 import ../rules/tally
 
-fn in_brief(outcome: Outcome?) -> Text {
+fn in_brief(outcome: Outcome?, joint: Estimate?) -> Text {
   known = outcome else return "Waiting for figures"
   :balanced(balance) = known else return "No answer fits. See why"
-  split = "Split {tally.ore_percentages(balance).text(:concentrate)}%"
-  recovery = tally.copper_recovery(balance) else return split
-  "{split} · Copper recovery {recovery}"
+  var parts: List<Text> = ["Split {tally.ore_percentages(balance).text(:concentrate)}%"]
+  if tally.copper_recovery(balance) is some(recovery) { parts.push("Copper recovery {recovery}") }
+  if joint is some(range) and range.is_poorly_known() { parts.push("Poorly known") }
+  parts.join(" · ")
 }
 
 // On a narrow screen the results are below the sheet, so this keeps the gist in sight.
-pub view Glance(outcome: Outcome?) {
-  <a class="glance" href="#answer">{in_brief(outcome)}<Icon name={icons.arrow_down}/></a>
+pub view Glance(outcome: Outcome?, joint: Estimate?) {
+  <a class="glance" href="#answer">{in_brief(outcome, joint)}<Icon name={icons.arrow_down}/></a>
 }

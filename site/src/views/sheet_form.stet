@@ -44,7 +44,7 @@ pub view SheetForm() {
     <p class="footnote">
       "An uncertainty is one standard deviation, in percentage points. A fixed grade never moves."
     </p>
-    <Glance outcome={desk.outcome}/>
+    <Glance outcome={desk.outcome} joint={desk.told?.joint}/>
   </section>
 }
 
