@@ -2,10 +2,12 @@ import test_tabs { BrowserTab, css, open_tab }
 
 with test_tabs
 
+// All of the link that follows the site's name.
 fn copied_address(tab: BrowserTab) -> Text {
   tab.click("Copy link")
   copied = tab.copied() else panic("nothing was copied")
-  "/?{copied.cut('?').1 else ""}"
+  after_scheme = copied.cut_text("://").1 else panic("{copied} isn't a whole link")
+  "/{after_scheme.cut('/').1 else ""}"
 }
 
 test "a link shows a friend the same answer, and then gets out of the way" {
@@ -84,4 +86,22 @@ test "the download gives no sign to a move that rounds to nothing" {
   tab.type("Iron uncertainty in the concentrate", "0.001")
   tab.type("Iron grade in the feed", "3.5")
   expect download(tab).lines()[8].ends_with(",27.1,0.001,27.10000,0.00,")
+}
+
+const richer_feed = "assays=96000_0.87_0.015_28.4_0.3_0.085_0.004_3.62_0.08_27.1_0.4_2.95_0.07"
+  + "_0.021_0.001_0.61_0.02_0.0068_0.0005_end"
+
+fn expect_richer_feed(tab: BrowserTab) {
+  expect tab.texts(css(".answer h2 em, .concentrate .tint-ore .tonnes")) == ["90.4%", "2 630 t"]
+  expect tab.address() == "/"
+}
+
+test "a copied link has its assays after a #, which a browser doesn't send" {
+  tab = open_tab("/")
+  tab.type("Copper grade in the feed", "0.87")
+  expect copied_address(tab) == "/#{richer_feed}"
+}
+
+test "a link opens in a fresh browser, and so does an older one with a ?" {
+  expect_richer_feed(open_tab("/{each("#", "?")}{richer_feed}"))
 }
