@@ -1,4 +1,7 @@
 import test_tabs { BrowserTab, css, open_tab }
+import ../rules/assay { Metal, Stream }
+import ../rules/balance { reconcile }
+import ../rules/sheet { Entry, Field, Sheet }
 
 with test_tabs
 
@@ -104,4 +107,28 @@ test "a copied link has its assays after a #, which a browser doesn't send" {
 
 test "a link opens in a fresh browser, and so does an older one with a ?" {
   expect_richer_feed(open_tab("/{each("#", "?")}{richer_feed}"))
+}
+
+test "any copied link asks the host for just the page, and gives back its sample" (sample: Sample) {
+  set_time_limit(300s)
+  if reconcile(sample) is :refused(_) { return }
+
+  address = copied_address(open_tab("/?assays={link.write(sample)}"))
+  expect address.cut('#').0 == "/"
+  expect sheet_in(open_tab(address, browser: "friend")).sample() == sample
+}
+
+fn sheet_in(tab: BrowserTab) -> Sheet {
+  var found = Sheet { tonnes: tab.value(Field.tonnes.label()) }
+  for metal in Metal.all {
+    for stream in Stream.all {
+      found.entry(metal, stream) = Entry {
+        grade: tab.value(Field.grade(metal, stream).label()),
+        uncertainty: tab.value(Field.uncertainty(metal, stream).label()),
+        is_fixed: tab.is_checked("Fix {metal.name} in the {stream.name}"),
+      }
+    }
+  }
+
+  found
 }
