@@ -1,3 +1,4 @@
+import router
 import widgets/toasts
 import widgets/tooltips
 import ./desk
@@ -13,7 +14,12 @@ import ./views/sheet_form { SheetForm }
 import ./views/story_rows { StoryRows }
 import ./views/valley_chart { Valley }
 
-task open_link { sharing.open_link() }
+// A link that's pasted into an open tab changes only the fragment, and doesn't load the page again.
+task open_link {
+  restart on router.fragment()
+
+  sharing.open_link()
+}
 
 view Page() {
   <Masthead/>

@@ -9,8 +9,15 @@ import ../rules/balance { Balance }
 import ../rules/link
 import ../rules/report
 
+// A browser keeps what follows a # from the host. Older links have their assays after a ?.
+fn linked_assays() -> Text? {
+  fragment = router.fragment()
+  Text(fragment.strip_prefix("assays=") else return router.query("assays"))
+}
+
 pub fn open_link() {
-  text = router.query("assays") else return
+  text = linked_assays() else return
+  report_damage.stop()
 
   // The figures leave the address, or a reload would put them back over later changes.
   router.replace("/")
@@ -22,14 +29,22 @@ pub fn open_link() {
       duration: 10s,
     )
   } else {
-    toasts.show("That link is damaged, so the sheet hasn't changed.", kind: :error, duration: 0s)
+    report_damage()
   }
+}
+
+// The next link may be pasted with no reload, and only a toast with a button can be taken back.
+action report_damage() {
+  restart if running
+
+  message = "That link is damaged, so the sheet hasn't changed."
+  _ = await toasts.show_with_button(message, "OK", kind: :error, duration: 0s)
 }
 
 action copy_link(sample: Sample) {
   skip if running
 
-  if await Clipboard.write("{window.origin}/?assays={link.write(sample)}") {
+  if await Clipboard.write("{window.origin}/#assays={link.write(sample)}") {
     toasts.show("Copied a link that holds these assays.", kind: :success)
   } else {
     toasts.show("This browser wouldn't copy the link.", kind: :error)

@@ -1,9 +1,11 @@
-import test_tabs { BrowserTab, css, open_tab }
+import test_tabs { BrowserTab, css, open_tab, role, wait }
 import ../rules/assay { Metal, Stream }
 import ../rules/balance { reconcile }
 import ../rules/sheet { Entry, Field, Sheet }
 
 with test_tabs
+
+const damaged = "That link is damaged, so the sheet hasn't changed."
 
 // All of the link that follows the site's name.
 fn copied_address(tab: BrowserTab) -> Text {
@@ -32,7 +34,7 @@ test "a damaged link changes nothing" {
   address = copied_address(tab)
   tab.type("Ore fed, in tonnes", "777")
   tab.visit(address.first_bytes(address.size - 6))
-  expect tab.is_visible("That link is damaged, so the sheet hasn't changed.")
+  expect tab.is_visible(damaged)
   expect tab.value("Ore fed, in tonnes") == "777"
 }
 
@@ -61,7 +63,9 @@ test "the download has the figures that are on the page" {
 test "a link to the assays that are already here leaves the sheet as it was typed" {
   tab = open_tab("/")
   tab.type("Copper grade in the feed", "0,820")
-  tab.visit(copied_address(tab))
+  address = copied_address(tab)
+  tab.reload()  // This leaves nothing to undo.
+  tab.visit(address)
   expect tab.value("Copper grade in the feed") == "0,820" and tab.is_disabled("Undo")
 }
 
@@ -131,4 +135,67 @@ fn sheet_in(tab: BrowserTab) -> Sheet {
   }
 
   found
+}
+
+const ore_fed = "Ore fed, in tonnes"
+
+test "a link that's pasted into an open tab keeps the sheet, and doesn't come back at a reload" {
+  tab = open_tab("/")
+  tab.type(ore_fed, "50000")
+  tab.visit("/#{richer_feed}")
+  expect_richer_feed(tab)
+  tab.click("Earlier sheets")
+  expect tab.texts(role(:menuitem)) == ["50 000 t · Cu 0.82 · Fe 3.62 · Mo 0.021"]
+  tab.press("escape")
+
+  tab.type(ore_fed, "1000")
+  tab.reload()
+  expect tab.value(ore_fed) == "1000"
+}
+
+test "a link opens each time it's pasted, but not at Back or Forward" {
+  tab = open_tab("/#{richer_feed}")
+  for _ in 0..2 {
+    tab.type(ore_fed, "1000")
+    tab.visit("/#{richer_feed}")
+    expect_richer_feed(tab)
+  }
+
+  tab.type(ore_fed, "1000")
+  tab.back()
+  tab.forward()
+  expect tab.value(ore_fed) == "1000"
+}
+
+test "of two links in one address, only the one after the # counts" {
+  expect_richer_feed(open_tab("/?assays=500{"_2_0.1_4_0.1_1_0.1".repeat(3)}_end#{richer_feed}"))
+
+  tab = open_tab("/?{richer_feed}#assays=", browser: "friend")
+  expect tab.is_visible(damaged) and tab.value("Copper grade in the feed") == "0.82"
+  expect tab.address() == "/"
+}
+
+test "an older link still opens with some other # after it" {
+  expect_richer_feed(open_tab("/?{richer_feed}#adjustments"))
+}
+
+test "a link is said to be damaged until a whole one is opened" {
+  tab = open_tab("/")
+  tab.type(ore_fed, "777")
+  tab.visit("/{each("#", "?")}{each(richer_feed.replace("_end", ""), "assays=", "assays=%ff%")}")
+  wait(1m)
+  expect tab.is_visible(damaged) and tab.value(ore_fed) == "777" and tab.address() == "/"
+  tab.visit("/#{richer_feed}")
+  expect_richer_feed(tab)
+  expect not tab.is_visible(damaged)
+}
+
+test "See the working goes to the table of moves, and isn't taken for a link" {
+  set_time_limit(120s)
+  tab = open_tab("/#{richer_feed}")
+  tab.resize(1366, 800)
+  tab.click("See the working")
+  wait(1s)
+  expect tab.address() == "/#adjustments" and not tab.is_visible(damaged)
+  expect -1.0 <= tab.bounding_box(css("#adjustments")).y < 100.0
 }
