@@ -61,7 +61,7 @@ body { background: var(--paper); }
 .panel h2 { font-family: var(--font-heading); }
 
 /* A focused field is scrolled clear of the bar that floats over the sheet on a phone. */
-html { scroll-padding-bottom: 4rem; }
+html { scroll-padding-bottom: 5rem; }
 
 .explanation { max-width: 48rem; color: var(--muted-foreground); }
 

@@ -14,6 +14,7 @@
     box-shadow: 0 2px 10px #0005;
     color: var(--primary-foreground);
     font-weight: 600;
+    text-align: center;
     text-decoration: none;
   }
 }
