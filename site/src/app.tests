@@ -1,7 +1,7 @@
 // Filling in the sheet, and the page as a whole.
 import test_tabs { css, open_tab, wait }
 import ./rules/assay { Metal, Sample }
-import ./rules/link
+import ./rules/samples { address_of }
 
 with test_tabs
 
@@ -79,7 +79,7 @@ fn last_places(figure: Str) -> Int {
 
 test "whatever is entered, the page keeps its promises" (sample: Sample) {
   set_time_limit(300s)
-  tab = open_tab("/?assays={link.write(sample)}")
+  tab = open_tab(address_of(sample))
   var out_of_range = List<Text>()
   for metal in Metal.all {
     assay = sample.assay(metal)

@@ -3,8 +3,7 @@ import test_tabs { BrowserTab, css, open_tab }
 import ./rules/assay { Sample }
 import ./rules/balance { reconcile }
 import ./rules/examples { Example }
-import ./rules/link
-import ./rules/samples { likely_sample, wild_sample }
+import ./rules/samples { address_of, likely_sample, wild_sample }
 import ./rules/search
 import ./rules/span
 
@@ -99,7 +98,7 @@ test "the page, its brief line and its download flag a split just when a product
 
   tab = open_phone()
   for sample in samples {
-    tab.visit("/?assays={link.write(sample)}")
+    tab.visit(address_of(sample))
     if could_double(sample) { expect_flagged(tab) } else { expect_unflagged(tab) }
   }
 }

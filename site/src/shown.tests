@@ -2,8 +2,7 @@
 import test_tabs { BrowserTab, css, open_tab }
 import ./rules/assay { Metal, Sample, Stream }
 import ./rules/balance { reconcile }
-import ./rules/link
-import ./rules/samples { likely_sample }
+import ./rules/samples { address_of, likely_sample }
 import ./rules/split { Split }
 import ./rules/textbook { Moved }
 
@@ -82,7 +81,7 @@ test "the page shows the slow model's figures" {
   for seed in 0..20 {
     sample = likely_sample(u64(seed))
     :balanced(found) = reconcile(sample) else continue
-    tab.visit("/?assays={link.write(sample)}")
+    tab.visit(address_of(sample))
     expect_bands_and_headline(tab, sample, found.split)
     expect_adjustments(tab, sample, found.split)
     answered += 1

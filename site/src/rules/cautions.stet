@@ -1,8 +1,9 @@
-// Things about a sample that a mineralogist should look into, whether or not it balances.
-import ./assay { Assay, Metal, Outlier, Percent, Sample, Stream }
+// Things about a sheet that a mineralogist should look into, whether or not it balances.
+import ./assay { Assay, Metal, Outlier, Percent, Stream }
 import ./balance { Balance }
 import ./figures { points, split_percent }
 import ./flow
+import ./sheet { Sheet }
 import ./stories { Estimate }
 
 pub type Caution =
@@ -16,10 +17,10 @@ pub type Caution =
   // The reconciled range is so wide that the answer is little better than a guess.
   | poorly_known(Estimate)
 
-pub fn Caution.describe(self, sample: Sample) -> Text {
+pub fn Caution.describe(self, typed: Sheet) -> Text {
   match self {
     :out_of_range(metal, side) => {
-      Assay { feed, concentrate, waste } = sample.assay(metal)
+      Assay { feed, concentrate, waste } = typed.grades(metal) else panic("these were read")
       products = "{points(concentrate.grade)}% and {points(waste.grade)}%"
       "{metal.label} is out of range. At {points(feed.grade)}%, the feed is {side.name} than both of its products ({products})."
     }
@@ -31,24 +32,24 @@ pub fn Caution.describe(self, sample: Sample) -> Text {
   }
 }
 
-fn out_of_range(sample: Sample, metal: Metal) -> List<Caution> {
-  side = sample.assay(metal).outlier() else return []
+fn out_of_range(typed: Sheet, metal: Metal) -> List<Caution> {
+  side = typed.outlier(metal) else return []
   [:out_of_range(metal, side)]
 }
 
-fn overfull(sample: Sample, stream: Stream) -> List<Caution> {
-  if is_overfull(sample, stream) { [:overfull(stream)] } else { [] }
+fn overfull(typed: Sheet, stream: Stream) -> List<Caution> {
+  if is_overfull(typed, stream) { [:overfull(stream)] } else { [] }
 }
 
-pub fn about(sample: Sample) -> List<Caution> {
+pub fn about(typed: Sheet) -> List<Caution> {
   claim every metal: Metal {
     every side: Outlier {
-      result.has(:out_of_range(metal, side)) == (sample.assay(metal).outlier() == some(side))
+      result.has(:out_of_range(metal, side)) == (typed.outlier(metal) == some(side))
     }
   }
 
   claim every stream: Stream {
-    result.has(:overfull(stream)) == is_overfull(sample, stream)
+    result.has(:overfull(stream)) == is_overfull(typed, stream)
       and not result.has(:overfilled(stream))
   }
 
@@ -56,9 +57,14 @@ pub fn about(sample: Sample) -> List<Caution> {
   claim every it in result { it is not :poorly_known(_) }
 
   var found =
-    out_of_range(sample, :copper) + out_of_range(sample, :iron) + out_of_range(sample, :molybdenum)
-  found += overfull(sample, :feed) + overfull(sample, :concentrate) + overfull(sample, :waste)
-  if sample.copper.concentrate.grade < sample.copper.waste.grade { found.push(:products_reversed) }
+    out_of_range(typed, :copper) + out_of_range(typed, :iron) + out_of_range(typed, :molybdenum)
+  found += overfull(typed, :feed) + overfull(typed, :concentrate) + overfull(typed, :waste)
+  if typed.grade(:copper, :concentrate) is some(rich)
+      and typed.grade(:copper, :waste) is some(poor)
+      and rich < poor {
+    found.push(:products_reversed)
+  }
+
   found
 }
 
@@ -71,8 +77,8 @@ spec fn is_impossible(balance: Balance, stream: Stream) -> Bool {
 }
 
 // The flags that go with an answer, whose reconciled range is `joint`.
-pub fn about_answer(balance: Balance, joint: Estimate?) -> List<Caution> {
-  claim every it in about(balance.sample) { result.has(it) }
+pub fn about_answer(typed: Sheet, balance: Balance, joint: Estimate?) -> List<Caution> {
+  claim every it in about(typed) { result.has(it) }
   claim every stream: Stream {
     result.has(:overfilled(stream))
       == (is_impossible(balance, stream) and not result.has(:overfull(stream)))
@@ -85,10 +91,10 @@ pub fn about_answer(balance: Balance, joint: Estimate?) -> List<Caution> {
     every it in result { it is not :poorly_known(_) }
   }
 
-  about(balance.sample)
-    + overfilled(balance, :feed)
-    + overfilled(balance, :concentrate)
-    + overfilled(balance, :waste)
+  about(typed)
+    + overfilled(typed, balance, :feed)
+    + overfilled(typed, balance, :concentrate)
+    + overfilled(typed, balance, :waste)
     + poorly_known(joint)
 }
 
@@ -96,15 +102,16 @@ fn poorly_known(joint: Estimate?) -> List<Caution> {
   if joint is some(range) and range.is_poorly_known() { [:poorly_known(range)] } else { [] }
 }
 
-fn overfilled(balance: Balance, stream: Stream) -> List<Caution> {
+fn overfilled(typed: Sheet, balance: Balance, stream: Stream) -> List<Caution> {
   claim result.has(:overfilled(stream))
-    == (is_impossible(balance, stream) and not is_overfull(balance.sample, stream))
+    == (is_impossible(balance, stream) and not is_overfull(typed, stream))
 
   metals = Metal.all.sum(metal => balance.flow(metal).amount(stream))
   is_too_much = metals > flow.amount(100, balance.split.parts(stream))
-  if is_too_much and not is_overfull(balance.sample, stream) { [:overfilled(stream)] } else { [] }
+  if is_too_much and not is_overfull(typed, stream) { [:overfilled(stream)] } else { [] }
 }
 
-fn is_overfull(sample: Sample, stream: Stream) -> Bool {
-  Metal.all.sum(metal => sample.assay(metal).reading(stream).grade.units) > Percent(100).units
+// A grade that can't be read could only add to the rest.
+fn is_overfull(typed: Sheet, stream: Stream) -> Bool {
+  Metal.all.sum(metal => typed.grade(metal, stream)?.units else 0) > Percent(100).units
 }

@@ -1,7 +1,7 @@
-// A sample as a short text for a link: the tonnes, and then each grade and its uncertainty.
-import ./assay { Metal, Sample, Stream }
+// A sheet as a short text for a link: the tonnes, and then each grade and its uncertainty.
+import ./assay { Metal, Percent, Stream }
 import ./figures { points }
-import ./numerals { trimmed }
+import ./numerals { read_tonnes, trimmed }
 import ./sheet { Entry, Sheet }
 
 const fixed_mark = "fixed"
@@ -9,13 +9,18 @@ const fixed_mark = "fixed"
 // A link that's been cut short could still end in a valid number, so it has a last word.
 const ending = "_end"
 
-pub fn write(sample: Sample) -> Text {
-  var parts: List<Text> = [trimmed("{sample.tonnes}")]
-  for assay in sample.assays() {
+// It stands for a figure that can't be read.
+const blank_mark = "blank"
+
+fn figure(percent: Percent?) -> Text { points(percent else return blank_mark) }
+
+pub fn write(typed: Sheet) -> Text {
+  var parts: List<Text> = [trimmed("{read_tonnes(typed.tonnes)}") catch _ { blank_mark }]
+  for metal in Metal.all {
     for stream in Stream.all {
-      reading = assay.reading(stream)
-      parts.push(points(reading.grade))
-      parts.push(reading.uncertainty.map(size => points(size)) else fixed_mark)
+      is_fixed = typed.entry(metal, stream).is_fixed
+      parts.push(figure(typed.grade(metal, stream)))
+      parts.push(if is_fixed { fixed_mark } else { figure(typed.uncertainty(metal, stream)) })
     }
   }
 
@@ -37,21 +42,4 @@ pub fn read(text: Str) -> Sheet? {
   }
 
   if found.sample() is none { none } else { found }
-}
-
-test "a link gives back its sample" (sample: Sample) {
-  expect read(write(sample))?.sample() == sample
-}
-
-test "no part of a link is a link" (sample: Sample) {
-  text = write(sample)
-  for size in 0..text.size { expect read(text.first_bytes(size)) is none }
-}
-
-test "a link with a figure too many, too few or unreadable is refused" {
-  figures = "_1_0.1".repeat(9)
-  expect read("10{figures}_end") is not none
-  for damaged in ["10{figures}_1", "10{figures.first_bytes(50)}", "ten{figures}", "0{figures}"] {
-    expect read("{damaged}_end") is none
-  }
 }

@@ -7,6 +7,7 @@ import ./bands { Material }
 import ./cautions { Caution }
 import ./figures
 import ./numerals { ungrouped }
+import ./sheet { Sheet }
 import ./stories { joint_estimate }
 import ./verdict
 
@@ -36,17 +37,22 @@ fn row_of(caution: Caution) -> (Metal?, Stream) {
 }
 
 // The first row also has the verdict.
-fn notes(balance: Balance, flags: [Caution], material: Material, stream: Stream) -> Text {
-  var found = flags
-    .filter(it => row_of(it) == (material.metal, stream))
-    .map(it => it.describe(balance.sample))
+fn notes(
+  typed: Sheet,
+  balance: Balance,
+  flags: [Caution],
+  material: Material,
+  stream: Stream,
+) -> Text {
+  var found =
+    flags.filter(it => row_of(it) == (material.metal, stream)).map(it => it.describe(typed))
   if material == :ore and stream == :feed { found.insert(0, "{verdict.judge(balance).title}.") }
   found.join(" ")
 }
 
-pub fn as_csv(balance: Balance) -> Text {
+pub fn as_csv(typed: Sheet, balance: Balance) -> Text {
   moved = adjustments.ranked(balance)
-  flags = cautions.about_answer(balance, joint_estimate(balance.sample, balance.split))
+  flags = cautions.about_answer(typed, balance, joint_estimate(balance.sample, balance.split))
   var out = csv.Writer.for_programs(',')
   out.write_row(header)
   for material in Material.all {
@@ -55,7 +61,7 @@ pub fn as_csv(balance: Balance) -> Text {
       share = material.percentages(balance)?.text(stream) else ""
       adjustment = moved.first_where(it => material.metal == it.metal and it.stream == stream)
       cells = [material.label, stream.label, tonnes, share] + grade_cells(adjustment)
-      out.write_row(cells + [notes(balance, flags, material, stream)])
+      out.write_row(cells + [notes(typed, balance, flags, material, stream)])
     }
   }
 

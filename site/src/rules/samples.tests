@@ -1,7 +1,11 @@
 // Assays for the tests of the rules.
 import random
-import ./assay { Assay, Grade, Reading, Sample, Uncertainty }
+import ./assay { Assay, Grade, Metal, Reading, Sample, Stream, Uncertainty }
 import ./balance { Balance, reconcile }
+import ./figures { points }
+import ./link
+import ./numerals { trimmed }
+import ./sheet { Entry, Sheet }
 
 pub fn loose(grade: Grade, uncertainty: Uncertainty) -> Reading { Reading { grade, uncertainty } }
 pub fn fixed(grade: Grade) -> Reading { Reading { grade, uncertainty: none } }
@@ -34,6 +38,25 @@ pub fn balanced(sample: Sample) -> Balance {
   :balanced(found) = reconcile(sample) else panic("this sample should balance")
   found
 }
+
+// The sheet that someone would type for this sample.
+pub fn sheet_of(sample: Sample) -> Sheet {
+  var typed = Sheet { tonnes: trimmed("{sample.tonnes}") }
+  for metal in Metal.all {
+    for stream in Stream.all {
+      reading = sample.assay(metal).reading(stream)
+      typed.entry(metal, stream) = Entry {
+        grade: points(reading.grade),
+        uncertainty: reading.uncertainty.map(size => points(size)) else "",
+        is_fixed: reading.is_fixed(),
+      }
+    }
+  }
+
+  typed
+}
+
+pub fn address_of(sample: Sample) -> Text { "/?assays={link.write(sheet_of(sample))}" }
 
 // Grades and uncertainties are spread over several powers of ten, as real ones are.
 fn random_grade(edit rng: random.Rng) -> F64 { F64(10).pow(2.0 + 4.9 * rng.float()) }

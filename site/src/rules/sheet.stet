@@ -1,6 +1,6 @@
 // The assay sheet just as it's typed, which may be half filled or wrong.
 import json { Json }
-import ./assay { Assay, Metal, Outlier, Reading, Sample, Stream }
+import ./assay { Assay, Grade, Metal, Outlier, Reading, Sample, Stream, Uncertainty }
 import ./cautions
 import ./numerals { Mistake, read_grade, read_tonnes, read_uncertainty }
 
@@ -118,8 +118,28 @@ fn Entry.read(self) -> Reading fails Mistake {
   Reading { grade, uncertainty: read_uncertainty(@uncertainty) }
 }
 
-fn Entry.grade_alone(self) -> Reading? {
-  Reading { grade: read_grade(@grade) catch _ { return none }, uncertainty: none }
+// The lab's figure in a grade's field, if it can be read.
+pub fn Sheet.grade(self, metal: Metal, stream: Stream) -> Grade? {
+  claim if read_grade(@entry(metal, stream).grade) returns grade {
+    result == some(grade)
+  } else {
+    result is none
+  }
+
+  read_grade(@entry(metal, stream).grade) catch _ { return none }
+}
+
+pub fn Sheet.uncertainty(self, metal: Metal, stream: Stream) -> Uncertainty? {
+  read_uncertainty(@entry(metal, stream).uncertainty) catch _ { return none }
+}
+
+// A metal's three grades, without their uncertainties.
+pub fn Sheet.grades(self, metal: Metal) -> Assay? {
+  Assay {
+    feed: Reading { grade: try @grade(metal, :feed), uncertainty: none },
+    concentrate: Reading { grade: try @grade(metal, :concentrate), uncertainty: none },
+    waste: Reading { grade: try @grade(metal, :waste), uncertainty: none },
+  }
 }
 
 // This needs only the metal's three grades, so the flag shows before the sheet is finished.
@@ -133,24 +153,15 @@ pub fn Sheet.outlier(self, metal: Metal) -> Outlier? {
     result is none
   }
 
-  Entries { feed, concentrate, waste } = @entries(metal)
-  grades = Assay {
-    feed: try feed.grade_alone(),
-    concentrate: try concentrate.grade_alone(),
-    waste: try waste.grade_alone(),
-  }
-
-  grades.outlier()
+  (try @grades(metal)).outlier()
 }
 
-// Once the sheet is finished, the flags beside its fields are the ones in the answer.
+// The flags beside the fields are the ones in the answer, and go by the grades that are in the
+// sums.
 pub proof fn the_flags_agree(sheet: Sheet, metal: Metal, side: Outlier) {
-  claim if sheet.sample() is some(sample) {
-    (sheet.outlier(metal) == some(side)) == cautions.about(sample).has(:out_of_range(metal, side))
-  }
-
-  // Both come down to the same three grades.
-  prove if sheet.sample() is some(sample) { sheet.outlier(metal) == sample.assay(metal).outlier() }
+  claim (sheet.outlier(metal) == some(side))
+    == cautions.about(sheet).has(:out_of_range(metal, side))
+  claim if sheet.sample() is some(sample) { sheet.outlier(metal) == sample.assay(metal).outlier() }
 }
 
 fn Sheet.assay(self, metal: Metal) -> Assay? {

@@ -4,13 +4,14 @@ import ../rules/cautions
 import ../rules/figures
 import ../rules/verdict
 import ../rules/balance { Balance }
+import ../rules/sheet { Sheet }
 import ../rules/stories { Estimate }
 import ../rules/tally
 import ./flow_bands { FlowBands }
 import ./notices { Cautions }
 import ./sharing { Sharing }
 
-pub view Answer(balance: Balance, joint: Estimate?) {
+pub view Answer(typed: Sheet, balance: Balance, joint: Estimate?) {
   (ore, split) = (tally.ore_tonnes(balance), tally.ore_percentages(balance))
 
   <section class="answer panel" id="answer">
@@ -29,14 +30,14 @@ pub view Answer(balance: Balance, joint: Estimate?) {
       <strong>"{ore.text(:waste)} t ({split.text(:waste)}%)"</strong>
       " went to waste."
     </p>
-    <Cautions found={cautions.about_answer(balance, joint)} sample={balance.sample}/>
+    <Cautions found={cautions.about_answer(typed, balance, joint)} typed={typed}/>
     <Agreement balance={balance}/>
     <FlowBands balance={balance}/>
     <footer>
       <small>
         "Each band starts as 100% of that material in the feed. A point marks decimals, and a space marks thousands."
       </small>
-      <Sharing balance={balance}/>
+      <Sharing typed={typed} balance={balance}/>
     </footer>
   </section>
 }

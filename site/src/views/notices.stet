@@ -42,7 +42,7 @@ table explanation(refusal: Refusal) -> Str {
   :no_waste       => "The closest fit leaves the waste with nothing, or less than nothing. Check whether the feed and concentrate samples were mixed up."
 }
 
-pub view Refused(sample: Sample, refusal: Refusal) {
+pub view Refused(typed: Sheet, sample: Sample, refusal: Refusal) {
   <section class="no-answer panel" id="answer">
     <Icon name={icons.scale}/>
     <h2>{headline(refusal)}</h2>
@@ -57,7 +57,7 @@ pub view Refused(sample: Sample, refusal: Refusal) {
         }
       </ul>
     }
-    <Cautions found={cautions.about(sample)} sample={sample}/>
+    <Cautions found={cautions.about(typed)} typed={typed}/>
   </section>
 }
 
@@ -70,8 +70,8 @@ fn allowed_splits(assay: Assay, places: Int) -> Text? {
   if open.is_one_split() { "only a split of {low}" } else { "a split from {low} to {high}" }
 }
 
-pub view Cautions(found: List<Caution>, sample: Sample) {
+pub view Cautions(found: List<Caution>, typed: Sheet) {
   for i, caution in found key i {
-    <p class="caution"><Icon name={icons.flag}/><span>{caution.describe(sample)}</span></p>
+    <p class="caution"><Icon name={icons.flag}/><span>{caution.describe(typed)}</span></p>
   }
 }

@@ -1,7 +1,6 @@
 import test_tabs { BrowserTab, css, open_tab }
 import ../rules/assay { Grade }
-import ../rules/link
-import ../rules/samples { all_fixed, all_loose, sample_of }
+import ../rules/samples { address_of, all_fixed, all_loose, sample_of }
 
 with test_tabs
 
@@ -133,7 +132,7 @@ test "however close two conflicting splits are, the lower one reads as lower" {
   part = each(1, whole / 3, whole - 2)
   lower = all_fixed(Grade.units(part), Grade.units(whole - 1), 0)
   higher = all_fixed(Grade.units(part + 1), Grade.units(whole), 0)
-  tab = open_tab("/?assays={link.write(sample_of(lower, higher, all_loose(1, 1, 1)))}")
+  tab = open_tab(address_of(sample_of(lower, higher, all_loose(1, 1, 1))))
   shown = tab.texts(css("#answer li"))
     .filter_map(it => (try it.cut_last(' ').1).replace("%.", "").to_float())
   expect shown.size == 2 and shown[0] < shown[1]

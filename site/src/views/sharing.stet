@@ -4,10 +4,10 @@ import icons { Icon }
 import router
 import widgets/toasts
 import ../desk
-import ../rules/assay { Sample }
 import ../rules/balance { Balance }
 import ../rules/link
 import ../rules/report
+import ../rules/sheet { Sheet }
 
 // A browser keeps what follows a # from the host. Older links have their assays after a ?.
 fn linked_assays() -> Text? {
@@ -22,7 +22,7 @@ pub fn open_link() {
   // The figures leave the address, or a reload would put them back over later changes.
   router.replace("/")
   if link.read(text) is some(sent) {
-    if sent.sample() == desk.sample { return }
+    if link.write(sent) == link.write(desk.typed) { return }
     desk.load(sent)
     toasts.show(
       "These assays came from the link. Any figures that they replaced are under Earlier sheets.",
@@ -41,24 +41,24 @@ action report_damage() {
   _ = await toasts.show_with_button(message, "OK", kind: :error, duration: 0s)
 }
 
-action copy_link(sample: Sample) {
+action copy_link(typed: Sheet) {
   skip if running
 
-  if await Clipboard.write("{window.origin}/#assays={link.write(sample)}") {
+  if await Clipboard.write("{window.origin}/#assays={link.write(typed)}") {
     toasts.show("Copied a link that holds these assays.", kind: :success)
   } else {
     toasts.show("This browser wouldn't copy the link.", kind: :error)
   }
 }
 
-pub view Sharing(balance: Balance) {
+pub view Sharing(typed: Sheet, balance: Balance) {
   <div class="sharing row">
-    <button class="small" on.click={copy_link(balance.sample)}>
+    <button class="small" on.click={copy_link(typed)}>
       <Icon name={icons.link}/>"Copy link"
     </button>
     <button
       class="small"
-      on.click={Files.download(File([report.as_csv(balance)], "metal-balance.csv"))}
+      on.click={Files.download(File([report.as_csv(typed, balance)], "metal-balance.csv"))}
     >
       <Icon name={icons.download}/>"Download CSV"
     </button>

@@ -1,6 +1,7 @@
 import test_tabs { BrowserTab, css, open_tab, role, wait }
-import ../rules/assay { Metal, Stream }
+import ../rules/assay { Metal, Sample, Stream }
 import ../rules/balance { reconcile }
+import ../rules/samples { address_of }
 import ../rules/sheet { Entry, Field, Sheet }
 
 with test_tabs
@@ -117,7 +118,7 @@ test "any copied link asks the host for just the page, and gives back its sample
   set_time_limit(300s)
   if reconcile(sample) is :refused(_) { return }
 
-  address = copied_address(open_tab("/?assays={link.write(sample)}"))
+  address = copied_address(open_tab(address_of(sample)))
   expect address.cut('#').0 == "/"
   expect sheet_in(open_tab(address, browser: "friend")).sample() == sample
 }
