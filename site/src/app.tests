@@ -1,7 +1,7 @@
 // Filling in the sheet, and the page as a whole.
 import test_tabs { css, open_tab, wait }
 import ./rules/assay { Metal, Sample }
-import ./rules/samples { address_of }
+import ./rules/samples { FullSample, address_of }
 
 with test_tabs
 
@@ -77,12 +77,13 @@ fn last_places(figure: Str) -> Int {
   Int(digits.parse_digits(10) else panic("{figure} isn't a tonnage"))
 }
 
-test "whatever is entered, the page keeps its promises" (sample: Sample) {
+test "whatever is entered, the page keeps its promises" (drawn: FullSample) {
   set_time_limit(300s)
+  sample = drawn.sample()
   tab = open_tab(address_of(sample))
   var out_of_range = List<Text>()
   for metal in Metal.all {
-    assay = sample.assay(metal)
+    assay = sample.assay(metal) else panic("it's complete")
     (feed, a, b) = (assay.feed.grade, assay.concentrate.grade, assay.waste.grade)
     beside_fields = tab.texts(css(".metal[aria-label={metal.label}] .flag"))
     if a <= feed <= b or b <= feed <= a {

@@ -20,7 +20,8 @@ fn expect_shown(shown: Str, wanted: F64, places: F64) {
 }
 
 fn moved(sample: Sample, split: Split, metal: Metal, stream: Stream) -> Moved {
-  fit = textbook.fit(sample.assay(metal), split) else panic("it did balance")
+  assay = sample.assay(metal) else panic("it's complete")
+  fit = textbook.fit(assay, split) else panic("it did balance")
   fit.moved[Int(stream)]
 }
 
@@ -52,7 +53,7 @@ fn expect_adjustments(tab: BrowserTab, sample: Sample, split: Split) {
     for stream in Stream.all {
       (name, wanted) = ("{metal.label} in the {stream.name}", moved(sample, split, metal, stream))
       row = rows.first_where(it => it[0].ends_with(name)) else panic("{name} has no row")
-      reading = sample.assay(metal).reading(stream)
+      reading = sample.readings(metal).reading(stream) else panic("it's complete")
       expect number(row[1]) == F64(reading.grade)
       expect_shown(row[3], wanted.grade, 0.56)
       expect_shown(row[4], number(row[3]) - number(row[1]), 0.01)

@@ -1,4 +1,5 @@
-// What became of each of the nine measurements. All of it is read back from the balanced flows.
+// What became of each measurement of a complete metal. All of it is read back from the balanced
+// flows.
 import ./assay { Metal, Reading, Stream }
 import ./balance { Balance }
 import ./flow { Amount }
@@ -25,14 +26,16 @@ pub fn Adjustment.measured(self) -> FinePercent { FinePercent.units(@reading.gra
 // The adjusted grade is the metal in the stream's flow over the stream's parts of the ore, to the
 // nearest last place.
 spec fn is_grade_of_flow(it: Adjustment, balance: Balance) -> Bool {
-  (held, parts) = (balance.flow(it.metal).amount(it.stream), balance.split.parts(it.stream))
+  metal_flow = balance.flow(it.metal) else return false
+  (held, parts) = (metal_flow.amount(it.stream), balance.split.parts(it.stream))
   (it.adjusted.units * parts - held).abs() * 2 <= parts
 }
 
 // The move runs from the lab's grade to the flow's, and is counted to the nearest millionth of the
 // uncertainty. A fixed reading has none.
 spec fn is_move_to_flow(it: Adjustment, balance: Balance) -> Bool {
-  (held, parts) = (balance.flow(it.metal).amount(it.stream), balance.split.parts(it.stream))
+  metal_flow = balance.flow(it.metal) else return false
+  (held, parts) = (metal_flow.amount(it.stream), balance.split.parts(it.stream))
   shift = held - it.reading.grade.units * 100 * parts
   if it.has_moved != (shift != 0) { return false }
   uncertainty = it.reading.uncertainty else return it.microsigmas == 0
@@ -50,15 +53,16 @@ fn in_millionths(shift: Int, sigma: Amount) -> Int {
 }
 
 fn adjustment(balance: Balance, metal: Metal, stream: Stream) -> Adjustment {
+  proved require balance.sample.assay(metal) is not none
   claim result.metal == metal and result.stream == stream
-  claim result.reading == balance.sample.assay(metal).reading(stream)
+  claim balance.sample.readings(metal).reading(stream) == some(result.reading)
   claim is_grade_of_flow(result, balance) and is_move_to_flow(result, balance)
   claim 0 <= result.adjusted <= 100
   claim if result.reading.is_fixed() { result.adjusted == result.measured() }
   claim if result.has_moved { not result.reading.is_fixed() } else { result.microsigmas == 0 }
 
-  (reading, parts) = (balance.sample.assay(metal).reading(stream), balance.split.parts(stream))
-  held = balance.flow(metal).amount(stream)
+  reading = balance.sample.readings(metal).reading(stream) else never
+  (held, parts) = ((balance.flow(metal) else never).amount(stream), balance.split.parts(stream))
   shift = held - flow.amount(reading.grade, parts)
   Adjustment {
     metal,
@@ -77,6 +81,8 @@ fn adjustment(balance: Balance, metal: Metal, stream: Stream) -> Adjustment {
 // Anyone who blends the adjusted products at the split gets the adjusted feed, give or take one in
 // the seventh decimal.
 pub proof fn adjusted_grades_balance(balance: Balance, metal: Metal) {
+  require balance.sample.assay(metal) is not none
+
   spec feed = adjustment(balance, metal, :feed).adjusted.units
   spec concentrate = adjustment(balance, metal, :concentrate).adjusted.units
   spec waste = adjustment(balance, metal, :waste).adjusted.units
@@ -85,11 +91,16 @@ pub proof fn adjusted_grades_balance(balance: Balance, metal: Metal) {
 }
 
 fn of_metal(balance: Balance, metal: Metal) -> List<Adjustment> {
-  claim result.size == 3
-  claim every stream: Stream { result[Int(stream)] == adjustment(balance, metal, stream) }
-  claim (result[0].has_moved or result[1].has_moved or result[2].has_moved)
-    != is_blend(balance.sample.assay(metal), balance.split)
+  claim if balance.sample.assay(metal) is some(assay) {
+    result.size == 3
+      and (every stream: Stream { result[Int(stream)] == adjustment(balance, metal, stream) })
+      and (result[0].has_moved or result[1].has_moved or result[2].has_moved)
+        != is_blend(assay, balance.split)
+  } else {
+    result.is_empty()
+  }
 
+  if balance.sample.assay(metal) is none { return [] }
   [
     adjustment(balance, metal, :feed),
     adjustment(balance, metal, :concentrate),
@@ -111,12 +122,14 @@ fn furthest_first(all: [Adjustment]) -> List<Adjustment> {
   all.sorted_by(it => -it.microsigmas.abs())
 }
 
-// All nine, with the one that moved furthest first. Ties stay in the order of the sheet.
+// The complete metals' measurements, with the one that moved furthest first. Ties stay in the order
+// of the sheet.
 pub fn ranked(balance: Balance) -> List<Adjustment> {
-  claim result.size == 9
+  claim result.size == 3 * balance.sample.assays().size
   claim every metal: Metal {
     every stream: Stream {
-      any it in result { it.metal == metal and it.stream == stream }
+      (any it in result { it.metal == metal and it.stream == stream })
+        == (balance.sample.assay(metal) is not none)
     }
   }
 
@@ -131,8 +144,9 @@ pub fn ranked(balance: Balance) -> List<Adjustment> {
   claim every it in result { it.microsigmas.abs() <= result[0].microsigmas.abs() }
   claim every it in result { 0 <= it.adjusted <= 100 }
   claim every it in result {
-    reading = balance.sample.assay(it.metal).reading(it.stream)
-    it.reading == reading and (if reading.is_fixed() { it.adjusted == it.measured() })
+    balance.sample.assay(it.metal) is some(assay)
+      and it.reading == assay.reading(it.stream)
+      and (if it.reading.is_fixed() { it.adjusted == it.measured() })
   }
 
   claim every it in result {
@@ -142,13 +156,6 @@ pub fn ranked(balance: Balance) -> List<Adjustment> {
   claim (any it in result { it.has_moved }) != explains(balance.sample, balance.split)
 
   all = of_metal(balance, :copper) + of_metal(balance, :iron) + of_metal(balance, :molybdenum)
-  prove every metal: Metal {
-    every stream: Stream {
-      it = all[3 * Int(metal) + Int(stream)]
-      it.metal == metal and it.stream == stream
-    }
-  }
-
   furthest_first(all)
 }
 
@@ -162,11 +169,12 @@ pub fn furthest(balance: Balance) -> Adjustment? {
   // "No measurement had to move" is said just when the lab's own figures balance.
   claim (result is none) == explains(balance.sample, balance.split)
 
-  // A fixed grade is never blamed.
+  // A fixed grade is never blamed, and nor is any grade of an incomplete metal.
   claim if result is some(named) { named.reading.uncertainty is not none }
+  claim if result is some(named) { balance.sample.assay(named.metal) is not none }
 
   all = ranked(balance)
-  if all[0].has_moved { return all[0] }
+  if all.first() is some(first) and first.has_moved { return first }
 
   // Every move is under a millionth of its uncertainty, so they tie with the grades that stood
   // still.

@@ -1,7 +1,7 @@
 import ./assay { Sample }
 import ./balance { balance_at, reconcile }
 import ./samples {
-  all_loose, assay_of, balanced, likely_sample, loose, ordinary, sample_of, wild_sample,
+  FullSample, all_loose, assay_of, balanced, likely_sample, loose, ordinary, sample_of, wild_sample,
 }
 import ./split { Split }
 import ./textbook
@@ -39,7 +39,8 @@ test "a move down can be the furthest, and equal moves stay in the order of the 
   expect furthest(found) == ranked(found)[0]
 }
 
-test "the adjusted grades blend back to the adjusted feed" (sample: Sample, split: Split) {
+test "the adjusted grades blend back to the adjusted feed" (drawn: FullSample, split: Split) {
+  sample = drawn.sample()
   found = balance_at(sample, split) else return
   for metal in Metal.all {
     grades = of_metal(found, metal).map(it => F64(it.adjusted))
@@ -59,7 +60,8 @@ fn rounding(split: Split, stream: Stream) -> F64 {
 fn expect_textbook_moves(found: Balance) {
   var misfit_slack = 0.0
   for it in ranked(found) {
-    fit = textbook.fit(found.sample.assay(it.metal), found.split) else panic("it did balance")
+    assay = found.sample.assay(it.metal) else panic("only complete metals move")
+    fit = textbook.fit(assay, found.split) else panic("it did balance")
     wanted = fit.moved[Int(it.stream)]
     expect (F64(it.adjusted) - wanted.grade).abs() <= rounding(found.split, it.stream) + 0.5e-7
 
@@ -72,11 +74,13 @@ fn expect_textbook_moves(found: Balance) {
   expect (misfit(found) - textbook.cost(found.sample.assays(), found.split)).abs() <= misfit_slack
 }
 
-test "the moves at any split are the slow model's" (sample: Sample, split: Split) {
+test "the moves at any split are the slow model's" (drawn: FullSample, split: Split) {
+  sample = drawn.sample()
   expect_textbook_moves(balance_at(sample, split) else return)
 }
 
-test "the moves in any answer are the slow model's" (sample: Sample) {
+test "the moves in any answer are the slow model's" (drawn: FullSample) {
+  sample = drawn.sample()
   if reconcile(sample) is :balanced(found) { expect_textbook_moves(found) }
 }
 
@@ -84,4 +88,10 @@ test "the moves for lifelike grades are the slow model's" (seed: u64) {
   if reconcile(each(likely_sample(seed), wild_sample(seed))) is :balanced(found) {
     expect_textbook_moves(found)
   }
+}
+
+test "with grades set aside, the complete metals' moves are still the slow model's" (
+  sample: Sample,
+) {
+  if reconcile(sample) is :balanced(found) { expect_textbook_moves(found) }
 }

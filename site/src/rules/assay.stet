@@ -67,9 +67,33 @@ pub fn Assay.outlier(self) -> Outlier? {
   none
 }
 
-pub data Sample { tonnes: FeedTonnes, copper: Assay, iron: Assay, molybdenum: Assay }
+// One metal's readings as the sums see them. One that's set aside is none, so its figures can't
+// reach any answer.
+pub data Readings { feed: Reading?, concentrate: Reading?, waste: Reading? }
 
-pub fn Sample.assay(self, metal: Metal) -> Assay {
+const all_set_aside = Readings { feed: none, concentrate: none, waste: none }
+
+pub fn Readings.reading(self, stream: Stream) -> Reading? {
+  match stream {
+    :feed => @feed
+    :concentrate => @concentrate
+    :waste => @waste
+  }
+}
+
+// A metal is complete if none of its grades is set aside.
+pub fn Readings.complete(self) -> Assay? {
+  claim (result is none) == (any stream: Stream { @reading(stream) is none })
+  claim if result is some(assay) {
+    every stream: Stream { @reading(stream) == some(assay.reading(stream)) }
+  }
+
+  Assay { feed: try @feed, concentrate: try @concentrate, waste: try @waste }
+}
+
+pub data Sample { tonnes: FeedTonnes, copper: Readings, iron: Readings, molybdenum: Readings }
+
+pub fn Sample.readings(self, metal: Metal) -> edit Readings {
   match metal {
     :copper => @copper
     :iron => @iron
@@ -77,11 +101,22 @@ pub fn Sample.assay(self, metal: Metal) -> Assay {
   }
 }
 
-pub fn Sample.assays(self) -> List<Assay> { [@copper, @iron, @molybdenum] }
+// There's none unless the metal is complete.
+pub fn Sample.assay(self, metal: Metal) -> Assay? { @readings(metal).complete() }
+
+// The complete metals, which alone decide the split.
+pub fn Sample.assays(self) -> List<Assay> { Metal.all.filter_map(metal => @assay(metal)) }
+
+pub fn Sample.without(self, metal: Metal) -> Sample {
+  var rest = self
+  rest.readings(metal) = all_set_aside
+  rest
+}
 
 pub fn Sample.are_products_alike(self) -> Bool {
-  claim result
-    == (every metal: Metal { @assay(metal).concentrate.grade == @assay(metal).waste.grade })
+  claim result == (every metal: Metal {
+    if @assay(metal) is some(it) { it.concentrate.grade == it.waste.grade }
+  })
 
-  @copper.is_silent() and @iron.is_silent() and @molybdenum.is_silent()
+  @assays().all(assay => assay.is_silent())
 }

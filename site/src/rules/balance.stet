@@ -1,5 +1,5 @@
 // The answer: one split, and every metal balanced at it.
-import ./assay { Metal, Sample }
+import ./assay { Metal, Readings, Sample }
 import ./flow { Flow, is_as_measured, respects, settle }
 import ./search { fits_better }
 import ./span { Span, can_balance_all, open_to_all }
@@ -8,29 +8,40 @@ import ./split { Split, agreed_split, explains, is_blend, own_split }
 pub type Balance {
   pub readonly sample: Sample,
   pub readonly split: Split,
-  copper: Flow,
-  iron: Flow,
-  molybdenum: Flow,
+  copper: Flow?,
+  iron: Flow?,
+  molybdenum: Flow?,
 }
   // Both products weigh something, so each has a grade.
   claim 0 < @split.part < @split.whole
-  claim respects(@copper, @sample.copper, @split)
-  claim respects(@iron, @sample.iron, @split)
-  claim respects(@molybdenum, @sample.molybdenum, @split)
-  // A metal is left alone just when it balances as it was measured.
-  claim is_as_measured(@copper, @sample.copper, @split) == is_blend(@sample.copper, @split)
-  claim is_as_measured(@iron, @sample.iron, @split) == is_blend(@sample.iron, @split)
-  claim is_as_measured(@molybdenum, @sample.molybdenum, @split)
-    == is_blend(@sample.molybdenum, @split)
+  claim accounts_for(@copper, @sample.copper, @split)
+  claim accounts_for(@iron, @sample.iron, @split)
+  claim accounts_for(@molybdenum, @sample.molybdenum, @split)
 
-pub fn Balance.flow(self, metal: Metal) -> Flow {
-  claim respects(result, @sample.assay(metal), @split)
+// A complete metal is left alone just when it balances as it was measured.
+spec fn accounts_for(found: Flow?, readings: Readings, split: Split) -> Bool {
+  assay = readings.complete() else return found is none
+  found is some(it)
+    and respects(it, assay, split)
+    and is_as_measured(it, assay, split) == is_blend(assay, split)
+}
+
+// There's none for a metal that's left out.
+pub fn Balance.flow(self, metal: Metal) -> Flow? {
+  claim accounts_for(result, @sample.readings(metal), @split)
 
   match metal {
     :copper => @copper
     :iron => @iron
     :molybdenum => @molybdenum
   }
+}
+
+fn flow_at(readings: Readings, split: Split) -> Flow? {
+  proved require if readings.complete() is some(assay) { flow.can_balance(assay, split) }
+  claim accounts_for(result, readings, split)
+
+  settle(try readings.complete(), split)
 }
 
 pub fn balance_at(sample: Sample, split: Split) -> Balance? {
@@ -42,16 +53,18 @@ pub fn balance_at(sample: Sample, split: Split) -> Balance? {
   Balance {
     sample,
     split,
-    copper: settle(sample.copper, split),
-    iron: settle(sample.iron, split),
-    molybdenum: settle(sample.molybdenum, split),
+    copper: flow_at(sample.copper, split),
+    iron: flow_at(sample.iron, split),
+    molybdenum: flow_at(sample.molybdenum, split),
   }
 }
 
 pub type Refusal =
-  // No split balances every metal unless a fixed reading moves.
+  // Every metal has a grade set aside.
+  | none_complete
+  // No split balances every complete metal unless a fixed reading moves.
   | fixed_conflict
-  // Every metal has the same grade in both products.
+  // Every complete metal has the same grade in both products.
   | products_alike
   // The best fit leaves one product with nothing, and would usually give it less than nothing.
   | no_concentrate
@@ -63,7 +76,9 @@ pub type Outcome = balanced(Balance) | refused(Refusal)
 // the lowest or highest split that they allow, or at any metal's own.
 spec fn is_unbeaten(sample: Sample, split: Split) -> Bool {
   beats_own_splits = every metal: Metal {
-    if own_split(sample.assay(metal)) is some(own) and can_balance_all(sample, own) {
+    if sample.assay(metal) is some(assay)
+        and own_split(assay) is some(own)
+        and can_balance_all(sample, own) {
       not fits_better(sample.assays(), own, split)
     }
   }
@@ -80,9 +95,9 @@ proof fn no_error_is_no_conflict(sample: Sample) {
     if explains(sample, split) { can_balance_all(sample, split) }
   } by {
     // The reason is the same for each metal.
-    flow.a_blend_can_balance(sample.copper, split)
-    flow.a_blend_can_balance(sample.iron, split)
-    flow.a_blend_can_balance(sample.molybdenum, split)
+    if sample.assay(:copper) is some(it) { flow.a_blend_can_balance(it, split) }
+    if sample.assay(:iron) is some(it) { flow.a_blend_can_balance(it, split) }
+    if sample.assay(:molybdenum) is some(it) { flow.a_blend_can_balance(it, split) }
   }
 }
 
@@ -96,14 +111,17 @@ fn chosen_split(sample: Sample, open: Span) -> Split {
 }
 
 pub fn reconcile(sample: Sample) -> Outcome {
+  spec has_complete = any metal: Metal { sample.assay(metal) is not none }
   spec is_possible = any split: Split { can_balance_all(sample, split) }
   claim if result is :balanced(balance) {
     balance.sample == sample and is_unbeaten(sample, balance.split)
   }
 
+  claim (result is :refused(:none_complete)) == not has_complete
   claim (result is :refused(:fixed_conflict))
     == (every split: Split { not can_balance_all(sample, split) })
-  claim (result is :refused(:products_alike)) == (is_possible and sample.are_products_alike())
+  claim (result is :refused(:products_alike))
+    == (has_complete and is_possible and sample.are_products_alike())
   claim if result is :refused(:no_concentrate) {
     any end: Split { end.part == 0 and is_unbeaten(sample, end) }
   }
@@ -122,6 +140,7 @@ pub fn reconcile(sample: Sample) -> Outcome {
   }
 
   proof no_error_is_no_conflict(sample)
+  if sample.assays().is_empty() { return :refused(:none_complete) }
   open = open_to_all(sample) else return :refused(:fixed_conflict)
   if sample.are_products_alike() { return :refused(:products_alike) }
 

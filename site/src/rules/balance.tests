@@ -1,6 +1,8 @@
 import ./adjustments
 import ./assay { Assay, Grade, Reading }
-import ./samples { all_fixed, all_loose, assay_of, fixed, loose, ordinary, sample_of }
+import ./samples {
+  FullSample, in_full, all_fixed, all_loose, assay_of, fixed, loose, ordinary, sample_of,
+}
 
 const silent = all_loose(1, 1, 1)
 
@@ -37,12 +39,13 @@ fn without_error(assay: Assay, truth: Split) -> Assay {
 type Share = Int where 1 <= it <= 5000
 
 test "assays with no error give the true split, and nothing moves" (
-  drawn: Sample,
+  drawn: FullSample,
   kept: Share,
   lost: Share,
 ) {
   truth = Split { part: kept, whole: kept + lost }
-  [copper, iron, molybdenum] = drawn.assays().map(it => without_error(it, truth)) else never
+  [copper, iron, molybdenum] =
+    drawn.sample().assays().map(it => without_error(it, truth)) else never
   sample = sample_of(copper, iron, molybdenum)
   if sample.are_products_alike() { return }
 
@@ -63,11 +66,11 @@ test "of two valleys the deeper one wins, whichever side it's on" {
 }
 
 test "a wholly fixed metal decides the split, whatever the others say" {
-  expect split_of(Sample { ..ordinary, iron: all_fixed(2, 4, 1) }) == 1.0 / 3.0
+  expect split_of(Sample { ..ordinary, iron: in_full(all_fixed(2, 4, 1)) }) == 1.0 / 3.0
 }
 
 test "one metal out of range is outvoted, and still balances" {
-  iron = assay_of(loose(2.9, 0.3), ordinary.iron.concentrate, ordinary.iron.waste)
+  iron = Readings { ..ordinary.iron, feed: loose(2.9, 0.3) }
   expect split_of(Sample { ..ordinary, iron }) is some(found) and 0.025 < found < 0.026
 }
 
@@ -97,4 +100,23 @@ test "products that differ in just one metal are enough" {
 test "fixed metals that disagree are refused" {
   sample = sample_of(all_fixed(2, 4, 1), all_fixed(3, 4, 1), silent)
   expect reconcile(sample) is :refused(:fixed_conflict)
+}
+
+test "a metal that's left out has no flow, and the other two decide the split" {
+  found = samples.balanced(ordinary.without(:copper))
+  expect found.flow(:copper) is none and found.split.fraction().is_near(0.02428, 1e-5)
+  expect adjustments.ranked(found).map(it => it.metal).sorted_by(it => Int(it))
+    == [Metal.iron, :iron, :iron, :molybdenum, :molybdenum, :molybdenum]
+}
+
+test "a metal that's left out can't conflict, or tell the products apart" {
+  conflicting = sample_of(all_fixed(2, 4, 1), all_fixed(3, 4, 1), silent)
+  expect split_of(conflicting.without(:iron)) == 1.0 / 3.0
+  expect reconcile(conflicting.without(:iron).without(:copper)) is :refused(:products_alike)
+}
+
+test "with no complete metal there's no answer" {
+  copper = Readings { ..ordinary.copper, waste: none }
+  sample = Sample { ..ordinary.without(:iron).without(:molybdenum), copper }
+  expect reconcile(sample) is :refused(:none_complete)
 }

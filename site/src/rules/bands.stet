@@ -10,9 +10,9 @@ pub table Material | label: Str   | metal: Metal? {
   molybdenum       | "Molybdenum" | some(:molybdenum)
 }
 
-pub fn Material.tonnes(self, balance: Balance) -> Tally {
+pub fn Material.tonnes(self, balance: Balance) -> Tally? {
   claim result == match self {
-    :ore => tally.ore_tonnes(balance)
+    :ore => some(tally.ore_tonnes(balance))
     :copper => tally.metal_tonnes(balance, :copper)
     :iron => tally.metal_tonnes(balance, :iron)
     :molybdenum => tally.metal_tonnes(balance, :molybdenum)
@@ -32,10 +32,10 @@ pub fn Material.percentages(self, balance: Balance) -> Tally? {
   tally.metal_percentages(balance, @metal else return tally.ore_percentages(balance))
 }
 
-// The fraction of this material that's in a stream.
-fn Material.share(self, balance: Balance, stream: Stream) -> F64 {
+// The fraction of this material that's in a stream. A metal that's left out has none.
+fn Material.share(self, balance: Balance, stream: Stream) -> F64? {
   metal = @metal else return F64(balance.split.parts(stream)) / F64(balance.split.whole)
-  flow = balance.flow(metal)
+  flow = try balance.flow(metal)
   if flow.feed == 0 { 0.0 } else { F64(flow.amount(stream)) / F64(flow.feed) }
 }
 
@@ -78,7 +78,7 @@ fn slot(thickness: F64, stream: Stream) -> F64 {
 
 // Stacks the materials in one stream. The concentrate is at the top, and the waste at the bottom.
 fn stack(balance: Balance, stream: Stream) -> (F64, List<End>) {
-  thicknesses = Material.all.map(material => feed_thickness * material.share(balance, stream))
+  thicknesses = Material.all.filter_map(it => feed_thickness * try it.share(balance, stream))
   spare = height - heading_height - thicknesses.sum(thickness => slot(thickness, stream))
   top = heading_height + match stream {
     :concentrate => 0.0
@@ -99,10 +99,10 @@ pub fn lay_out(balance: Balance) -> Layout {
   (feed_top, feed) = stack(balance, :feed)
   (concentrate_top, concentrate) = stack(balance, :concentrate)
   (waste_top, waste) = stack(balance, :waste)
+  shown = Material.all.filter(it => it.share(balance, :feed) is not none)
   Layout {
-    bands: Material.all.map(material => {
-      i = Int(material)
-      Band { material, feed: feed[i], concentrate: concentrate[i], waste: waste[i] }
+    bands: List.filled_by(shown.size, i => {
+      Band { material: shown[i], feed: feed[i], concentrate: concentrate[i], waste: waste[i] }
     }),
     tops: [feed_top, concentrate_top, waste_top],
   }

@@ -70,9 +70,9 @@ pub fn about(typed: Sheet) -> List<Caution> {
 
 // The metals in a stream weigh more than it does. Pure metal has a grade of a billion steps.
 spec fn is_impossible(balance: Balance, stream: Stream) -> Bool {
-  metals = balance.flow(:copper).amount(stream)
-    + balance.flow(:iron).amount(stream)
-    + balance.flow(:molybdenum).amount(stream)
+  metals = (balance.flow(:copper)?.amount(stream) else 0)
+    + (balance.flow(:iron)?.amount(stream) else 0)
+    + (balance.flow(:molybdenum)?.amount(stream) else 0)
   metals > 1_000_000_000 * balance.split.parts(stream)
 }
 
@@ -106,7 +106,7 @@ fn overfilled(typed: Sheet, balance: Balance, stream: Stream) -> List<Caution> {
   claim result.has(:overfilled(stream))
     == (is_impossible(balance, stream) and not is_overfull(typed, stream))
 
-  metals = Metal.all.sum(metal => balance.flow(metal).amount(stream))
+  metals = Metal.all.sum(metal => balance.flow(metal)?.amount(stream) else 0)
   is_too_much = metals > flow.amount(100, balance.split.parts(stream))
   if is_too_much and not is_overfull(typed, stream) { [:overfilled(stream)] } else { [] }
 }

@@ -1,11 +1,12 @@
-import ./assay { Sample }
-import ./samples { sheet_of }
+import ./samples { FullSample, sheet_of }
 
-test "a link gives back its sample" (sample: Sample) {
+test "a link gives back its sample" (drawn: FullSample) {
+  sample = drawn.sample()
   expect read(write(sheet_of(sample)))?.sample() == sample
 }
 
-test "no part of a link is a link" (sample: Sample) {
+test "no part of a link is a link" (drawn: FullSample) {
+  sample = drawn.sample()
   text = write(sheet_of(sample))
   for size in 0..text.size { expect read(text.first_bytes(size)) is none }
 }

@@ -57,7 +57,7 @@ pub fn as_csv(typed: Sheet, balance: Balance) -> Text {
   out.write_row(header)
   for material in Material.all {
     for stream in Stream.all {
-      tonnes = ungrouped(material.tonnes(balance).text(stream))
+      tonnes = ungrouped(material.tonnes(balance)?.text(stream) else "")
       share = material.percentages(balance)?.text(stream) else ""
       adjustment = moved.first_where(it => material.metal == it.metal and it.stream == stream)
       cells = [material.label, stream.label, tonnes, share] + grade_cells(adjustment)

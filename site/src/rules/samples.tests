@@ -1,6 +1,6 @@
 // Assays for the tests of the rules.
 import random
-import ./assay { Assay, Grade, Metal, Reading, Sample, Stream, Uncertainty }
+import ./assay { Assay, FeedTonnes, Grade, Metal, Reading, Readings, Sample, Stream, Uncertainty }
 import ./balance { Balance, reconcile }
 import ./figures { points }
 import ./link
@@ -22,17 +22,33 @@ pub fn all_loose(feed: Grade, concentrate: Grade, waste: Grade, each: Uncertaint
   assay_of(loose(feed, each), loose(concentrate, each), loose(waste, each))
 }
 
+pub fn in_full(assay: Assay) -> Readings {
+  Readings { feed: assay.feed, concentrate: assay.concentrate, waste: assay.waste }
+}
+
+// A generated Sample seldom has all nine grades, and this always does.
+pub data FullSample { tonnes: FeedTonnes, copper: Assay, iron: Assay, molybdenum: Assay }
+
+pub fn FullSample.sample(self) -> Sample {
+  Sample {
+    tonnes: @tonnes,
+    copper: in_full(@copper),
+    iron: in_full(@iron),
+    molybdenum: in_full(@molybdenum),
+  }
+}
+
 pub fn sample_of(copper: Assay, iron: Assay, molybdenum: Assay) -> Sample {
-  Sample { tonnes: 1000, copper, iron, molybdenum }
+  FullSample { tonnes: 1000, copper, iron, molybdenum }.sample()
 }
 
 // The three metals imply 2.60%, 2.77% and 2.35% by themselves.
-pub const ordinary = Sample {
+pub const ordinary = FullSample {
   tonnes: 96_000,
   copper: assay_of(loose(0.82, 0.015), loose(28.4, 0.3), loose(0.085, 0.004)),
   iron: assay_of(loose(3.62, 0.08), loose(27.1, 0.4), loose(2.95, 0.07)),
   molybdenum: assay_of(loose(0.021, 0.001), loose(0.61, 0.02), loose(0.0068, 0.0005)),
-}
+}.sample()
 
 pub fn balanced(sample: Sample) -> Balance {
   :balanced(found) = reconcile(sample) else panic("this sample should balance")
@@ -44,7 +60,7 @@ pub fn sheet_of(sample: Sample) -> Sheet {
   var typed = Sheet { tonnes: trimmed("{sample.tonnes}") }
   for metal in Metal.all {
     for stream in Stream.all {
-      reading = sample.assay(metal).reading(stream)
+      reading = sample.readings(metal).reading(stream) else panic("a sheet has every grade")
       typed.entry(metal, stream) = Entry {
         grade: points(reading.grade),
         uncertainty: reading.uncertainty.map(size => points(size)) else "",

@@ -1,7 +1,8 @@
-import ./assay { Sample }
+import ./assay { Metal, Sample }
 import ./balance { reconcile }
 import ./samples {
-  all_fixed, assay_of, fixed, likely_sample, loose, ordinary, sample_of, wild_sample,
+  FullSample, in_full, all_fixed, assay_of, fixed, likely_sample, loose, ordinary, sample_of,
+  wild_sample,
 }
 import ./span { every_split, open_to_all }
 import ./textbook
@@ -13,7 +14,7 @@ test "the plausible range is where the misfit is within 3.84 of its least" {
 }
 
 test "a wholly fixed metal leaves no range" {
-  sample = Sample { ..ordinary, iron: all_fixed(3, 21, 1) }
+  sample = Sample { ..ordinary, iron: in_full(all_fixed(3, 21, 1)) }
   span = open_to_all(sample) else panic("one fixed metal can't conflict")
   expect plausible_range(sample.assays(), span, best_split(sample.assays(), span)) == (0.1, 0.1)
 }
@@ -42,13 +43,13 @@ fn around(split: Split) -> List<Split> {
 // The page's split, or the end that it refuses, is judged by the slow model and not by its own
 // misfit.
 fn expect_nothing_better(sample: Sample) {
-  assays = [sample.copper, sample.iron, sample.molybdenum]
+  assays = sample.assays()
   chosen = match reconcile(sample) {
     :balanced(found) => found.split
     :refused(:no_concentrate) => Split { part: 0, whole: 1 }
     :refused(:no_waste) => Split { part: 1, whole: 1 }
     :refused(:products_alike) => best_split(assays, open_to_all(sample) else panic("no conflict"))
-    :refused(:fixed_conflict) => return
+    :refused(:fixed_conflict | :none_complete) => return
   }
 
   least = textbook.cost(assays, chosen)
@@ -58,8 +59,9 @@ fn expect_nothing_better(sample: Sample) {
   }
 }
 
-test "a scan finds no better split, for any sample" (sample: Sample) {
+test "a scan finds no better split, for any sample" (drawn: FullSample) {
   set_time_limit(120s)
+  sample = drawn.sample()
   expect_nothing_better(sample)
 }
 
@@ -77,6 +79,11 @@ test "a scan finds no better split, for metals that disagree wildly" (seed: u64)
 test "a scan finds no better split, for assays with lab error in them" (seed: u64) {
   set_time_limit(120s)
   expect_nothing_better(likely_sample(seed))
+}
+
+test "a scan finds no better split, with a metal left out" (seed: u64, metal: Metal) {
+  set_time_limit(120s)
+  expect_nothing_better(likely_sample(seed).without(metal))
 }
 
 fn expect_textbook_range(sample: Sample) {

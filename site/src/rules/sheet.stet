@@ -1,6 +1,6 @@
 // The assay sheet just as it's typed, which may be half filled or wrong.
 import json { Json }
-import ./assay { Assay, Grade, Metal, Outlier, Reading, Sample, Stream, Uncertainty }
+import ./assay { Assay, Grade, Metal, Outlier, Reading, Readings, Sample, Stream, Uncertainty }
 import ./cautions
 import ./numerals { Mistake, read_grade, read_tonnes, read_uncertainty }
 
@@ -91,7 +91,8 @@ pub fn Sheet.unfinished(self) -> List<Field> {
 }
 
 // The reading has the entry's grade, and its uncertainty unless the entry is marked as fixed.
-spec fn is_read_from(reading: Reading, entry: Entry) -> Bool {
+spec fn is_read_from(found: Reading?, entry: Entry) -> Bool {
+  reading = found else return false
   has_uncertainty = if entry.is_fixed {
     reading.uncertainty is none
   } else {
@@ -161,17 +162,21 @@ pub fn Sheet.outlier(self, metal: Metal) -> Outlier? {
 pub proof fn the_flags_agree(sheet: Sheet, metal: Metal, side: Outlier) {
   claim (sheet.outlier(metal) == some(side))
     == cautions.about(sheet).has(:out_of_range(metal, side))
-  claim if sheet.sample() is some(sample) { sheet.outlier(metal) == sample.assay(metal).outlier() }
+  claim if sheet.sample() is some(sample) and sample.assay(metal) is some(assay) {
+    sheet.outlier(metal) == assay.outlier()
+  }
 }
 
-fn Sheet.assay(self, metal: Metal) -> Assay? {
+fn Sheet.readings(self, metal: Metal) -> Readings? {
   claim (result is not none) == (every stream: Stream { is_valid(@entry(metal, stream)) })
-  claim if result is some(assay) {
-    every stream: Stream { is_read_from(assay.reading(stream), @entry(metal, stream)) }
+  claim if result is some(readings) {
+    every stream: Stream {
+      is_read_from(readings.reading(stream), @entry(metal, stream))
+    }
   }
 
   Entries { feed, concentrate, waste } = @entries(metal)
-  (Assay { feed: feed.read(), concentrate: concentrate.read(), waste: waste.read() }) catch _ {
+  (Readings { feed: feed.read(), concentrate: concentrate.read(), waste: waste.read() }) catch _ {
     return none
   }
 }
@@ -181,7 +186,8 @@ pub fn Sheet.sample(self) -> Sample? {
   claim if result is some(sample) {
     every metal: Metal {
       every stream: Stream {
-        sample.assay(metal).reading(stream).is_fixed() == @entry(metal, stream).is_fixed
+        (sample.readings(metal).reading(stream) is some(it) and it.is_fixed())
+          == @entry(metal, stream).is_fixed
       }
     }
   }
@@ -191,7 +197,7 @@ pub fn Sheet.sample(self) -> Sample? {
   claim if result is some(sample) {
     every metal: Metal {
       every stream: Stream {
-        is_read_from(sample.assay(metal).reading(stream), @entry(metal, stream))
+        is_read_from(sample.readings(metal).reading(stream), @entry(metal, stream))
       }
     }
   }
@@ -205,8 +211,8 @@ pub fn Sheet.sample(self) -> Sample? {
 
   Sample {
     tonnes: read_tonnes(@tonnes) catch _ { return none },
-    copper: try @assay(:copper),
-    iron: try @assay(:iron),
-    molybdenum: try @assay(:molybdenum),
+    copper: try @readings(:copper),
+    iron: try @readings(:iron),
+    molybdenum: try @readings(:molybdenum),
   }
 }

@@ -8,7 +8,7 @@ test "a fixed grade needs no uncertainty" {
   typed.iron.waste.uncertainty = "?"
   expect typed.unfinished() == [Field.uncertainty(:iron, :waste)]
   typed.iron.waste.is_fixed = true
-  expect typed.sample()?.iron.waste == Reading { grade: 2.95, uncertainty: none }
+  expect typed.sample()?.iron.waste == some(Reading { grade: 2.95, uncertainty: none })
 }
 
 test "an empty sheet has nineteen fields to fill" { expect Sheet {}.unfinished().size == 19 }

@@ -1,6 +1,6 @@
 // The splits that the fixed readings leave open. Three fixed readings of one metal leave a single
 // split, and two can rule out a stretch, because the third can't go below 0% or above 100%.
-import ./assay { Assay, Sample }
+import ./assay { Assay, Readings, Sample }
 import ./flow { can_balance }
 import ./split { Split, all_concentrate, all_waste }
 
@@ -75,15 +75,26 @@ pub fn open_to_metal(assay: Assay) -> Span? {
   overlap(can_be_rich_enough, can_be_lean_enough)
 }
 
+// Only complete metals have a say.
 pub fn can_balance_all(sample: Sample, split: Split) -> Bool {
-  can_balance(sample.copper, split)
-    and can_balance(sample.iron, split)
-    and can_balance(sample.molybdenum, split)
+  can_follow(sample.copper, split)
+    and can_follow(sample.iron, split)
+    and can_follow(sample.molybdenum, split)
+}
+
+fn can_follow(readings: Readings, split: Split) -> Bool {
+  can_balance(readings.complete() else return true, split)
+}
+
+fn open_to(readings: Readings) -> Span? {
+  claim every split: Split { holds(result, split) == can_follow(readings, split) }
+
+  open_to_metal(readings.complete() else return every_split)
 }
 
 pub fn open_to_all(sample: Sample) -> Span? {
   claim every split: Split { holds(result, split) == can_balance_all(sample, split) }
 
-  copper_and_iron = overlap(open_to_metal(sample.copper), open_to_metal(sample.iron))
-  overlap(copper_and_iron, open_to_metal(sample.molybdenum))
+  copper_and_iron = overlap(open_to(sample.copper), open_to(sample.iron))
+  overlap(copper_and_iron, open_to(sample.molybdenum))
 }

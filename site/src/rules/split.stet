@@ -1,6 +1,6 @@
 // How the ore divided. A split is an exact fraction, so that a metal whose three readings are all
 // fixed can balance exactly, even if it asks for a third.
-import ./assay { Assay, Sample, Stream }
+import ./assay { Assay, Metal, Sample, Stream }
 
 pub const finest_whole = 1_000_000_000
 
@@ -56,11 +56,11 @@ pub proof fn a_blend_is_never_flagged(assay: Assay, split: Split) {
   claim if is_blend(assay, split) { assay.outlier() is none }
 }
 
-// Every metal balances at this split just as it was measured.
+// Every complete metal balances at this split just as it was measured.
 pub spec fn explains(sample: Sample, split: Split) -> Bool {
-  is_blend(sample.copper, split)
-    and is_blend(sample.iron, split)
-    and is_blend(sample.molybdenum, split)
+  every metal: Metal {
+    if sample.assay(metal) is some(assay) { is_blend(assay, split) }
+  }
 }
 
 // A metal agrees with its own split, or with any if its three grades are all the same.

@@ -1,5 +1,5 @@
 // The split that each metal tells of, beside the one that they settle on.
-import ./assay { Assay, Sample }
+import ./assay { Assay, Metal, Sample }
 import ./scale { Scale }
 import ./search
 import ./span
@@ -25,7 +25,7 @@ pub fn Estimate.is_poorly_known(self) -> Bool {
 pub data Stories { own: List<Estimate?>, joint: Estimate?, axis: Scale? }
 
 pub fn Stories.new(sample: Sample, best: Split?) -> Stories {
-  own = sample.assays().map(assay => own_estimate(assay))
+  own = Metal.all.map(metal => own_estimate(try sample.assay(metal)))
   joint = if best is some(found) { joint_estimate(sample, found) } else { none }
   Stories { own, joint, axis: axis_for(own.filter_map(it => it), joint) }
 }

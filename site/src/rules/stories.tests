@@ -1,13 +1,14 @@
 import ./balance { reconcile }
-import ./samples { all_loose, assay_of, balanced, fixed, loose, sample_of }
+import ./samples { FullSample, all_loose, assay_of, balanced, fixed, loose, sample_of }
 
 test "a metal's own interval is 1.96 of its uncertainties each way" {
   found = own_estimate(assay_of(loose(6, 0.2), fixed(21), fixed(1))) else panic("it's in range")
   expect found.low.is_near(0.25 - 0.0196, 1e-5) and found.high.is_near(0.25 + 0.0196, 1e-5)
 }
 
-test "the axis shows every split, and nothing below 0% or above 100%" (sample: Sample) {
+test "the axis shows every split, and nothing below 0% or above 100%" (drawn: FullSample) {
   set_time_limit(120s)
+  sample = drawn.sample()
   :balanced(found) = reconcile(sample) else return
   own = sample.assays().filter_map(assay => own_estimate(assay))
   joint = joint_estimate(sample, found.split) else panic("the sample balances")

@@ -2,7 +2,7 @@
 // the last place, so the waste is always what the rounded feed and concentrate leave.
 import ./assay { Metal, Stream }
 import ./balance { Balance }
-import ./flow { Amount }
+import ./flow { Amount, Flow }
 import ./numerals { grouped }
 
 // Billionths of a tonne, or of one percent.
@@ -97,19 +97,19 @@ pub fn ore_tonnes(balance: Balance) -> Tally {
 }
 
 // The metal in a stream, in billionths of a tonne. Pure metal has a grade of a billion steps.
-spec fn contained(balance: Balance, metal: Metal, stream: Stream) -> Int {
-  fine_tonnes(balance) * balance.flow(metal).amount(stream) / (1_000_000_000 * balance.split.whole)
+spec fn contained(balance: Balance, metal_flow: Flow, stream: Stream) -> Int {
+  fine_tonnes(balance) * metal_flow.amount(stream) / (1_000_000_000 * balance.split.whole)
 }
 
-pub fn metal_tonnes(balance: Balance, metal: Metal) -> Tally {
-  claim is_detailed(result, contained(balance, metal, :feed))
-  claim is_faithful(
-    result,
-    contained(balance, metal, :feed),
-    contained(balance, metal, :concentrate),
-  )
+// There are none for a metal that's left out.
+pub fn metal_tonnes(balance: Balance, metal: Metal) -> Tally? {
+  claim (result is none) == (balance.flow(metal) is none)
+  claim if result is some(tonnes) and balance.flow(metal) is some(it) {
+    is_detailed(tonnes, contained(balance, it, :feed))
+      and is_faithful(tonnes, contained(balance, it, :feed), contained(balance, it, :concentrate))
+  }
 
-  metal_flow = balance.flow(metal)
+  metal_flow = try balance.flow(metal)
   all_ore = flow.amount(100, balance.split.whole)
   feed = portion(fine_tonnes(balance), metal_flow.feed, all_ore)
   concentrate = portion(fine_tonnes(balance), metal_flow.concentrate, all_ore)
@@ -139,14 +139,15 @@ pub fn ore_percentages(balance: Balance) -> Tally {
   percentages(balance.split.part, balance.split.whole, 100)
 }
 
-// The concentrate's percentage is the metal's recovery. There's none if the feed has no such metal.
+// The concentrate's percentage is the metal's recovery. There's none if the metal is left out, or
+// the feed has none of it.
 pub fn metal_percentages(balance: Balance, metal: Metal) -> Tally? {
-  claim (result is none) == (balance.flow(metal).feed == 0)
-  claim if result is some(shares) {
-    is_share(shares, balance.flow(metal).concentrate, balance.flow(metal).feed)
+  claim (result is not none) == (balance.flow(metal) is some(it) and it.feed > 0)
+  claim if result is some(shares) and balance.flow(metal) is some(it) {
+    is_share(shares, it.concentrate, it.feed)
   }
 
-  metal_flow = balance.flow(metal)
+  metal_flow = try balance.flow(metal)
   if metal_flow.feed == 0 { return none }
   percentages(metal_flow.concentrate, metal_flow.feed, 10)
 }
@@ -180,9 +181,8 @@ pub fn Tally.text(self, stream: Stream) -> Text {
 
 // The figure in the headline: how much of the copper that was fed reached the concentrate.
 pub fn copper_recovery(balance: Balance) -> Text? {
-  spec copper = balance.flow(:copper)
-  claim (result is none) == (copper.feed == 0)
-  claim if result is some(text) {
+  claim (result is not none) == (balance.flow(:copper) is some(copper) and copper.feed > 0)
+  claim if result is some(text) and balance.flow(:copper) is some(copper) {
     metal_percentages(balance, :copper) is some(shares)
       and is_share(shares, copper.concentrate, copper.feed)
       and text.bytes == written(shares.concentrate, shares.places) + ['%']

@@ -1,7 +1,7 @@
 import ./assay { FeedTonnes, Sample }
 import ./balance { balance_at }
 import ./numerals { Mistake, read_tonnes }
-import ./samples { all_loose, balanced, ordinary, sample_of }
+import ./samples { FullSample, in_full, all_loose, balanced, ordinary, sample_of }
 import ./split { Split }
 
 // A no-break space is given as "_", so that it can be seen.
@@ -9,11 +9,15 @@ fn texts(tally: Tally) -> List<Text> {
   Stream.all.map(stream => tally.text(stream).replace("\u{a0}", "_"))
 }
 
+fn tonnes_of(balance: Balance, metal: Metal) -> Tally {
+  metal_tonnes(balance, metal) else panic("no metal is left out")
+}
+
 test "an ordinary shift's tonnes and recoveries" {
   shift = balanced(ordinary)
   expect texts(ore_tonnes(shift)) == ["96_000", "2_476", "93_524"]
-  expect texts(metal_tonnes(shift, :copper)) == ["783.88", "704.16", "79.72"]
-  expect texts(metal_tonnes(shift, :molybdenum)) == ["21.028", "14.875", "6.153"]
+  expect texts(tonnes_of(shift, :copper)) == ["783.88", "704.16", "79.72"]
+  expect texts(tonnes_of(shift, :molybdenum)) == ["21.028", "14.875", "6.153"]
   expect texts(ore_percentages(shift)) == ["100.00", "2.58", "97.42"]
   expect metal_percentages(shift, :copper).map(texts) == some(["100.0", "89.8", "10.2"])
   expect copper_recovery(shift) == "89.8%"
@@ -33,16 +37,17 @@ test "the feed keeps the decimals that it was entered with" {
 test "the smallest and largest feeds" {
   (bench, decade) =
     (Sample { ..ordinary, tonnes: 0.01 }, Sample { ..ordinary, tonnes: 1_000_000_000 })
-  expect texts(metal_tonnes(balanced(bench), :molybdenum))
+  expect texts(tonnes_of(balanced(bench), :molybdenum))
     == ["0.00000219", "0.00000155", "0.00000064"]
-  expect texts(metal_tonnes(balanced(decade), :molybdenum)) == ["219_044", "154_944", "64_100"]
+  expect texts(tonnes_of(balanced(decade), :molybdenum)) == ["219_044", "154_944", "64_100"]
 }
 
 test "a metal that isn't there has no recovery" {
-  barren = balanced(Sample { ..ordinary, molybdenum: all_loose(0, 0, 0) })
-  expect texts(metal_tonnes(barren, :molybdenum)) == ["0", "0", "0"]
+  barren = balanced(Sample { ..ordinary, molybdenum: in_full(all_loose(0, 0, 0)) })
+  expect texts(tonnes_of(barren, :molybdenum)) == ["0", "0", "0"]
   expect metal_percentages(barren, :molybdenum) is none
-  expect copper_recovery(balanced(Sample { ..ordinary, copper: all_loose(0, 0, 0) })) is none
+  expect copper_recovery(balanced(Sample { ..ordinary, copper: in_full(all_loose(0, 0, 0)) }))
+    is none
 }
 
 fn expect_text_adds_up(tally: Tally) {
@@ -53,10 +58,11 @@ fn expect_text_adds_up(tally: Tally) {
   expect feed == concentrate + waste
 }
 
-test "the printed digits add up" (sample: Sample, split: Split) {
+test "the printed digits add up" (drawn: FullSample, split: Split) {
+  sample = drawn.sample()
   found = balance_at(sample, split) else return
   expect_text_adds_up(ore_tonnes(found))
-  for metal in Metal.all { expect_text_adds_up(metal_tonnes(found, metal)) }
+  for metal in Metal.all { expect_text_adds_up(tonnes_of(found, metal)) }
 }
 
 test "Ore fed takes back the page's own figure, up to two decimals" (tonnes: FeedTonnes) {

@@ -1,5 +1,7 @@
 import ./assay { Grade }
-import ./samples { all_fixed, all_loose, assay_of, balanced, fixed, loose, ordinary, sample_of }
+import ./samples {
+  in_full, all_fixed, all_loose, assay_of, balanced, fixed, loose, ordinary, sample_of,
+}
 
 fn has_chance(sample: Sample, expected: F64) -> Bool {
   chance(balanced(sample)) is some(found) and found.is_near(expected, 1e-4)
@@ -20,11 +22,16 @@ test "one free metal makes one check, which follows the normal curve" {
 }
 
 test "a fixed metal that decides the split leaves both other checks" {
-  expect has_chance(Sample { ..off_by(5), iron: all_loose(3, 21, 1) }, (-2.0).exp())
+  expect has_chance(Sample { ..off_by(5), iron: in_full(all_loose(3, 21, 1)) }, (-2.0).exp())
 }
 
 test "with no check to spare there's no verdict" {
   (decided, absent) = (all_fixed(3, 21, 1), all_fixed(0, 0, 0))
   expect judge(balanced(sample_of(decided, decided, decided))) == :unchecked
   expect judge(balanced(sample_of(all_loose(3, 21, 1), absent, absent))) == :unchecked
+}
+
+test "a metal that's left out is one check fewer" {
+  expect has_chance(ordinary.without(:molybdenum), 0.6860)
+  expect judge(balanced(ordinary.without(:molybdenum).without(:iron))) == :unchecked
 }

@@ -10,7 +10,7 @@ pub view Closing(balance: Balance) {
     </p>
     <dl>
       for material in Material.all {
-        tonnes = material.tonnes(balance)
+        tonnes = material.tonnes(balance) else continue
         <div class="tint-{material.name}">
           <dt>{material.label}</dt>
           <dd>

@@ -68,7 +68,9 @@ view Label(balance: Balance, material: Material, stream: Stream, end: End) {
   <p class="label tint-{material.name}" style.top="{end.middle().round_to(1)}px">
     <span class="edge" style.height="{end.thickness.round_to(1)}px"></span>
     <span class="name">"{material.label} "</span>
-    <span class="tonnes">"{material.tonnes(balance).text(stream)} t"</span>
+    if material.tonnes(balance) is some(tonnes) {
+      <span class="tonnes">"{tonnes.text(stream)} t"</span>
+    }
     if stream != :feed and material.percentages(balance) is some(percentages) {
       <strong>" {percentages.text(stream)}%"</strong>
     }

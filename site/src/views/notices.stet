@@ -30,12 +30,14 @@ pub view Unfinished(typed: Sheet) {
 }
 
 table headline(refusal: Refusal) -> Str {
+  :none_complete               => "At least one metal needs all three grades"
   :fixed_conflict              => "The fixed grades can't all be right"
   :products_alike              => "These assays can't reveal the split"
   :no_concentrate or :no_waste => "No real split fits these assays"
 }
 
 table explanation(refusal: Refusal) -> Str {
+  :none_complete  => "Only a metal with no grade set aside can show how the ore divided. Bring a grade back to get an answer."
   :fixed_conflict => "No split balances every metal while they stay where they are, and even a tiny difference is a conflict. Free one of them, or correct it."
   :products_alike => "Every metal has the same grade in the concentrate as in the waste, so nothing shows how much went to each."
   :no_concentrate => "The closest fit leaves the concentrate with nothing, or less than nothing. Check whether the feed and waste samples were mixed up."
@@ -52,7 +54,8 @@ pub view Refused(typed: Sheet, sample: Sample, refusal: Refusal) {
       places = figures.places_to_tell_apart(spans.flat_map(it => [it.low, it.high]))
       <ul>
         for metal in Metal.all {
-          allowed = allowed_splits(sample.assay(metal), places) else continue
+          assay = sample.assay(metal) else continue
+          allowed = allowed_splits(assay, places) else continue
           <li>"{metal.label}'s fixed grades allow {allowed}."</li>
         }
       </ul>

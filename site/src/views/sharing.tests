@@ -1,7 +1,7 @@
 import test_tabs { BrowserTab, css, open_tab, role, wait }
 import ../rules/assay { Metal, Sample, Stream }
 import ../rules/balance { reconcile }
-import ../rules/samples { address_of }
+import ../rules/samples { FullSample, address_of }
 import ../rules/sheet { Entry, Field, Sheet }
 
 with test_tabs
@@ -114,8 +114,11 @@ test "a link opens in a fresh browser, and so does an older one with a ?" {
   expect_richer_feed(open_tab("/{each("#", "?")}{richer_feed}"))
 }
 
-test "any copied link asks the host for just the page, and gives back its sample" (sample: Sample) {
+test "any copied link asks the host for just the page, and gives back its sample" (
+  drawn: FullSample,
+) {
   set_time_limit(300s)
+  sample = drawn.sample()
   if reconcile(sample) is :refused(_) { return }
 
   address = copied_address(open_tab(address_of(sample)))

@@ -15,9 +15,11 @@ pub view StoryRows(sample: Sample, told: Stories) {
     <div class="rows">
       for metal in Metal.all {
         <div class="story tint-{metal.name}">
-          if told.own[Int(metal)] is some(estimate) and told.axis is some(axis) {
+          if sample.assay(metal) is some(assay)
+              and told.own[Int(metal)] is some(estimate)
+              and told.axis is some(axis) {
             <Caption metal={metal}>
-              "{formula(sample.assay(metal))} = "
+              "{formula(assay)} = "
               <strong>{split_percent(estimate.split.fraction())}</strong>
             </Caption>
             <Track estimate={estimate} joint={told.joint} axis={axis}/>
@@ -40,7 +42,8 @@ fn formula(assay: Assay) -> Text {
   "({points(assay.feed.grade)} − {waste}) ÷ ({points(assay.concentrate.grade)} − {waste})"
 }
 
-fn why_untold(assay: Assay) -> Text {
+fn why_untold(complete: Assay?) -> Text {
+  assay = complete else return "With a grade set aside, it has no say in the split."
   side = assay.outlier() else return "Its grade is the same everywhere, so any split would do."
   "No blend of the two products is as {if side == :richer { "rich" } else { "lean" }} as this feed."
 }

@@ -101,7 +101,7 @@ view Curves(sample: Sample, open: Span, splits: List<F64>, across: Scale, up: Sc
   }
   <svg viewBox="0 0 100 100" preserveAspectRatio="none" aria-hidden="true">
     for metal in Metal.all {
-      assay = sample.assay(metal)
+      assay = sample.assay(metal) else continue
       allowed = span.open_to_metal(assay) else continue
       <polyline
         class="tint-{metal.name}"
@@ -124,6 +124,7 @@ view Misfits(trial: Balance?, split: Split) {
   if trial is some(found) {
     <dl>
       for metal in Metal.all {
+        if found.sample.assay(metal) is none { continue }
         <div>
           <dt><Element metal={metal}/>{metal.label}</dt>
           <dd>{adjustments.metal_misfit(found, metal).to_fixed(2)}</dd>
