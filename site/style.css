@@ -44,7 +44,7 @@ body { background: var(--paper); }
 
   /* A figure that's half typed takes the results away for a moment. The page stays about as tall as
      they were, so that someone who was reading the working doesn't lose their place. */
-  .desk.edited:has(.no-answer) { min-height: 150rem; }
+  .desk.edited:has(.no-answer) { min-height: 166rem; }
   .results:has(.no-answer) { position: sticky; top: 0.75rem; overflow-anchor: none; }
 }
 
@@ -66,8 +66,8 @@ html { scroll-padding-bottom: 5rem; }
 .explanation { max-width: 48rem; color: var(--muted-foreground); }
 
 #adjustments { container-type: inline-size; }
-#adjustments tr { --row-background: var(--panel); }
-#adjustments thead th { background: var(--panel); }
+.step tr { --row-background: var(--panel); }
+.step thead th { background: var(--panel); }
 #adjustments tr:has(.furthest) { --row-background: color-mix(in srgb, var(--primary) 10%, var(--panel)); font-weight: 700; }
 
 @media print {

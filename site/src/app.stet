@@ -32,7 +32,7 @@ view Page() {
         }
         some(:refused(refusal)) => if desk.sample is some(sample) and desk.told is some(told) {
           <Refused typed={desk.typed} sample={sample} refusal={refusal}/>
-          <StoryRows sample={sample} told={told}/>
+          <StoryRows sample={sample} told={told} trials={desk.trials}/>
         }
         none => <Unfinished typed={desk.typed}/>
       }
@@ -44,7 +44,7 @@ view Page() {
 
 view Results(balance: Balance, told: Stories) {
   <Answer typed={desk.typed} balance={balance} joint={told.joint}/>
-  <StoryRows sample={balance.sample} told={told}/>
+  <StoryRows sample={balance.sample} told={told} trials={desk.trials}/>
   <Valley best={balance} told={told}/>
   <AdjustmentTable balance={balance}/>
   <Closing balance={balance}/>

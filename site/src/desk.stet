@@ -7,6 +7,7 @@ import ./rules/drawer
 import ./rules/examples { Example }
 import ./rules/sheet { Field, Sheet }
 import ./rules/stories { Stories }
+import ./rules/suspects { Trial }
 
 live saved =
   storage.slot("copper-sheet", Example.ordinary.sheet(), on.outside_change: forget_history())
@@ -22,6 +23,8 @@ pub live is_saved = not @saved.has_failed
 pub live sample = @typed.sample()
 pub live outcome = @sample.map(it => reconcile(it))
 pub live told = @sample.map(it => Stories(it, @best_split))
+
+pub live trials: List<Trial> = @sample.map(it => suspects.trials(it)) else []
 
 live best_split = if @outcome is some(:balanced(found)) { some(found.split) } else { none }
 

@@ -3,11 +3,13 @@ import ../rules/assay { Assay, Metal, Sample }
 import ../rules/figures { points, split_percent }
 import ../rules/scale { Scale }
 import ../rules/stories { Estimate, Stories }
+import ../rules/suspects { Trial }
 import ./axis { SplitAxis }
 import ./element { Element }
 import ./step { Step }
+import ./trial_table { TrialTable }
 
-pub view StoryRows(sample: Sample, told: Stories) {
+pub view StoryRows(sample: Sample, told: Stories, trials: List<Trial>) {
   <Step id="stories" title="Three metals, three stories">
     <p class="explanation">
       "Each metal implies a split of its own: (feed − waste) ÷ (concentrate − waste). The lines are 95% ranges, and a metal with a shorter line has more say."
@@ -34,6 +36,7 @@ pub view StoryRows(sample: Sample, told: Stories) {
         <div class="story"><div class="under"><SplitAxis axis={axis}/></div></div>
       }
     </div>
+    if not trials.is_empty() { <TrialTable trials={trials}/> }
   </Step>
 }
 

@@ -1,0 +1,63 @@
+// Leaving each metal out in turn, to find the one that's at fault.
+import test_tabs { BrowserTab, css, open_tab }
+
+with test_tabs
+
+fn rows(tab: BrowserTab) -> List<Text> {
+  tab.texts(css("#stories tbody td")).chunks(4).map(row => row.join(" | "))
+}
+
+fn fix_all(tab: BrowserTab, metal: Str) {
+  for stream in ["feed", "concentrate", "waste"] { tab.click("Fix {metal} in the {stream}") }
+}
+
+test "a bad copper assay drags the split, and only the row without copper agrees" {
+  tab = open_tab("/")
+  tab.type("Copper grade in the feed", "1.12")
+  expect tab.texts(css(".concentrate .tint-ore .tonnes")) == ["3 398 t"]
+  expect tab.has_text(css(".verdict"), "The assays disagree. Molybdenum in the feed moved furthest")
+  expect tab.texts(css("#stories h3")) == ["Leave one metal out"]
+  expect rows(tab) == [
+    "Cu Copper | 2.43% | 0.76 | The assays agree",
+    "Fe Iron | 3.56% | 32.47 | The assays disagree",
+    "Mo Molybdenum | 3.64% | 3.96 | The assays barely agree",
+  ]
+}
+
+test "in an ordinary shift every pair agrees" {
+  tab = open_tab("/")
+  expect rows(tab) == [
+    "Cu Copper | 2.43% | 0.76 | The assays agree",
+    "Fe Iron | 2.58% | 1.30 | The assays agree",
+    "Mo Molybdenum | 2.60% | 0.16 | The assays agree",
+  ]
+}
+
+test "a suspect sample agrees without either of two metals" {
+  tab = open_tab("/")
+  tab.click("A suspect sample")
+  expect rows(tab) == [
+    "Cu Copper | 3.50% | 3.44 | The assays agree",
+    "Fe Iron | 2.69% | 25.71 | The assays disagree",
+    "Mo Molybdenum | 2.60% | 0.16 | The assays agree",
+  ]
+}
+
+test "the table is there under a refusal too" {
+  tab = open_tab("/")
+  tab.type("Copper grade in the feed", "0.085")
+  tab.type("Copper grade in the waste", "0.82")
+  expect tab.texts(css("#answer h2")) == ["No real split fits these assays"]
+  expect rows(tab) == [
+    "Cu Copper | 2.43% | 0.76 | The assays agree",
+    "Fe Iron |  |  | No answer",
+    "Mo Molybdenum |  |  | No answer",
+  ]
+}
+
+test "fixed metals that conflict have no answer together" {
+  tab = open_tab("/")
+  for metal in ["copper", "iron"] { fix_all(tab, metal) }
+  expect tab.texts(css("#answer h2")) == ["The fixed grades can't all be right"]
+  expect rows(tab)[1].ends_with("The assays agree") and rows(tab)[2].ends_with("No answer")
+}
