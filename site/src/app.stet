@@ -31,7 +31,7 @@ view Page() {
           <Results balance={balance} told={told}/>
         }
         some(:refused(refusal)) => if desk.sample is some(sample) and desk.told is some(told) {
-          <Refused typed={desk.typed} sample={sample} refusal={refusal}/>
+          <Refused typed={desk.typed} sample={sample} refusal={refusal} suspected={desk.suspected}/>
           <StoryRows sample={sample} told={told} trials={desk.trials}/>
         }
         none => <Unfinished typed={desk.typed}/>
@@ -43,7 +43,7 @@ view Page() {
 }
 
 view Results(balance: Balance, told: Stories) {
-  <Answer typed={desk.typed} balance={balance} joint={told.joint}/>
+  <Answer typed={desk.typed} balance={balance} joint={told.joint} suspected={desk.suspected}/>
   <StoryRows sample={balance.sample} told={told} trials={desk.trials}/>
   <Valley best={balance} told={told}/>
   <AdjustmentTable balance={balance}/>

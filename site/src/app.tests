@@ -113,7 +113,8 @@ test "whatever is entered, the page keeps its promises" (drawn: FullSample) {
   // Whatever the page warns of goes with the figures when they're downloaded.
   tab.click("Download CSV")
   file = tab.downloads()[0].text()
-  expect tab.texts(css(".caution, .verdict strong")).filter(it => not file.contains(it)) == []
+  warnings = tab.texts(css(".caution, .verdict strong, .suspects"))
+  expect warnings.filter(it => not file.contains(it)) == []
 }
 
 test "clicking and typing at random breaks nothing" {

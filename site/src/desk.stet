@@ -7,7 +7,7 @@ import ./rules/drawer
 import ./rules/examples { Example }
 import ./rules/sheet { Field, Sheet }
 import ./rules/stories { Stories }
-import ./rules/suspects { Trial }
+import ./rules/suspects { Suspect, Trial }
 
 live saved =
   storage.slot("copper-sheet", Example.ordinary.sheet(), on.outside_change: forget_history())
@@ -25,6 +25,8 @@ pub live outcome = @sample.map(it => reconcile(it))
 pub live told = @sample.map(it => Stories(it, @best_split))
 
 pub live trials: List<Trial> = @sample.map(it => suspects.trials(it)) else []
+pub live suspected: List<Suspect> =
+  if @sample is some(it) and @outcome is some(whole) { suspects.find(it, whole, @trials) } else { [] }
 
 live best_split = if @outcome is some(:balanced(found)) { some(found.split) } else { none }
 

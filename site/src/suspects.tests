@@ -7,6 +7,10 @@ fn rows(tab: BrowserTab) -> List<Text> {
   tab.texts(css("#stories tbody td")).chunks(4).map(row => row.join(" | "))
 }
 
+fn advice(tab: BrowserTab) -> List<Text> { tab.texts(css("#answer .suspects")) }
+
+const check_copper = "Check copper: the other two metals agree without it."
+
 fn fix_all(tab: BrowserTab, metal: Str) {
   for stream in ["feed", "concentrate", "waste"] { tab.click("Fix {metal} in the {stream}") }
 }
@@ -22,6 +26,11 @@ test "a bad copper assay drags the split, and only the row without copper agrees
     "Fe Iron | 3.56% | 32.47 | The assays disagree",
     "Mo Molybdenum | 3.64% | 3.96 | The assays barely agree",
   ]
+
+  expect advice(tab) == [check_copper]
+  tab.click("Download CSV")
+  expect tab.downloads()[0].text().lines()[1]
+    == "All ore,Feed,96000,100.00,,,,,The assays disagree. {check_copper}"
 }
 
 test "in an ordinary shift every pair agrees" {
@@ -31,6 +40,8 @@ test "in an ordinary shift every pair agrees" {
     "Fe Iron | 2.58% | 1.30 | The assays agree",
     "Mo Molybdenum | 2.60% | 0.16 | The assays agree",
   ]
+
+  expect advice(tab) == []
 }
 
 test "a suspect sample agrees without either of two metals" {
@@ -41,9 +52,11 @@ test "a suspect sample agrees without either of two metals" {
     "Fe Iron | 2.69% | 25.71 | The assays disagree",
     "Mo Molybdenum | 2.60% | 0.16 | The assays agree",
   ]
+
+  expect advice(tab) == ["Check molybdenum or copper: without any one of these, the rest agree."]
 }
 
-test "the table is there under a refusal too" {
+test "the table and the suspect are there under a refusal too" {
   tab = open_tab("/")
   tab.type("Copper grade in the feed", "0.085")
   tab.type("Copper grade in the waste", "0.82")
@@ -53,11 +66,14 @@ test "the table is there under a refusal too" {
     "Fe Iron |  |  | No answer",
     "Mo Molybdenum |  |  | No answer",
   ]
+
+  expect advice(tab) == [check_copper]
 }
 
-test "fixed metals that conflict have no answer together" {
+test "fixed metals that conflict have no answer together, and neither is a suspect" {
   tab = open_tab("/")
   for metal in ["copper", "iron"] { fix_all(tab, metal) }
   expect tab.texts(css("#answer h2")) == ["The fixed grades can't all be right"]
   expect rows(tab)[1].ends_with("The assays agree") and rows(tab)[2].ends_with("No answer")
+  expect advice(tab) == []
 }

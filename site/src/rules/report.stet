@@ -9,6 +9,7 @@ import ./figures
 import ./numerals { ungrouped }
 import ./sheet { Sheet }
 import ./stories { joint_estimate }
+import ./suspects
 import ./verdict
 
 const header: List<Text> = [
@@ -36,7 +37,15 @@ fn row_of(caution: Caution) -> (Metal?, Stream) {
   }
 }
 
-// The first row also has the verdict.
+// The verdict, and then any suspects.
+fn judgment(balance: Balance) -> List<Text> {
+  found = suspects.find(balance.sample, :balanced(balance), suspects.trials(balance.sample))
+  var said: List<Text> = ["{verdict.judge(balance).title}."]
+  if suspects.advice(found) is some(advice) { said.push(advice) }
+  said
+}
+
+// The first row also has the judgment.
 fn notes(
   typed: Sheet,
   balance: Balance,
@@ -46,7 +55,7 @@ fn notes(
 ) -> Text {
   var found =
     flags.filter(it => row_of(it) == (material.metal, stream)).map(it => it.describe(typed))
-  if material == :ore and stream == :feed { found.insert(0, "{verdict.judge(balance).title}.") }
+  if material == :ore and stream == :feed { found = judgment(balance) + found }
   found.join(" ")
 }
 

@@ -6,12 +6,13 @@ import ../rules/verdict
 import ../rules/balance { Balance }
 import ../rules/sheet { Sheet }
 import ../rules/stories { Estimate }
+import ../rules/suspects { Suspect }
 import ../rules/tally
 import ./flow_bands { FlowBands }
-import ./notices { Cautions }
+import ./notices { Cautions, Suspects }
 import ./sharing { Sharing }
 
-pub view Answer(typed: Sheet, balance: Balance, joint: Estimate?) {
+pub view Answer(typed: Sheet, balance: Balance, joint: Estimate?, suspected: List<Suspect>) {
   (ore, split) = (tally.ore_tonnes(balance), tally.ore_percentages(balance))
 
   <section class="answer panel" id="answer">
@@ -32,6 +33,7 @@ pub view Answer(typed: Sheet, balance: Balance, joint: Estimate?) {
     </p>
     <Cautions found={cautions.about_answer(typed, balance, joint)} typed={typed}/>
     <Agreement balance={balance}/>
+    <Suspects found={suspected}/>
     <FlowBands balance={balance}/>
     <footer>
       <small>

@@ -23,3 +23,6 @@ ul { display: grid; gap: 0.3rem; margin: 0; padding: 0; font-weight: 600; list-s
 }
 
 .caution :global(svg) { flex: none; margin-top: 0.15rem; color: var(--caution); }
+
+.suspects { display: flex; gap: 0.4rem; font-weight: 600; }
+.suspects :global(svg) { flex: none; margin-top: 0.15rem; color: var(--primary-text); }

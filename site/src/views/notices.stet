@@ -6,6 +6,7 @@ import ../rules/cautions { Caution }
 import ../rules/figures { split_percent }
 import ../rules/sheet { Sheet }
 import ../rules/span
+import ../rules/suspects { Suspect }
 
 const most_fields_listed = 4
 
@@ -44,7 +45,7 @@ table explanation(refusal: Refusal) -> Str {
   :no_waste       => "The closest fit leaves the waste with nothing, or less than nothing. Check whether the feed and concentrate samples were mixed up."
 }
 
-pub view Refused(typed: Sheet, sample: Sample, refusal: Refusal) {
+pub view Refused(typed: Sheet, sample: Sample, refusal: Refusal, suspected: List<Suspect>) {
   <section class="no-answer panel" id="answer">
     <Icon name={icons.scale}/>
     <h2>{headline(refusal)}</h2>
@@ -60,6 +61,7 @@ pub view Refused(typed: Sheet, sample: Sample, refusal: Refusal) {
         }
       </ul>
     }
+    <Suspects found={suspected}/>
     <Cautions found={cautions.about(typed)} typed={typed}/>
   </section>
 }
@@ -76,5 +78,11 @@ fn allowed_splits(assay: Assay, places: Int) -> Text? {
 pub view Cautions(found: List<Caution>, typed: Sheet) {
   for i, caution in found key i {
     <p class="caution"><Icon name={icons.flag}/><span>{caution.describe(typed)}</span></p>
+  }
+}
+
+pub view Suspects(found: List<Suspect>) {
+  if suspects.advice(found) is some(advice) {
+    <p class="suspects"><Icon name={icons.search}/><span>{advice}</span></p>
   }
 }
