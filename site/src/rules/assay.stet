@@ -91,6 +91,27 @@ pub fn Readings.complete(self) -> Assay? {
   Assay { feed: try @feed, concentrate: try @concentrate, waste: try @waste }
 }
 
+// The stream whose grade is inferred from the other two, if it's the only one that's set aside.
+pub fn Readings.to_infer(self) -> Stream? {
+  claim every stream: Stream {
+    (result == some(stream)) == (every it: Stream { (@reading(it) is none) == (it == stream) })
+  }
+
+  match (@feed, @concentrate, @waste) {
+    (none, some(_), some(_)) => some(:feed)
+    (some(_), none, some(_)) => some(:concentrate)
+    (some(_), some(_), none) => some(:waste)
+    else => none
+  }
+}
+
+// With two or three grades set aside, nothing can be said of where a metal went.
+pub fn Readings.is_left_out(self) -> Bool {
+  claim result == (any a: Stream { any b: Stream { a != b and @reading(a) is none and @reading(b) is none } })
+
+  @complete() is none and @to_infer() is none
+}
+
 pub data Sample { tonnes: FeedTonnes, copper: Readings, iron: Readings, molybdenum: Readings }
 
 pub fn Sample.readings(self, metal: Metal) -> edit Readings {
@@ -110,6 +131,15 @@ pub fn Sample.assays(self) -> List<Assay> { Metal.all.filter_map(metal => @assay
 pub fn Sample.without(self, metal: Metal) -> Sample {
   var rest = self
   rest.readings(metal) = all_set_aside
+  rest
+}
+
+pub fn Sample.only_complete(self) -> Sample {
+  var rest = self
+  for metal in Metal.all {
+    if @assay(metal) is none { rest = rest.without(metal) }
+  }
+
   rest
 }
 

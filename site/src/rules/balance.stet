@@ -1,6 +1,6 @@
 // The answer: one split, and every metal balanced at it.
-import ./assay { Metal, Readings, Sample }
-import ./flow { Flow, is_as_measured, respects, settle }
+import ./assay { Metal, Readings, Sample, Stream }
+import ./flow { Flow, Limit, is_as_measured, is_inferred_from, overshoot, respects, settle }
 import ./search { fits_better }
 import ./span { Span, can_balance_all, open_to_all }
 import ./split { Split, agreed_split, explains, is_blend, own_split }
@@ -18,12 +18,14 @@ pub type Balance {
   claim accounts_for(@iron, @sample.iron, @split)
   claim accounts_for(@molybdenum, @sample.molybdenum, @split)
 
-// A complete metal is left alone just when it balances as it was measured.
+// A complete metal is left alone just when it balances as it was measured, and a metal with one
+// grade set aside always is.
 spec fn accounts_for(found: Flow?, readings: Readings, split: Split) -> Bool {
-  assay = readings.complete() else return found is none
-  found is some(it)
-    and respects(it, assay, split)
-    and is_as_measured(it, assay, split) == is_blend(assay, split)
+  it = found else return readings.is_left_out()
+  assay = readings.complete()
+    else return not readings.is_left_out() and is_inferred_from(it, readings, split)
+
+  respects(it, assay, split) and is_as_measured(it, assay, split) == is_blend(assay, split)
 }
 
 // There's none for a metal that's left out.
@@ -39,17 +41,49 @@ pub fn Balance.flow(self, metal: Metal) -> Flow? {
 
 fn flow_at(readings: Readings, split: Split) -> Flow? {
   proved require if readings.complete() is some(assay) { flow.can_balance(assay, split) }
+  proved require overshoot(readings, split) is none
   claim accounts_for(result, readings, split)
 
-  settle(try readings.complete(), split)
+  settle(readings.complete() else return flow.infer(readings, split), split)
+}
+
+// An inferred grade that would be below 0% or above 100%.
+pub data Impossible { metal: Metal, stream: Stream, limit: Limit }
+
+spec fn can_infer_all(sample: Sample, split: Split) -> Bool {
+  every metal: Metal { overshoot(sample.readings(metal), split) is none }
+}
+
+spec fn is_first_impossible(it: Impossible, sample: Sample, split: Split) -> Bool {
+  sample.readings(it.metal).to_infer() == some(it.stream)
+    and overshoot(sample.readings(it.metal), split) == some(it.limit)
+    and (every earlier: Metal {
+      if Int(earlier) < Int(it.metal) { overshoot(sample.readings(earlier), split) is none }
+    })
+}
+
+fn impossible(sample: Sample, split: Split, metal: Metal) -> Impossible? {
+  readings = sample.readings(metal)
+  Impossible { metal, stream: try readings.to_infer(), limit: try overshoot(readings, split) }
+}
+
+fn first_impossible(sample: Sample, split: Split) -> Impossible? {
+  claim (result is none) == can_infer_all(sample, split)
+  claim if result is some(it) { is_first_impossible(it, sample, split) }
+
+  Metal.all.filter_map(metal => impossible(sample, split, metal)).first()
 }
 
 pub fn balance_at(sample: Sample, split: Split) -> Balance? {
-  claim (result is not none) == (0 < split.part < split.whole and can_balance_all(sample, split))
+  claim (result is not none)
+    == (0 < split.part < split.whole
+      and can_balance_all(sample, split)
+      and can_infer_all(sample, split))
   claim if result is some(balance) { balance.sample == sample and balance.split == split }
 
   if split.part == 0 or split.part == split.whole { return none }
   if not can_balance_all(sample, split) { return none }
+  if first_impossible(sample, split) is not none { return none }
   Balance {
     sample,
     split,
@@ -69,6 +103,8 @@ pub type Refusal =
   // The best fit leaves one product with nothing, and would usually give it less than nothing.
   | no_concentrate
   | no_waste
+  // The complete metals have a split, at which another can't balance.
+  | cannot_infer(Impossible)
 
 pub type Outcome = balanced(Balance) | refused(Refusal)
 
@@ -130,10 +166,19 @@ pub fn reconcile(sample: Sample) -> Outcome {
     any end: Split { end.part == end.whole and is_unbeaten(sample, end) }
   }
 
+  claim if result is :refused(:cannot_infer(it)) {
+    any best: Split {
+      0 < best.part < best.whole
+        and is_unbeaten(sample, best)
+        and is_first_impossible(it, sample, best)
+    }
+  }
+
   // Assays with no error in them are never turned away, and they give just the true split.
   claim every truth: Split {
     if 0 < truth.part < truth.whole
         and explains(sample, truth)
+        and can_infer_all(sample, truth)
         and not sample.are_products_alike() {
       result is :balanced(balance) and balance.split.is_same(truth)
     }
@@ -151,5 +196,6 @@ pub fn reconcile(sample: Sample) -> Outcome {
 
   if best.part == 0 { return :refused(:no_concentrate) }
   if best.part == best.whole { return :refused(:no_waste) }
+  if first_impossible(sample, best) is some(it) { return :refused(:cannot_infer(it)) }
   :balanced(balance_at(sample, best) else never)
 }

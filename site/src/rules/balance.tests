@@ -2,7 +2,9 @@ import ./adjustments
 import ./assay { Assay, Grade, Reading }
 import ./samples {
   FullSample, in_full, all_fixed, all_loose, assay_of, fixed, loose, ordinary, sample_of,
+  likely_sample, with_aside,
 }
+import ./textbook
 
 const silent = all_loose(1, 1, 1)
 
@@ -119,4 +121,82 @@ test "with no complete metal there's no answer" {
   copper = Readings { ..ordinary.copper, waste: none }
   sample = Sample { ..ordinary.without(:iron).without(:molybdenum), copper }
   expect reconcile(sample) is :refused(:none_complete)
+}
+
+// Iron alone gives a split of a tenth.
+fn beside_iron(copper: Readings) -> Sample {
+  Sample { ..sample_of(silent, all_loose(3, 21, 1), silent), copper }.without(:molybdenum)
+}
+
+fn inferred_from(feed: Grade?, concentrate: Grade?, waste: Grade?) -> Outcome {
+  [a, b, c] = [feed, concentrate, waste].map(it => it.map(grade => loose(grade, 5))) else never
+  reconcile(beside_iron(Readings { feed: a, concentrate: b, waste: c }))
+}
+
+test "an inferred grade can be just 0% or 100%, and no further" {
+  expect inferred_from(2, 20, none) is :balanced(lean) and lean.flow(:copper)?.waste == 0
+  expect inferred_from(10, none, 0) is :balanced(_)
+  expect inferred_from(none, 100, 100) is :balanced(_) and inferred_from(none, 0, 0) is :balanced(_)
+  expect inferred_from(2, 20.00001, none)
+    == :refused(:cannot_infer(Impossible { metal: :copper, stream: :waste, limit: :below_0 }))
+  expect inferred_from(10.00001, none, 0) == :refused(:cannot_infer(Impossible {
+    metal: :copper,
+    stream: :concentrate,
+    limit: :above_100,
+  }))
+}
+
+test "of two metals that can't be inferred, the first is named" {
+  var sample = beside_iron(Readings { feed: fixed(95), concentrate: fixed(0), waste: none })
+  sample.molybdenum = Readings { feed: fixed(1), concentrate: none, waste: fixed(2) }
+  expect reconcile(sample)
+    == :refused(:cannot_infer(Impossible { metal: :copper, stream: :waste, limit: :above_100 }))
+  expect reconcile(sample.without(:copper)) == :refused(:cannot_infer(Impossible {
+    metal: :molybdenum,
+    stream: :concentrate,
+    limit: :below_0,
+  }))
+}
+
+// The complete metals alone give the split, and the slow model says what becomes of the others.
+fn expect_textbook_inference(sample: Sample) {
+  (outcome, alone) = (reconcile(sample), reconcile(sample.only_complete()))
+  :balanced(decided) = alone else {
+    expect outcome == alone
+    return
+  }
+
+  for metal in Metal.all {
+    wanted = textbook.inferred(sample.readings(metal), decided.split) else continue
+    if 0.0 <= wanted <= 100.0 { continue }
+    expect outcome is :refused(:cannot_infer(it))
+      and it.metal == metal
+      and (it.limit == :below_0) == (wanted < 0.0)
+    return
+  }
+
+  :balanced(found) = outcome else panic("every grade can be inferred")
+  expect found.split == decided.split and adjustments.ranked(found) == adjustments.ranked(decided)
+  for metal in Metal.all {
+    if sample.assay(metal) is not none { continue }
+    wanted = textbook.inferred(sample.readings(metal), found.split)
+    expect (found.flow(metal) is none) == (wanted is none)
+    (held, grade) = (found.flow(metal) else continue, wanted else continue)
+    for stream in Stream.all {
+      measured = sample.readings(metal).reading(stream).map(it => F64(it.grade))
+      percent = F64(held.amount(stream)) / F64(found.split.parts(stream)) / 1e7
+      expect percent.is_near(measured else grade, 1e-12)
+    }
+  }
+}
+
+test "grades are inferred as the slow model has them, in any sample" (sample: Sample) {
+  expect_textbook_inference(sample)
+}
+
+test "grades are inferred as the slow model has them, whichever are set aside" {
+  set_time_limit(120s)
+  for bits in 0..512 {
+    expect_textbook_inference(with_aside(likely_sample(u64(bits)), u16(bits)))
+  }
 }

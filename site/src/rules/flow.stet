@@ -1,6 +1,6 @@
 // One metal's exact balance. It's kept as whole amounts of metal and not as grades, so that "what
 // goes in comes out" is a plain sum, with no rounding in it.
-import ./assay { Assay, Grade, Reading, Stream }
+import ./assay { Assay, Grade, Reading, Readings, Stream }
 import ./moves
 import ./split { Parts, Split, is_blend }
 
@@ -107,4 +107,67 @@ pub fn settle(assay: Assay, split: Split) -> Flow {
     min(rich.most, feed - poor.least),
   )
   Flow { feed, concentrate, waste: feed - concentrate }
+}
+
+// No reading that's in use has moved, and no stream holds more metal than it weighs.
+pub spec fn is_inferred_from(flow: Flow, readings: Readings, split: Split) -> Bool {
+  every stream: Stream {
+    (held, parts) = (flow.amount(stream), split.parts(stream))
+    held <= amount(100, parts)
+      and (if readings.reading(stream) is some(it) { held == amount(it.grade, parts) })
+  }
+}
+
+fn measured(readings: Readings, split: Split, stream: Stream) -> Amount? {
+  amount((try readings.reading(stream)).grade, split.parts(stream))
+}
+
+// What a stream has to hold for the other two to balance as measured. It may be impossible.
+fn needed(readings: Readings, split: Split, stream: Stream) -> Int {
+  proved require readings.to_infer() == some(stream)
+
+  (fed, kept) = (measured(readings, split, :feed), measured(readings, split, :concentrate))
+  lost = measured(readings, split, :waste)
+  match stream {
+    :feed => (kept else never) + (lost else never)
+    :concentrate => (fed else never) - (lost else never)
+    :waste => (fed else never) - (kept else never)
+  }
+}
+
+pub type Limit = below_0 | above_100
+
+// How much more metal the products hold than the feed, if the set-aside stream has this grade.
+pub spec fn surplus(readings: Readings, split: Split, grade: Grade) -> Int {
+  (readings.concentrate?.grade else grade).units * split.part
+    + (readings.waste?.grade else grade).units * (split.whole - split.part)
+    - (readings.feed?.grade else grade).units * split.whole
+}
+
+// The limit that an inferred grade would have to pass.
+pub fn overshoot(readings: Readings, split: Split) -> Limit? {
+  // A blend of two real grades is always a real grade, so a feed passes neither.
+  spec is_product = readings.to_infer() is some(stream) and stream != :feed
+  claim (result == some(:below_0)) == (is_product and surplus(readings, split, 0) > 0)
+  claim (result == some(:above_100)) == (is_product and surplus(readings, split, 100) < 0)
+
+  stream = try readings.to_infer()
+  held = needed(readings, split, stream)
+  if held < 0 { return some(:below_0) }
+  if held > amount(100, split.parts(stream)) { return some(:above_100) }
+  none
+}
+
+// The flow of a metal that has just one grade set aside.
+pub fn infer(readings: Readings, split: Split) -> Flow? {
+  proved require overshoot(readings, split) is none
+  claim (result is none) == (readings.to_infer() is none)
+  claim if result is some(flow) { is_inferred_from(flow, readings, split) }
+
+  held = needed(readings, split, try readings.to_infer())
+  Flow {
+    feed: measured(readings, split, :feed) else held,
+    concentrate: measured(readings, split, :concentrate) else held,
+    waste: measured(readings, split, :waste) else held,
+  }
 }

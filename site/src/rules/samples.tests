@@ -112,6 +112,19 @@ fn likely_assay(edit rng: random.Rng, split: F64) -> Assay {
   }
 }
 
+// Bit 0 sets aside copper's feed, and bit 8 molybdenum's waste.
+pub fn with_aside(sample: Sample, bits: u16) -> Sample {
+  var rest = sample
+  for metal in Metal.all {
+    these = bits >> (3 * Int(metal))
+    if (these & 1) != 0 { rest.readings(metal).feed = none }
+    if (these & 2) != 0 { rest.readings(metal).concentrate = none }
+    if (these & 4) != 0 { rest.readings(metal).waste = none }
+  }
+
+  rest
+}
+
 // What a lab might report of ore that really did divide.
 pub fn likely_sample(seed: u64) -> Sample {
   var rng = random.new(seed)

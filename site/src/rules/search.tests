@@ -50,6 +50,7 @@ fn expect_nothing_better(sample: Sample) {
     :refused(:no_waste) => Split { part: 1, whole: 1 }
     :refused(:products_alike) => best_split(assays, open_to_all(sample) else panic("no conflict"))
     :refused(:fixed_conflict | :none_complete) => return
+    :refused(:cannot_infer(_)) => panic("these samples have no grade to infer")
   }
 
   least = textbook.cost(assays, chosen)

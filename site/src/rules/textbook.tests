@@ -3,7 +3,7 @@
 // 0% or 100%, moves the rest by the textbook formula, and keeps the cheapest that's within the
 // limits. It works in exact fractions, and only its answers are floats.
 import big { Integer }
-import ./assay { Assay, Reading }
+import ./assay { Assay, Reading, Readings }
 import ./samples { assay_of, fixed, loose }
 import ./split { Split }
 
@@ -102,6 +102,20 @@ pub fn fit(assay: Assay, split: Split) -> Fit? {
 // It's infinite at a split that the fixed grades rule out.
 pub fn cost(assays: [Assay], split: Split) -> F64 {
   assays.sum(assay => fit(assay, split)?.misfit.float() else F64.infinity())
+}
+
+// The one grade that's set aside, in percent, from the two-product formula. It may be impossible.
+pub fn inferred(readings: Readings, split: Split) -> F64? {
+  (all, kept, lost) = (split.whole, split.part, split.whole - split.part)
+  known = [readings.feed, readings.concentrate, readings.waste].map(it => it?.grade.units)
+  (over, under) = match known {
+    [none, some(rich), some(poor)] => (rich * kept + poor * lost, all)
+    [some(feed), none, some(poor)] => (feed * all - poor * lost, kept)
+    [some(feed), some(rich), none] => (feed * all - rich * kept, lost)
+    else => return none
+  }
+
+  Fraction { over: whole(over), under: whole(under * per_point) }.float()
 }
 
 const half = Split { part: 1, whole: 2 }

@@ -30,26 +30,38 @@ pub view Unfinished(typed: Sheet) {
   </section>
 }
 
-table headline(refusal: Refusal) -> Str {
-  :none_complete               => "At least one metal needs all three grades"
-  :fixed_conflict              => "The fixed grades can't all be right"
-  :products_alike              => "These assays can't reveal the split"
-  :no_concentrate or :no_waste => "No real split fits these assays"
+fn headline(refusal: Refusal) -> Text {
+  match refusal {
+    :none_complete => "At least one metal needs all three grades"
+    :fixed_conflict => "The fixed grades can't all be right"
+    :products_alike => "These assays can't reveal the split"
+    :no_concentrate | :no_waste => "No real split fits these assays"
+    :cannot_infer(it) => "{it.metal.label} in the {it.stream.name} can't be inferred"
+  }
 }
 
-table explanation(refusal: Refusal) -> Str {
-  :none_complete  => "Only a metal with no grade set aside can show how the ore divided. Bring a grade back to get an answer."
-  :fixed_conflict => "No split balances every metal while they stay where they are, and even a tiny difference is a conflict. Free one of them, or correct it."
-  :products_alike => "Every metal has the same grade in the concentrate as in the waste, so nothing shows how much went to each."
-  :no_concentrate => "The closest fit leaves the concentrate with nothing, or less than nothing. Check whether the feed and waste samples were mixed up."
-  :no_waste       => "The closest fit leaves the waste with nothing, or less than nothing. Check whether the feed and concentrate samples were mixed up."
+fn explanation(refusal: Refusal, sample: Sample) -> Text {
+  match refusal {
+    :none_complete => "Only a metal with no grade set aside can show how the ore divided. Bring a grade back to get an answer."
+    :fixed_conflict => "No split balances every metal while they stay where they are, and even a tiny difference is a conflict. Free one of them, or correct it."
+    :products_alike => {
+      metal = if sample.assays().size == 3 { "metal" } else { "metal with all three grades" }
+      "Every {metal} has the same grade in the concentrate as in the waste, so nothing shows how much went to each."
+    }
+    :no_concentrate => "The closest fit leaves the concentrate with nothing, or less than nothing. Check whether the feed and waste samples were mixed up."
+    :no_waste => "The closest fit leaves the waste with nothing, or less than nothing. Check whether the feed and concentrate samples were mixed up."
+    :cannot_infer(it) => {
+      limit = if it.limit == :below_0 { "below 0%" } else { "above 100%" }
+      "At the split that fits best, it would be {limit}. Check {it.metal.name}'s other two grades."
+    }
+  }
 }
 
 pub view Refused(typed: Sheet, sample: Sample, refusal: Refusal, suspected: List<Suspect>) {
   <section class="no-answer panel" id="answer">
     <Icon name={icons.scale}/>
     <h2>{headline(refusal)}</h2>
-    <p>{explanation(refusal)}</p>
+    <p>{explanation(refusal, sample)}</p>
     if refusal == :fixed_conflict {
       spans = sample.assays().filter_map(assay => span.open_to_metal(assay))
       places = figures.places_to_tell_apart(spans.flat_map(it => [it.low, it.high]))

@@ -45,7 +45,9 @@ pub view Valley(best: Balance, told: Stories) {
 view Explorer(best: Balance, open: Span, across: Scale, splits: List<F64>) {
   var tried: Split? = none
   live current = @tried else best.split
-  live trial = balance_at(best.sample, @current)
+
+  // A split has a misfit even where some other metal's grade couldn't be inferred.
+  live trial = balance_at(best.sample.only_complete(), @current)
   live up = valley.misfit_axis(adjustments.misfit(best))
   live position = across.position(@current.fraction())
 
