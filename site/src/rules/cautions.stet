@@ -1,8 +1,9 @@
 // Things about a sheet that a mineralogist should look into, whether or not it balances.
-import ./assay { Assay, Metal, Outlier, Percent, Stream }
+import ./assay { Assay, Metal, Outlier, Percent, Sample, Stream }
 import ./balance { Balance }
 import ./figures { points, split_percent }
 import ./flow
+import ./inference { Inferred }
 import ./sheet { Sheet }
 import ./stories { Estimate }
 
@@ -14,6 +15,9 @@ pub type Caution =
   | overfilled(Stream)
   // The concentrate has less copper than the waste, so their labels may be swapped.
   | products_reversed
+  // One of a metal's grades is set aside, or more than one.
+  | inferred(Inferred)
+  | left_out(Metal)
   // The reconciled range is so wide that the answer is little better than a guess.
   | poorly_known(Estimate)
 
@@ -28,8 +32,16 @@ pub fn Caution.describe(self, typed: Sheet) -> Text {
     :overfilled(stream) => "Once adjusted, the three metals in the {stream.name} weigh more than the whole of it, so this answer can't be right."
     :products_reversed =>
       "The concentrate has less copper than the waste. Check whether their labels were swapped."
+    :inferred(it) => describe_inferred(it)
+    :left_out(metal) => "{metal.label} is left out."
     :poorly_known(range) => "The split is poorly known. Anything from {split_percent(range.low)} to {split_percent(range.high)} fits these assays."
   }
+}
+
+fn describe_inferred(it: Inferred) -> Text {
+  flag = "{it.metal.label} in the {it.stream.name} is set aside, and inferred as {figures.inferred(it.grade)}%."
+  (low, high) = it.range else return flag
+  "{flag} Across the split's range it runs from {figures.inferred(low)}% to {figures.inferred(high)}%."
 }
 
 fn out_of_range(typed: Sheet, metal: Metal) -> List<Caution> {
@@ -41,6 +53,7 @@ fn overfull(typed: Sheet, stream: Stream) -> List<Caution> {
   if is_overfull(typed, stream) { [:overfull(stream)] } else { [] }
 }
 
+// The flags about the lab's figures, which count one that's set aside.
 pub fn about(typed: Sheet) -> List<Caution> {
   claim every metal: Metal {
     every side: Outlier {
@@ -53,8 +66,9 @@ pub fn about(typed: Sheet) -> List<Caution> {
       and not result.has(:overfilled(stream))
   }
 
-  // These are all that a refusal gets.
-  claim every it in result { it is not :poorly_known(_) }
+  claim every it in result {
+    it is :out_of_range(_, _) | :overfull(_) | :products_reversed
+  }
 
   var found =
     out_of_range(typed, :copper) + out_of_range(typed, :iron) + out_of_range(typed, :molybdenum)
@@ -66,6 +80,21 @@ pub fn about(typed: Sheet) -> List<Caution> {
   }
 
   found
+}
+
+fn left_out(sample: Sample, metal: Metal) -> List<Caution> {
+  if sample.readings(metal).is_left_out() { [:left_out(metal)] } else { [] }
+}
+
+pub fn about_refusal(typed: Sheet, sample: Sample) -> List<Caution> {
+  claim every it in about(typed) { result.has(it) }
+  claim every metal: Metal {
+    result.has(:left_out(metal)) == sample.readings(metal).is_left_out()
+  }
+
+  claim every it in result { it is not :poorly_known(_) }
+
+  about(typed) + left_out(sample, :copper) + left_out(sample, :iron) + left_out(sample, :molybdenum)
 }
 
 // The metals in a stream weigh more than it does. Pure metal has a grade of a billion steps.
@@ -84,6 +113,21 @@ pub fn about_answer(typed: Sheet, balance: Balance, joint: Estimate?) -> List<Ca
       == (is_impossible(balance, stream) and not result.has(:overfull(stream)))
   }
 
+  // A metal that's shown with a grade set aside has that grade flagged, and no other grade is.
+  claim every metal: Metal {
+    every stream: Stream {
+      is_inferred =
+        balance.flow(metal) is not none and balance.sample.readings(metal).reading(stream) is none
+      is_inferred == (any it in result {
+        it is :inferred(grade) and grade.metal == metal and grade.stream == stream
+      })
+    }
+  }
+
+  claim every metal: Metal {
+    result.has(:left_out(metal)) == (balance.flow(metal) is none)
+  }
+
   // A poorly known split is flagged last, with its own range, and no other split is.
   claim if joint is some(range) and range.is_poorly_known() {
     result.last() is some(:poorly_known(flagged)) and identical(flagged, range)
@@ -95,7 +139,15 @@ pub fn about_answer(typed: Sheet, balance: Balance, joint: Estimate?) -> List<Ca
     + overfilled(typed, balance, :feed)
     + overfilled(typed, balance, :concentrate)
     + overfilled(typed, balance, :waste)
+    + set_aside(balance, :copper, joint)
+    + set_aside(balance, :iron, joint)
+    + set_aside(balance, :molybdenum, joint)
     + poorly_known(joint)
+}
+
+fn set_aside(balance: Balance, metal: Metal, joint: Estimate?) -> List<Caution> {
+  grade = inference.of_metal(balance, metal, joint) else return left_out(balance.sample, metal)
+  [:inferred(grade)]
 }
 
 fn poorly_known(joint: Estimate?) -> List<Caution> {

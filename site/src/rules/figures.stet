@@ -23,6 +23,17 @@ pub fn split_percent(fraction: F64, least_places: Int = 2) -> Text {
   "{(fraction * 100.0 + nudge).to_fixed(places)}%"
 }
 
+// An inferred grade has three significant digits, and at most five decimals.
+pub fn inferred(grade: F64) -> Text {
+  if grade == 0.0 { return "0" }
+
+  // The nudge rounds an exact half upward.
+  nudged = grade * (1.0 + 1e-14)
+  var places = 5
+  while places > 0 and nudged * F64(10).powi(places) >= 999.5 { places -= 1 }
+  nudged.to_fixed(places)
+}
+
 // Enough decimals that no two different splits are written alike.
 pub fn places_to_tell_apart(splits: [Split]) -> Int {
   var places = 2
@@ -84,4 +95,19 @@ test split_percent {
   0.99999   => "99.99900%"
   0.02585   => "2.59%"
   0.0       => "0.00%"
+}
+
+test inferred {
+  0.77243  => "0.772"
+  0.02654  => "0.0265"
+  3.5      => "3.50"
+  2.675    => "2.68"
+  28.44    => "28.4"
+  0.9995   => "1.00"
+  0.99949  => "0.999"
+  99.96    => "100"
+  100.0    => "100"
+  0.000123 => "0.00012"
+  0.000004 => "0.00000"
+  0.0      => "0"
 }

@@ -30,7 +30,8 @@ fn grade_cells(adjustment: Adjustment?) -> List<Text> {
 // The metal and the stream whose row a flag goes in. The rows of all the ore have no metal.
 fn row_of(caution: Caution) -> (Metal?, Stream) {
   match caution {
-    :out_of_range(metal, _) => (metal, :feed)
+    :out_of_range(metal, _) | :left_out(metal) => (metal, :feed)
+    :inferred(it) => (it.metal, :feed)
     :overfull(stream) | :overfilled(stream) => (none, stream)
     :products_reversed => (some(:copper), :concentrate)
     :poorly_known(_) => (none, :concentrate)

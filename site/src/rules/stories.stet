@@ -8,6 +8,8 @@ import ./split { Split, own_split }
 // A split, with its 95% confidence interval.
 pub data Estimate { split: Split, low: F64, high: F64 }
 
+pub fn Estimate.is_set_by_fixed_grades(self) -> Bool { @low == @high }
+
 // Fixed grades can end a range at just 60% and 80%. Floats put that waste a hair over double.
 const rounding_noise = 1e-15
 

@@ -74,7 +74,7 @@ pub view Refused(typed: Sheet, sample: Sample, refusal: Refusal, suspected: List
       </ul>
     }
     <Suspects found={suspected}/>
-    <Cautions found={cautions.about(typed)} typed={typed}/>
+    <Cautions found={cautions.about_refusal(typed, sample)} typed={typed}/>
   </section>
 }
 

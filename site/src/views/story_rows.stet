@@ -66,7 +66,7 @@ view Together(joint: Estimate, axis: Scale) {
         <b>"Reconciled "</b>
         <span>
           <strong>{split_percent(joint.split.fraction())}</strong>
-          if joint.low == joint.high {
+          if joint.is_set_by_fixed_grades() {
             ", set by fixed grades"
           } else {
             ", in a range of {split_percent(joint.low)} to {split_percent(joint.high)}"

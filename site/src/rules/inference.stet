@@ -1,0 +1,52 @@
+// A grade that's been inferred, and how far it could be off across the split's range.
+import ./assay { Metal, Readings, Stream }
+import ./balance { Balance }
+import ./flow
+import ./stories { Estimate }
+
+// The grades are in percent. There's no range if fixed grades set the split.
+pub data Inferred { metal: Metal, stream: Stream, grade: F64, range: (F64, F64)? }
+
+// This is read back from the balanced flow.
+pub fn grade(balance: Balance, metal: Metal, stream: Stream) -> F64? {
+  claim (result is none) == (balance.sample.readings(metal).to_infer() != some(stream))
+
+  if balance.sample.readings(metal).to_infer() != some(stream) { return none }
+  held = (balance.flow(metal) else never).amount(stream)
+  F64(held) / F64(flow.amount(1, balance.split.parts(stream)))
+}
+
+// A product that's this share of the ore makes up the difference between the feed and the other.
+fn product_grade(feed: F64, other: F64, share: F64) -> F64 {
+  // A range can end where the share is nothing, and there any difference is infinite.
+  if feed == other { feed } else { other + (feed - other) / share }
+}
+
+// What the set-aside grade would be at another split, held within 0% and 100%.
+fn grade_at(readings: Readings, split: F64) -> F64 {
+  known = Stream.all.map(stream => readings.reading(stream).map(it => F64(it.grade)))
+  unheld = match known {
+    [none, some(rich), some(poor)] => poor + split * (rich - poor)
+    [some(feed), none, some(poor)] => product_grade(feed, poor, split)
+    [some(feed), some(rich), none] => product_grade(feed, rich, 1.0 - split)
+    else => panic("just one grade is set aside")
+  }
+
+  unheld.clamp(0.0, 100.0)
+}
+
+fn range_across(readings: Readings, joint: Estimate) -> (F64, F64)? {
+  if joint.is_set_by_fixed_grades() { return none }
+  (a, b) = (grade_at(readings, joint.low), grade_at(readings, joint.high))
+  (min(a, b), max(a, b))
+}
+
+pub fn of_metal(balance: Balance, metal: Metal, joint: Estimate?) -> Inferred? {
+  claim result?.stream == balance.sample.readings(metal).to_infer()
+  claim if result is some(it) { it.metal == metal }
+
+  readings = balance.sample.readings(metal)
+  stream = try readings.to_infer()
+  range = if joint is some(it) { range_across(readings, it) } else { none }
+  Inferred { metal, stream, grade: grade(balance, metal, stream) else never, range }
+}

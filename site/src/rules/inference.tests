@@ -1,0 +1,57 @@
+import ./assay { Sample }
+import ./balance { reconcile }
+import ./samples {
+  all_fixed, all_loose, balanced, in_full, likely_sample, loose, ordinary, sample_of, with_aside,
+}
+import ./split { Split }
+import ./stories { joint_estimate }
+import ./textbook
+
+fn copper_in(sample: Sample) -> Inferred {
+  found = balanced(sample)
+  of_metal(found, :copper, joint_estimate(sample, found.split)) else panic("it has a grade aside")
+}
+
+test "there's no range if fixed grades set the split" {
+  copper = Readings { feed: none, concentrate: loose(21, 1), waste: loose(11, 1) }
+  expect copper_in(Sample { ..ordinary, copper, iron: in_full(all_fixed(3, 21, 1)) })
+    == Inferred { metal: :copper, stream: :feed, grade: 12.0, range: none }
+}
+
+test "a range that reaches 0% and 100% gives real grades at both ends" {
+  vague = all_loose(2, 3, 1, each: 50)
+  for (feed, wanted) in [
+    (loose(6, 1), (6.0, 100.0)), (loose(5, 1), (5.0, 5.0)), (loose(4, 1), (0.0, 4.0)),
+  ] {
+    copper = each(
+      Readings { feed, concentrate: none, waste: loose(5, 1) },
+      Readings { feed, concentrate: loose(5, 1), waste: none },
+    )
+    expect copper_in(Sample { ..sample_of(vague, vague, vague), copper }).range == wanted
+  }
+}
+
+test "an inferred grade and its range are the slow model's" (seed: u64) {
+  sample = with_aside(likely_sample(seed), each(1, 2, 4))
+  :balanced(found) = reconcile(sample) else return
+  it = copper_in(sample)
+  expect textbook.inferred(sample.copper, found.split) is some(wanted)
+    and it.grade.is_near(wanted, 1e-12)
+
+  (joint, (low, high)) =
+    (joint_estimate(sample, found.split) else panic("it did balance"), it.range else return)
+  expect 0.0 <= low <= it.grade + 1e-9 and it.grade - 1e-9 <= high <= 100.0
+
+  // An end lies between two splits that are a billionth to either side, and so does its grade.
+  for end in [joint.low, joint.high] {
+    if not (1e-6 < end < 1.0 - 1e-6) { continue }
+    [a, b] = [end - 1e-9, end + 1e-9].map(split => {
+      (textbook.inferred(sample.copper, Split.nearest(split)) else panic("one is aside")).clamp(
+        0.0,
+        100.0,
+      )
+    }) else panic("there are two")
+
+    expect [low, high].any(shown => min(a, b) - 1e-12 <= shown <= max(a, b) + 1e-12)
+  }
+}
