@@ -39,7 +39,7 @@ body { background: var(--paper); }
 .desk { display: grid; grid-template-columns: minmax(0, 1fr); gap: 1.25rem; padding-block: 1.25rem 3rem; }
 
 @media screen and (min-width: 62rem) {
-  .desk { grid-template-columns: 23rem minmax(0, 1fr); align-items: start; }
+  .desk { grid-template-columns: 25.5rem minmax(0, 1fr); align-items: start; }
   .desk > .sheet { position: sticky; top: 0.75rem; max-height: calc(100dvh - 1.5rem); overflow-y: auto; }
 
   /* A figure that's half typed takes the results away for a moment. The page stays about as tall as

@@ -54,7 +54,12 @@ pub fn stop_typing() { @typing_in = none }
 
 pub fn set_fixed(metal: Metal, stream: Stream, is_fixed: Bool) {
   begin_step()
-  @saved.change(it => it.entry(metal, stream).is_fixed = is_fixed)
+  @saved.change(it => it.entry(metal, stream).fix(is_fixed))
+}
+
+pub fn set_aside(metal: Metal, stream: Stream, is_set_aside: Bool) {
+  begin_step()
+  @saved.change(it => it.entry(metal, stream).set_aside(is_set_aside))
 }
 
 // The sheet that was here is put away, since Undo doesn't outlast its tab.

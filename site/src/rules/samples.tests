@@ -60,7 +60,11 @@ pub fn sheet_of(sample: Sample) -> Sheet {
   var typed = Sheet { tonnes: trimmed("{sample.tonnes}") }
   for metal in Metal.all {
     for stream in Stream.all {
-      reading = sample.readings(metal).reading(stream) else panic("a sheet has every grade")
+      reading = sample.readings(metal).reading(stream) else {
+        typed.entry(metal, stream).set_aside(true)
+        continue
+      }
+
       typed.entry(metal, stream) = Entry {
         grade: points(reading.grade),
         uncertainty: reading.uncertainty.map(size => points(size)) else "",

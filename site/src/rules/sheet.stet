@@ -4,8 +4,22 @@ import ./assay { Assay, Grade, Metal, Outlier, Reading, Readings, Sample, Stream
 import ./cautions
 import ./numerals { Mistake, read_grade, read_tonnes, read_uncertainty }
 
-// The uncertainty is kept while a grade is fixed, so that it's there when the grade is freed.
-pub data Entry is Json { grade: Text = "", uncertainty: Text = "", is_fixed: Bool = false }
+// The figures are kept while a grade is fixed or set aside, so that they're there when it's freed.
+pub data Entry is Json {
+  grade: Text = "",
+  uncertainty: Text = "",
+  is_fixed: Bool = false,
+  is_set_aside: Bool = false,
+} where not (is_fixed and is_set_aside)
+
+// Another tab may have just set the grade aside, or fixed it, and then these do nothing.
+pub fn Entry.fix(edit self, is_fixed: Bool) {
+  if not @is_set_aside { @is_fixed = is_fixed }
+}
+
+pub fn Entry.set_aside(edit self, is_set_aside: Bool) {
+  if not @is_fixed { @is_set_aside = is_set_aside }
+}
 
 pub data Entries is Json {
   feed: Entry = Entry {},
@@ -54,14 +68,24 @@ pub fn Sheet.text(self, field: Field) -> edit Text {
   }
 }
 
+pub fn Sheet.is_set_aside(self, field: Field) -> Bool {
+  match field {
+    :tonnes => false
+    :grade(metal, stream) | :uncertainty(metal, stream) => @entry(metal, stream).is_set_aside
+  }
+}
+
 pub fn Sheet.mistake(self, field: Field) -> Mistake? {
   claim (result is none) == match field {
     :tonnes => read_tonnes(@tonnes) succeeds
-    :grade(metal, stream) => read_grade(@entry(metal, stream).grade) succeeds
-    :uncertainty(metal, stream) =>
-      @entry(metal, stream).is_fixed or read_uncertainty(@entry(metal, stream).uncertainty) succeeds
+    :grade(metal, stream) =>
+      @entry(metal, stream).is_set_aside or read_grade(@entry(metal, stream).grade) succeeds
+    :uncertainty(metal, stream) => @entry(metal, stream).is_set_aside
+      or @entry(metal, stream).is_fixed
+      or read_uncertainty(@entry(metal, stream).uncertainty) succeeds
   }
 
+  if @is_set_aside(field) { return none }
   text = @text(field)
   {
     match field {
@@ -91,8 +115,10 @@ pub fn Sheet.unfinished(self) -> List<Field> {
 }
 
 // The reading has the entry's grade, and its uncertainty unless the entry is marked as fixed.
+// There's none just when the entry is set aside.
 spec fn is_read_from(found: Reading?, entry: Entry) -> Bool {
-  reading = found else return false
+  reading = found else return entry.is_set_aside
+  if entry.is_set_aside { return false }
   has_uncertainty = if entry.is_fixed {
     reading.uncertainty is none
   } else {
@@ -103,23 +129,25 @@ spec fn is_read_from(found: Reading?, entry: Entry) -> Bool {
 }
 
 spec fn is_valid(entry: Entry) -> Bool {
+  if entry.is_set_aside { return true }
   read_grade(entry.grade) succeeds
     and (entry.is_fixed or read_uncertainty(entry.uncertainty) succeeds)
 }
 
-fn Entry.read(self) -> Reading fails Mistake {
+fn Entry.read(self) -> Reading? fails Mistake {
   claim if succeeds {
-    result.is_fixed() == @is_fixed and is_read_from(result, self)
+    (result is some(it) and it.is_fixed()) == @is_fixed and is_read_from(result, self)
   }
 
   claim succeeds == is_valid(self)
 
+  if @is_set_aside { return none }
   grade = read_grade(@grade)
   if @is_fixed { return Reading { grade, uncertainty: none } }
   Reading { grade, uncertainty: read_uncertainty(@uncertainty) }
 }
 
-// The lab's figure in a grade's field, if it can be read.
+// The lab's figure in a grade's field, if it can be read, even if it's set aside.
 pub fn Sheet.grade(self, metal: Metal, stream: Stream) -> Grade? {
   claim if read_grade(@entry(metal, stream).grade) returns grade {
     result == some(grade)
@@ -215,4 +243,20 @@ pub fn Sheet.sample(self) -> Sample? {
     iron: try @readings(:iron),
     molybdenum: try @readings(:molybdenum),
   }
+}
+
+spec fn differ_only_aside(a: Entry, b: Entry) -> Bool {
+  a == b or (a.is_set_aside and b.is_set_aside)
+}
+
+// Every split, tonnage, adjusted grade and verdict is worked out from the sample alone.
+pub proof fn a_set_aside_figure_has_no_effect(sheet: Sheet, other: Sheet) {
+  require sheet.tonnes == other.tonnes
+  require every metal: Metal {
+    every stream: Stream {
+      differ_only_aside(sheet.entry(metal, stream), other.entry(metal, stream))
+    }
+  }
+
+  claim sheet.sample() == other.sample()
 }

@@ -37,3 +37,18 @@ test "a flag needs only its own metal's three grades" (metal: Metal) {
     }
   }
 }
+
+test "a set-aside grade's fields can hold anything" (metal: Metal, stream: Stream) {
+  var typed = Example.ordinary.sheet()
+  text = each("", "n/a", "101", "0", "5")
+  typed.entry(metal, stream) = Entry { grade: text, uncertainty: text, is_set_aside: true }
+  expect typed.unfinished() == []
+  expect typed.sample() == samples.with_aside(ordinary, 1 << (3 * Int(metal) + Int(stream)))
+}
+
+test "a fixed grade can't be set aside, nor a set-aside grade fixed" {
+  var fixed = Entry { is_fixed: true }, aside = Entry { is_set_aside: true }
+  fixed.set_aside(true)
+  aside.fix(true)
+  expect fixed == Entry { is_fixed: true } and aside == Entry { is_set_aside: true }
+}

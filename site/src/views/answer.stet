@@ -20,6 +20,8 @@ pub view Answer(typed: Sheet, balance: Balance, joint: Estimate?, suspected: Lis
       if tally.copper_recovery(balance) is some(recovery) {
         <em>{recovery}</em>
         " of the copper reached the concentrate"
+      } else if balance.flow(:copper) is none {
+        "Copper's recovery is unknown"
       } else {
         "There was no copper to recover"
       }

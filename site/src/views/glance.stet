@@ -8,6 +8,7 @@ fn in_brief(outcome: Outcome?, joint: Estimate?) -> Text {
   :balanced(balance) = known else return "No answer fits. See why"
   var parts: List<Text> = ["Split {tally.ore_percentages(balance).text(:concentrate)}%"]
   if tally.copper_recovery(balance) is some(recovery) { parts.push("Copper recovery {recovery}") }
+  if balance.flow(:copper) is none { parts.push("Copper's recovery is unknown") }
   if joint is some(range) and range.is_poorly_known() { parts.push("Poorly known") }
   parts.join(" · ")
 }

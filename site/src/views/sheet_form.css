@@ -13,7 +13,7 @@ h3 { display: flex; align-items: center; gap: 0.45rem; font: 600 0.875rem var(--
 
 .line, .tonnes {
   display: grid;
-  grid-template-columns: 7.6rem 1fr 1fr 2.1rem;
+  grid-template-columns: 7.6rem 1fr 1fr 2.1rem 2.2rem;
   gap: 0.35rem;
   align-items: center;
 }
@@ -22,7 +22,7 @@ h3 { display: flex; align-items: center; gap: 0.45rem; font: 600 0.875rem var(--
 .tonnes { grid-template-columns: 7.6rem 1fr 1fr auto; }
 
 .heading > span { color: var(--muted-foreground); font-size: 0.75rem; text-align: end; white-space: nowrap; }
-.heading > span:not(:last-child) { padding-inline-end: 0.5rem; }
+.heading > span:nth-of-type(-n + 2) { padding-inline-end: 0.5rem; }
 
 input:not([type="checkbox"]) {
   width: 100%;
@@ -35,6 +35,10 @@ input:not([type="checkbox"]) {
 }
 
 input:disabled { text-decoration: line-through; }
+input.dimmed { border-style: dashed; background: var(--muted); color: var(--muted-foreground); }
+
+.heading > .aside { line-height: 1; text-align: center; white-space: normal; }
+[role="switch"] { justify-self: center; margin: 0; }
 
 /* The checkbox is invisible, and lies over the padlock that shows its state. */
 .lock {
@@ -48,6 +52,8 @@ input:disabled { text-decoration: line-through; }
 }
 
 .lock input { position: absolute; inset: 0; width: 100%; height: 100%; margin: 0; opacity: 0; cursor: pointer; }
+.lock:has(:disabled) { opacity: 0.35; }
+.lock input:disabled { cursor: not-allowed; }
 .lock:hover { background: var(--muted); }
 .lock:has(:focus-visible) { outline: 2px solid var(--ring); outline-offset: 1px; }
 .lock.locked { background: var(--foreground); color: var(--background); }
@@ -59,8 +65,9 @@ input:disabled { text-decoration: line-through; }
 
 @media (max-width: 26rem) {
   .sheet { padding-inline: 0.75rem; }
-  .line { grid-template-columns: 6.6rem 1fr 1fr 2rem; gap: 0.25rem; }
-  .tonnes { grid-template-columns: 6.6rem 1fr 1fr auto; gap: 0.25rem; }
-  h3 { gap: 0.25rem; font-size: 0.78rem; }
+  .line { grid-template-columns: 5.1rem 1fr 1fr 2rem 2.1rem; gap: 0.25rem; }
+  .tonnes { grid-template-columns: 5.1rem 1fr 1fr auto; gap: 0.25rem; }
+  h3 { grid-column: 1 / -1; }
+  h3 + span { grid-column: 2; }
   input:not([type="checkbox"]) { padding: 0 0.3rem; }
 }

@@ -42,7 +42,7 @@ pub view SheetForm() {
     <Advice field={:tonnes}/>
     for metal in Metal.all { <MetalFields metal={metal}/> }
     <p class="footnote">
-      "An uncertainty is one standard deviation, in percentage points. A fixed grade never moves."
+      "An uncertainty is one standard deviation, in percentage points. A fixed grade never moves. One that's set aside isn't used, and may be blank."
     </p>
     <Glance outcome={desk.outcome} joint={desk.told?.joint}/>
   </section>
@@ -57,6 +57,7 @@ view MetalFields(metal: Metal) {
       <span>"Grade %"</span>
       <span>"±"</span>
       <span>"Fixed"</span>
+      <span class="aside">"Set aside"</span>
     </div>
     for stream in Stream.all { <ReadingFields metal={metal} stream={stream}/> }
     if @outlier is some(side) {
@@ -67,6 +68,7 @@ view MetalFields(metal: Metal) {
 
 view ReadingFields(metal: Metal, stream: Stream) {
   live is_fixed = desk.typed.entry(metal, stream).is_fixed
+  live is_set_aside = desk.typed.entry(metal, stream).is_set_aside
 
   <div class="line">
     <span>{stream.label}</span>
@@ -77,10 +79,19 @@ view ReadingFields(metal: Metal, stream: Stream) {
         type="checkbox"
         aria-label="Fix {metal.name} in the {stream.name}"
         checked={@is_fixed}
+        disabled={@is_set_aside}
         on.change={desk.set_fixed(metal, stream, checked)}
       />
       <Icon name={if @is_fixed { icons.lock } else { icons.lock_open }}/>
     </label>
+    <input
+      type="checkbox"
+      role="switch"
+      aria-label="Set aside {metal.name} in the {stream.name}"
+      checked={@is_set_aside}
+      disabled={@is_fixed}
+      on.change={desk.set_aside(metal, stream, checked)}
+    />
   </div>
   <Advice field={:grade(metal, stream)}/>
   <Advice field={:uncertainty(metal, stream)}/>
@@ -93,6 +104,7 @@ fn is_wrong(typed: Sheet, field: Field) -> Bool {
 
 view NumberField(field: Field, is_disabled: Bool = false) {
   <input
+    class.dimmed={desk.typed.is_set_aside(field)}
     inputmode="decimal"
     autocomplete="off"
     aria-label={field.label()}

@@ -1,0 +1,201 @@
+// Setting grades aside, starting each time from the ordinary shift.
+import test_tabs { BrowserTab, css, open_tab, role }
+
+with test_tabs
+
+const copper_feed = "Copper grade in the feed"
+const streams: List<Text> = ["feed", "concentrate", "waste"]
+
+fn headline(tab: BrowserTab) -> Text { tab.texts(css("#answer h2")).join("") }
+fn flags(tab: BrowserTab) -> List<Text> { tab.texts(css(".caution")) }
+fn concentrate(tab: BrowserTab) -> List<Text> { tab.texts(css(".concentrate .tint-ore .tonnes")) }
+fn results(tab: BrowserTab) -> List<Text> { tab.texts(css("#answer, #stories, #valley, #closing")) }
+
+fn sum(tab: BrowserTab, metal: Str) -> Text {
+  shown = tab.texts(css("#closing .tint-{metal} dd")).join("")
+  shown.replace("Concentrate ", "").replace("Waste ", "").replace("Feed ", "")
+}
+
+fn with_bad_copper_aside() -> BrowserTab {
+  tab = open_tab("/")
+  tab.type(copper_feed, "1.12")
+  tab.click("Set aside copper in the feed")
+  tab
+}
+
+fn without_molybdenum() -> BrowserTab {
+  tab = open_tab("/")
+  for stream in streams {
+    tab.type("Molybdenum grade in the {stream}", "")
+    tab.type("Molybdenum uncertainty in the {stream}", "")
+    tab.click("Set aside molybdenum in the {stream}")
+  }
+
+  tab
+}
+
+fn expect_copper_feed_inferred(tab: BrowserTab) {
+  expect headline(tab) == "89.3% of the copper reached the concentrate"
+  expect tab.texts(css(".tint-ore .tonnes")) == ["96 000 t", "2 331 t", "93 669 t"]
+  expect tab.texts(css(".tint-joint .caption p"))
+    == ["Reconciled 2.43%, in a range of 2.07% to 2.80%"]
+  expect tab.has_text(
+    css(".verdict"),
+    "The assays agree. Iron in the feed moved furthest, by 0.60 ",
+  )
+  expect sum(tab, "copper") == "661.91 t + 79.62 t = 741.53 t"
+  expect flags(tab) == [
+    "Copper in the feed is set aside, and inferred as 0.772%. Across the split's range it runs from 0.672% to 0.877%.",
+  ]
+}
+
+fn expect_copper_suspected(tab: BrowserTab) {
+  expect concentrate(tab) == ["3 398 t"] and tab.has_text(css(".suspects"), "Check copper:")
+  expect tab.count(css("#stories tbody tr")) == 3
+}
+
+test "a set-aside grade is inferred, whatever is in its fields" {
+  tab = with_bad_copper_aside()
+  expect_copper_feed_inferred(tab)
+  expect tab.value(copper_feed) == "1.12" and tab.count(css(".dimmed")) == 2
+  expect tab.count(css(".suspects, #stories table")) == 0
+
+  before = results(tab)
+  for text in ["5", "", "n/a"] {
+    tab.type(copper_feed, text)
+    tab.type("Copper uncertainty in the feed", text)
+    expect results(tab) == before and tab.count(css(".advice, [aria-invalid=true]")) == 0
+  }
+
+  tab.click("Fix copper in the concentrate")
+  expect results(tab) == before
+}
+
+test "only complete metals have a split in step 1 and a curve in step 2" {
+  tab = with_bad_copper_aside()
+  expect tab.texts(css(".story.tint-copper p"))
+    == ["Copper No split of its own", "With a grade set aside, it has no say in the split."]
+  expect tab.count(css("polyline")) == 3 and tab.count(css("polyline.tint-copper")) == 0
+  expect tab.texts(css(".readout dt")) == ["Fe Iron", "Mo Molybdenum", "Total misfit"]
+  expect tab.texts(css(".readout .total dd")) == ["0.76"]
+}
+
+test "a switch is saved, undone, cleared and kept like any edit" {
+  tab = with_bad_copper_aside()
+  tab.click("Undo")
+  expect_copper_suspected(tab)
+  tab.click("Redo")
+  tab.reload()
+  expect_copper_feed_inferred(tab)
+
+  for target in ["A suspect sample", "Earlier sheets", role(:menuitem)] { tab.click(target) }
+  expect_copper_feed_inferred(tab)
+  tab.click("Clear")
+  expect not tab.is_checked("Set aside copper in the feed")
+}
+
+test "a sheet that was saved before there were switches still opens" {
+  entry = `{"grade":"2","uncertainty":"0.1","is_fixed":true}`
+  saved = `{"tonnes":"500","copper":{"feed":` + entry + "}}"
+  tab = open_tab("/")
+  tab.store(:local, "copper-sheet", saved)
+  tab.store(:local, "copper-earlier-sheets", "[{saved}]")
+  tab.reload()
+  expect tab.value(copper_feed) == "2" and tab.is_checked("Fix copper in the feed")
+  expect not tab.is_checked("Set aside copper in the feed") and tab.is_visible("Earlier sheets")
+}
+
+test "a product's grade is inferred, unless it would pass 0% or 100%" {
+  tab = open_tab("/")
+  tab.click("Set aside copper in the waste")
+  expect headline(tab) == "84.1% of the copper reached the concentrate"
+  expect sum(tab, "copper") == "661.9 t + 125.3 t = 787.2 t"
+  expect flags(tab) == [
+    "Copper in the waste is set aside, and inferred as 0.134%. Across the split's range it runs from 0.0265% to 0.236%.",
+  ]
+
+  // Copper's waste couldn't be inferred at this split, but the other metals still have a misfit.
+  tab.type("Split to try", "200")
+  expect tab.count(css(".readout .total")) == 1
+
+  tab.type(copper_feed, "0.6")
+  expect headline(tab) == "Copper in the waste can't be inferred"
+  expect tab.has_text(css("#answer"), "it would be below 0%")
+  expect tab.count(css(".results .tonnes, .summary, #closing")) == 0
+
+  for stream in ["waste", "concentrate"] { tab.click("Set aside copper in the {stream}") }
+  tab.type(copper_feed, "8.2")
+  expect headline(tab) == "Copper in the concentrate can't be inferred"
+  expect tab.has_text(css("#answer"), "it would be above 100%")
+}
+
+test "a metal with no assays is left out" {
+  tab = without_molybdenum()
+  expect headline(tab) == "89.9% of the copper reached the concentrate"
+  expect concentrate(tab) == ["2 495 t"] and sum(tab, "copper") == "708.47 t + 79.43 t = 787.90 t"
+  expect tab.texts(css(".verdict strong")) == ["The assays agree."]
+  expect flags(tab) == ["Molybdenum is left out."]
+  expect tab.count(css(":is(.diagram, #closing) .tint-iron")) == 6
+  expect tab.count(css(":is(.diagram, #closing) .tint-molybdenum")) == 0
+}
+
+test "one complete metal is enough, and none isn't" {
+  tab = without_molybdenum()
+  tab.click("Set aside iron in the feed")
+  expect concentrate(tab) == ["2 492 t"] and sum(tab, "iron") == "675.3 t + 2 758.5 t = 3 433.8 t"
+  expect tab.has_text(
+    css(".verdict"),
+    "Nothing is left to cross-check. No measurement had to move.",
+  )
+  expect flags(tab) == [
+    "Iron in the feed is set aside, and inferred as 3.58%. Across the split's range it runs from 3.55% to 3.61%.",
+    "Molybdenum is left out.",
+  ]
+
+  tab.click("Set aside copper in the waste")
+  expect headline(tab) == "At least one metal needs all three grades"
+  expect flags(tab) == ["Molybdenum is left out."]
+}
+
+test "with copper left out its recovery is unknown, and its lab figures are still flagged" {
+  tab = open_tab("/")
+  tab.type(copper_feed, "0.085")
+  tab.type("Copper grade in the waste", "0.82")
+  for stream in ["feed", "waste"] { tab.click("Set aside copper in the {stream}") }
+  expect headline(tab) == "Copper's recovery is unknown" and concentrate(tab) == ["2 331 t"]
+  expect flags(tab) == [
+    "Copper is out of range. At 0.085%, the feed is leaner than both of its products (28.4% and 0.82%).",
+    "Copper is left out.",
+  ]
+
+  tab.resize(360, 740)
+  expect tab.texts(css(".glance")) == ["Split 2.43% · Copper's recovery is unknown"]
+}
+
+test "a padlock and a switch each hold the other off" {
+  tab = open_tab("/")
+  for metal in ["copper", "iron"] {
+    for stream in streams {
+      tab.click("Fix {metal} in the {stream}")
+      expect tab.is_disabled("Set aside {metal} in the {stream}")
+    }
+  }
+
+  tab.click("Fix iron in the waste")
+  tab.click("Set aside iron in the waste")
+  expect tab.is_disabled("Fix iron in the waste")
+  expect flags(tab) == ["Iron in the waste is set aside, and inferred as 2.99%."]
+}
+
+test "two tabs can't fix a grade and set it aside at once" {
+  tab = open_tab("/")
+  tab.click("Fix copper in the feed")
+  fixed = tab.stored(:local, "copper-sheet")
+  tab.click("Undo")
+
+  // The other tab has saved, and this one hasn't yet heard.
+  tab.store(:local, "copper-sheet", fixed, is_heard: false)
+  tab.click("Set aside copper in the feed")
+  expect tab.is_checked("Fix copper in the feed")
+    and not tab.is_checked("Set aside copper in the feed")
+}
