@@ -94,6 +94,26 @@ test "a switch is saved, undone, cleared and kept like any edit" {
   expect not tab.is_checked("Set aside copper in the feed")
 }
 
+fn copied_address(tab: BrowserTab) -> Text {
+  tab.click("Copy link")
+  "/#{tab.copied()?.cut('#').1 else panic("no link was copied")}"
+}
+
+test "a link carries the switch, and the figure behind it" {
+  theirs = open_tab(copied_address(with_bad_copper_aside()), browser: "friend")
+  expect_copper_feed_inferred(theirs)
+  theirs.click("Set aside copper in the feed")
+  expect_copper_suspected(theirs)
+}
+
+test "a link opens even if it differs only in a set-aside figure" {
+  tab = with_bad_copper_aside()
+  address = copied_address(tab)
+  tab.type(copper_feed, "5")
+  tab.visit(address)
+  expect tab.value(copper_feed) == "1.12"
+}
+
 test "a sheet that was saved before there were switches still opens" {
   entry = `{"grade":"2","uncertainty":"0.1","is_fixed":true}`
   saved = `{"tonnes":"500","copper":{"feed":` + entry + "}}"

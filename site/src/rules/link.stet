@@ -1,10 +1,13 @@
 // A sheet as a short text for a link: the tonnes, and then each grade and its uncertainty.
 import ./assay { Metal, Percent, Stream }
 import ./figures { points }
-import ./numerals { read_tonnes, trimmed }
+import ./numerals { read_grade, read_tonnes, read_uncertainty, trimmed }
 import ./sheet { Entry, Sheet }
 
 const fixed_mark = "fixed"
+
+// It goes before a grade that's set aside.
+const aside_mark = "aside-"
 
 // A link that's been cut short could still end in a valid number, so it has a last word.
 const ending = "_end"
@@ -18,13 +21,39 @@ pub fn write(typed: Sheet) -> Text {
   var parts: List<Text> = [trimmed("{read_tonnes(typed.tonnes)}") catch _ { blank_mark }]
   for metal in Metal.all {
     for stream in Stream.all {
-      is_fixed = typed.entry(metal, stream).is_fixed
-      parts.push(figure(typed.grade(metal, stream)))
-      parts.push(if is_fixed { fixed_mark } else { figure(typed.uncertainty(metal, stream)) })
+      entry = typed.entry(metal, stream)
+      mark = if entry.is_set_aside { aside_mark } else { "" }
+      parts.push("{mark}{figure(typed.grade(metal, stream))}")
+      parts.push(if entry.is_fixed { fixed_mark } else { figure(typed.uncertainty(metal, stream)) })
     }
   }
 
   parts.join("_") + ending
+}
+
+fn read_entry(grade: Str, uncertainty: Str) -> Entry? {
+  if grade.strip_prefix(aside_mark) is some(behind) { return read_aside(behind, uncertainty) }
+  if uncertainty == fixed_mark {
+    Entry { grade, is_fixed: true }
+  } else {
+    Entry { grade, uncertainty }
+  }
+}
+
+// The sheet would take any text here, but in a link it's a sign of damage.
+fn read_aside(grade: Str, uncertainty: Str) -> Entry? {
+  var found = Entry { is_set_aside: true }
+  if grade != blank_mark {
+    _ = read_grade(grade) catch _ { return none }
+    found.grade = grade
+  }
+
+  if uncertainty != blank_mark {
+    _ = read_uncertainty(uncertainty) catch _ { return none }
+    found.uncertainty = uncertainty
+  }
+
+  found
 }
 
 pub fn read(text: Str) -> Sheet? {
@@ -34,9 +63,7 @@ pub fn read(text: Str) -> Sheet? {
   var found = Sheet { tonnes: parts[0] }, at = 1
   for metal in Metal.all {
     for stream in Stream.all {
-      is_fixed = parts[at + 1] == fixed_mark
-      uncertainty = if is_fixed { "" } else { parts[at + 1] }
-      found.entry(metal, stream) = Entry { grade: parts[at], uncertainty, is_fixed }
+      found.entry(metal, stream) = try read_entry(parts[at], parts[at + 1])
       at += 2
     }
   }

@@ -134,6 +134,7 @@ fn sheet_in(tab: BrowserTab) -> Sheet {
         grade: tab.value(Field.grade(metal, stream).label()),
         uncertainty: tab.value(Field.uncertainty(metal, stream).label()),
         is_fixed: tab.is_checked("Fix {metal.name} in the {stream.name}"),
+        is_set_aside: tab.is_checked("Set aside {metal.name} in the {stream.name}"),
       }
     }
   }
