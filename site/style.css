@@ -63,6 +63,8 @@ body { background: var(--paper); }
 /* A focused field is scrolled clear of the bar that floats over the sheet on a phone. */
 html { scroll-padding-bottom: 5rem; }
 
+.inferred { display: block; color: var(--caution); font-size: 0.85em; font-style: italic; font-weight: 400; line-height: 1; }
+
 .explanation { max-width: 48rem; color: var(--muted-foreground); }
 
 #adjustments { container-type: inline-size; }

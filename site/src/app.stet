@@ -46,6 +46,6 @@ view Results(balance: Balance, told: Stories) {
   <Answer typed={desk.typed} balance={balance} joint={told.joint} suspected={desk.suspected}/>
   <StoryRows sample={balance.sample} told={told} trials={desk.trials}/>
   <Valley best={balance} told={told}/>
-  <AdjustmentTable balance={balance}/>
+  <AdjustmentTable typed={desk.typed} balance={balance}/>
   <Closing balance={balance}/>
 }

@@ -219,3 +219,32 @@ test "two tabs can't fix a grade and set it aside at once" {
   expect tab.is_checked("Fix copper in the feed")
     and not tab.is_checked("Set aside copper in the feed")
 }
+
+fn download(tab: BrowserTab) -> List<Text> {
+  tab.click("Download CSV")
+  (tab.downloads().last() else panic("nothing was downloaded")).text().lines().map(it => Text(it))
+}
+
+test "the download has an inferred grade as the adjusted one, and its flag on the feed's row" {
+  tab = open_tab("/")
+  tab.click("Set aside copper in the waste")
+  expect download(tab)[4..7] == [
+    "Copper,Feed,787.2,100.0,0.82,0.015,0.82,0.00,\"{flags(tab)[0]}\"",
+    "Copper,Concentrate,661.9,84.1,28.4,0.3,28.4,0.00,",
+    "Copper,Waste,125.3,15.9,0.085,set aside,0.134,,",
+  ]
+}
+
+test "the download keeps the rows of a metal that's left out, with no worked figures" {
+  tab = without_molybdenum()
+  expect download(tab)[10..] == [
+    "Molybdenum,Feed,,,,set aside,,,Molybdenum is left out.",
+    "Molybdenum,Concentrate,,,,set aside,,,",
+    "Molybdenum,Waste,,,,set aside,,,",
+  ]
+
+  tab.type("Molybdenum grade in the waste", "0.0068")
+  tab.type("Molybdenum uncertainty in the waste", "0.0005")
+  tab.click("Set aside molybdenum in the waste")
+  expect download(tab)[12] == "Molybdenum,Waste,,,0.0068,0.0005,,,"
+}

@@ -39,7 +39,7 @@ pub fn Caution.describe(self, typed: Sheet) -> Text {
 }
 
 fn describe_inferred(it: Inferred) -> Text {
-  flag = "{it.metal.label} in the {it.stream.name} is set aside, and inferred as {figures.inferred(it.grade)}%."
+  flag = "{figures.measurement(it.metal, it.stream)} is set aside, and inferred as {figures.inferred(it.grade)}%."
   (low, high) = it.range else return flag
   "{flag} Across the split's range it runs from {figures.inferred(low)}% to {figures.inferred(high)}%."
 }

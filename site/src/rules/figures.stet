@@ -1,6 +1,6 @@
 // How numbers are written on the page.
 import ./adjustments { Adjustment, FinePercent }
-import ./assay { Percent, Reading }
+import ./assay { Metal, Percent, Reading, Stream }
 import ./numerals { trimmed }
 import ./split { Split }
 
@@ -84,7 +84,7 @@ pub fn moved(it: Adjustment) -> Text {
   signed(with_places(rounded(it) - it.measured(), shown_places(it)))
 }
 
-pub fn measurement(it: Adjustment) -> Text { "{it.metal.label} in the {it.stream.name}" }
+pub fn measurement(metal: Metal, stream: Stream) -> Text { "{metal.label} in the {stream.name}" }
 
 expect signed("-0.00") == "0.00" and signed("-0.10") == "−0.10" and signed("10") == "+10"
 

@@ -10,6 +10,7 @@ import ./numerals { ungrouped }
 import ./sheet { Sheet }
 import ./stories { joint_estimate }
 import ./suspects
+import ./unused { Unused }
 import ./verdict
 
 const header: List<Text> = [
@@ -25,6 +26,11 @@ fn grade_cells(adjustment: Adjustment?) -> List<Text> {
     figures.adjusted(it),
     it.sigmas().round_to(2).to_fixed(2),
   ]
+}
+
+fn unused_cells(it: Unused) -> List<Text> {
+  if it.is_set_aside { return [it.measured, "set aside", it.adjusted, ""] }
+  [it.measured, it.uncertainty, it.adjusted, if it.adjusted.is_empty() { "" } else { "0.00" }]
 }
 
 // The metal and the stream whose row a flag goes in. The rows of all the ore have no metal.
@@ -61,7 +67,7 @@ fn notes(
 }
 
 pub fn as_csv(typed: Sheet, balance: Balance) -> Text {
-  moved = adjustments.ranked(balance)
+  (moved, unmoved) = (adjustments.ranked(balance), unused.all(typed, balance))
   flags = cautions.about_answer(typed, balance, joint_estimate(balance.sample, balance.split))
   var out = csv.Writer.for_programs(',')
   out.write_row(header)
@@ -70,7 +76,9 @@ pub fn as_csv(typed: Sheet, balance: Balance) -> Text {
       tonnes = ungrouped(material.tonnes(balance)?.text(stream) else "")
       share = material.percentages(balance)?.text(stream) else ""
       adjustment = moved.first_where(it => material.metal == it.metal and it.stream == stream)
-      cells = [material.label, stream.label, tonnes, share] + grade_cells(adjustment)
+      other = unmoved.first_where(it => material.metal == it.metal and it.stream == stream)
+      grades = other.map(unused_cells) else grade_cells(adjustment)
+      cells = [material.label, stream.label, tonnes, share] + grades
       out.write_row(cells + [notes(typed, balance, flags, material, stream)])
     }
   }

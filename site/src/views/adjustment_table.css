@@ -13,6 +13,9 @@
 .track::after { content: ""; position: absolute; inset: -2px 50%; border-left: 1px solid var(--muted-foreground); }
 .bar { position: absolute; inset-block: 3px; background: var(--tint); }
 
+/* This repeats the column before it, so it shows only where that one is left out. */
+.no-move { display: none; }
+
 /* With less room, the tile names the metal, and the words are left for screen readers. */
 @container (max-width: 46rem) {
   .metal-name { position: absolute; width: 1px; height: 1px; overflow: hidden; clip-path: inset(50%); }
@@ -25,4 +28,5 @@
   .moves :global(:is(th, td):is(:nth-child(3), :nth-child(5))) { display: none; }
   .sigmas { grid-template-columns: 1fr; gap: 0.1rem; }
   .track { height: 0.7rem; }
+  .no-move { display: block; text-align: end; }
 }

@@ -5,6 +5,8 @@ import ../rules/adjustments { Adjustment }
 import ../rules/assay { Metal, Stream }
 import ../rules/balance { Balance }
 import ../rules/figures
+import ../rules/sheet { Sheet }
+import ../rules/unused { Unused }
 import ../rules/verdict
 import ./element { Element }
 import ./step { Step }
@@ -20,8 +22,10 @@ data Row {
   uncertainty: Text,
   adjusted: Text,
   moved: Text,
-  sigmas: F64,
-  distance: F64,
+  is_inferred: Bool = false,
+  // An incomplete metal has neither of these, so it's last however they're sorted.
+  sigmas: F64? = none,
+  distance: F64? = none,
 }
 
 Row is fields.Fields
@@ -39,7 +43,7 @@ fn row_for(it: Adjustment) -> Row {
   Row {
     metal: it.metal,
     stream: it.stream,
-    measurement: figures.measurement(it),
+    measurement: figures.measurement(it.metal, it.stream),
     measured: figures.points(it.reading.grade),
     uncertainty: figures.uncertainty(it.reading),
     adjusted: figures.adjusted(it),
@@ -49,8 +53,21 @@ fn row_for(it: Adjustment) -> Row {
   }
 }
 
-pub view AdjustmentTable(balance: Balance) {
-  live rows = adjustments.ranked(balance).map(row_for)
+fn unused_row(it: Unused) -> Row {
+  Row {
+    metal: it.metal,
+    stream: it.stream,
+    measurement: figures.measurement(it.metal, it.stream),
+    measured: it.measured,
+    uncertainty: it.uncertainty,
+    adjusted: it.adjusted,
+    moved: if it.is_set_aside { "set aside" } else { "not used" },
+    is_inferred: it.is_set_aside and not it.adjusted.is_empty(),
+  }
+}
+
+pub view AdjustmentTable(typed: Sheet, balance: Balance) {
+  live rows = adjustments.ranked(balance).map(row_for) + unused.all(typed, balance).map(unused_row)
   live furthest = adjustments.furthest(balance).map(row_for)
   live reach = max(least_reach, @furthest?.distance else 0.0)
   live table = data_table.table(@rows, row => row.measurement, columns, default_sort: "-distance")
@@ -68,7 +85,15 @@ pub view AdjustmentTable(balance: Balance) {
               <span class="metal-name">"{row.metal.label} in the "</span>{row.stream.name}
             </span>
           </span>
-          "distance" => <SigmaBar row={row} reach={@reach}/>
+          "adjusted" => {
+            "{row.adjusted}"
+            if row.is_inferred { <small class="inferred">" inferred"</small> }
+          }
+          "distance" => if row.sigmas is some(sigmas) {
+            <SigmaBar metal={row.metal} sigmas={sigmas} reach={@reach}/>
+          } else {
+            <span class="no-move">{row.moved}</span>
+          }
           else => "{@table.cell_text(row, field)}"
         }
       }
@@ -89,17 +114,17 @@ fn odds(balance: Balance) -> Text {
   "Ordinary lab error would need this much adjustment, or more, on {often} in 100."
 }
 
-view SigmaBar(row: Row, reach: F64) {
-  width = (50.0 * row.distance / reach).round_to(1)
+view SigmaBar(metal: Metal, sigmas: F64, reach: F64) {
+  width = (50.0 * sigmas.abs() / reach).round_to(1)
 
-  <span class="sigmas tint-{row.metal.name}">
+  <span class="sigmas tint-{metal.name}">
     <span class="track">
       <span
         class="bar"
-        style.left="{if row.sigmas < 0.0 { 50.0 - width } else { 50.0 }}%"
+        style.left="{if sigmas < 0.0 { 50.0 - width } else { 50.0 }}%"
         style.width="{width}%"
       ></span>
     </span>
-    <span>{figures.signed_sigmas(row.sigmas)}</span>
+    <span>{figures.signed_sigmas(sigmas)}</span>
   </span>
 }

@@ -104,3 +104,30 @@ test "a move is named even if it's tiny beside its uncertainty" {
   ]
   expect tab.texts(css(".furthest .words")) == ["Iron in the feed"]
 }
+
+test "the measurements of incomplete metals come last, with no move" {
+  set_time_limit(120s)
+  tab = open_tab("/")
+  tab.type("Copper grade in the feed", "1.12")
+  tab.type("Molybdenum grade in the waste", "n/a")
+  tab.click("Fix copper in the waste")
+  for it in ["copper in the feed", "molybdenum in the feed", "molybdenum in the waste"] {
+    tab.click("Set aside {it}")
+  }
+
+  last: List<Text> = [
+    "Cu Copper in the feed | 1.12 | 0.015 | 0.871 inferred | set aside | ",
+    "Cu Copper in the concentrate | 28.4 | 0.3 | 28.4 | not used | ",
+    "Cu Copper in the waste | 0.085 | fixed | 0.085 | not used | ",
+    "Mo Molybdenum in the feed | 0.021 | 0.001 |  | set aside | ",
+    "Mo Molybdenum in the concentrate | 0.61 | 0.02 |  | not used | ",
+    "Mo Molybdenum in the waste |  | 0.0005 |  | set aside | ",
+  ]
+  expect rows(tab)[3..] == last and tab.count(css(".furthest")) == 0
+  tab.click("In σ")
+  expect rows(tab)[3..] == last
+
+  // A phone has no room for the move in points.
+  tab.resize(360, 740)
+  expect tab.texts(css(".no-move"))[..2] == ["set aside", "not used"]
+}

@@ -52,7 +52,7 @@ view Agreement(balance: Balance) {
   <p class="verdict is-{judged.name}">
     <strong>"{judged.title}."</strong>
     if adjustments.furthest(balance) is some(furthest) {
-      " {figures.measurement(furthest)} moved furthest, by {figures.distance(furthest)} times its uncertainty. "
+      " {figures.measurement(furthest.metal, furthest.stream)} moved furthest, by {figures.distance(furthest)} times its uncertainty. "
     } else {
       " No measurement had to move. "
     }

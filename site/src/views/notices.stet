@@ -36,7 +36,7 @@ fn headline(refusal: Refusal) -> Text {
     :fixed_conflict => "The fixed grades can't all be right"
     :products_alike => "These assays can't reveal the split"
     :no_concentrate | :no_waste => "No real split fits these assays"
-    :cannot_infer(it) => "{it.metal.label} in the {it.stream.name} can't be inferred"
+    :cannot_infer(it) => "{figures.measurement(it.metal, it.stream)} can't be inferred"
   }
 }
 

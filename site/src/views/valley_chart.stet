@@ -138,7 +138,7 @@ view Misfits(trial: Balance?, split: Split) {
     </dl>
     if adjustments.furthest(found) is some(furthest) {
       <p>
-        "{figures.measurement(furthest)} moves furthest here, by {figures.signed_sigmas(furthest.sigmas())}."
+        "{figures.measurement(furthest.metal, furthest.stream)} moves furthest here, by {figures.signed_sigmas(furthest.sigmas())}."
       </p>
     }
   } else if split.part == 0 or split.part == split.whole {
