@@ -25,8 +25,12 @@ pub live outcome = @sample.map(it => reconcile(it))
 pub live told = @sample.map(it => Stories(it, @best_split))
 
 pub live trials: List<Trial> = @sample.map(it => suspects.trials(it)) else []
-pub live suspected: List<Suspect> =
-  if @sample is some(it) and @outcome is some(whole) { suspects.find(it, whole, @trials) } else { [] }
+
+pub live suspected: List<Suspect> = if @sample is some(it) and @outcome is some(whole) {
+  suspects.find(it, whole, @trials)
+} else {
+  []
+}
 
 live best_split = if @outcome is some(:balanced(found)) { some(found.split) } else { none }
 

@@ -1,5 +1,5 @@
 // Setting grades aside, starting each time from the ordinary shift.
-import test_tabs { BrowserTab, css, open_tab, role }
+import test_tabs { BrowserTab, css, open_tab, role, wait }
 
 with test_tabs
 
@@ -69,6 +69,34 @@ test "a set-aside grade is inferred, whatever is in its fields" {
 
   tab.click("Fix copper in the concentrate")
   expect results(tab) == before
+}
+
+test "an inferred metal's bands and sum are marked, and no other's are" {
+  tab = with_bad_copper_aside()
+  expect tab.texts(css(".label:has(.inferred)")) == [
+    "Copper 741.53 t inferred",
+    "Copper 661.91 t 89.3% inferred",
+    "Copper 79.62 t 10.7% inferred",
+  ]
+
+  expect tab.texts(css("#closing dt")) == ["All ore", "Copper inferred", "Iron", "Molybdenum"]
+}
+
+test "the marks are clear of the figures, however long those are" {
+  set_time_limit(120s)
+  tonnes = each("0.01", "1000000000")
+  tab = open_tab(
+    "/#assays={tonnes}_aside-blank_blank_90_1_95_1_aside-blank_blank_1_1_2_1_2_1_11_1_1_1_end"
+  )
+  for width in [320, 1000, 1366] {
+    tab.resize(width, 740)
+    wait(1s)
+    marks = tab.bounding_boxes(css(".label .inferred"))
+    expect marks.size == 6 and not tab.overflows_horizontally(css("html, .sheet"))
+    for figure in tab.bounding_boxes(css(".label :is(.name, .tonnes, strong)")) {
+      expect not marks.any(mark => mark.overlaps(figure))
+    }
+  }
 }
 
 test "only complete metals have a split in step 1 and a curve in step 2" {
@@ -155,6 +183,7 @@ test "a metal with no assays is left out" {
   expect concentrate(tab) == ["2 495 t"] and sum(tab, "copper") == "708.47 t + 79.43 t = 787.90 t"
   expect tab.texts(css(".verdict strong")) == ["The assays agree."]
   expect flags(tab) == ["Molybdenum is left out."]
+  expect tab.count(css(".inferred")) == 0
   expect tab.count(css(":is(.diagram, #closing) .tint-iron")) == 6
   expect tab.count(css(":is(.diagram, #closing) .tint-molybdenum")) == 0
 }

@@ -107,7 +107,9 @@ pub fn Readings.to_infer(self) -> Stream? {
 
 // With two or three grades set aside, nothing can be said of where a metal went.
 pub fn Readings.is_left_out(self) -> Bool {
-  claim result == (any a: Stream { any b: Stream { a != b and @reading(a) is none and @reading(b) is none } })
+  claim result == (any a: Stream {
+    any b: Stream { a != b and @reading(a) is none and @reading(b) is none }
+  })
 
   @complete() is none and @to_infer() is none
 }

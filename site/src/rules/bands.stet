@@ -32,6 +32,10 @@ pub fn Material.percentages(self, balance: Balance) -> Tally? {
   tally.metal_percentages(balance, @metal else return tally.ore_percentages(balance))
 }
 
+pub fn Material.is_inferred(self, balance: Balance) -> Bool {
+  @metal is some(metal) and balance.sample.readings(metal).to_infer() is not none
+}
+
 // The fraction of this material that's in a stream. A metal that's left out has none.
 fn Material.share(self, balance: Balance, stream: Stream) -> F64? {
   metal = @metal else return F64(balance.split.parts(stream)) / F64(balance.split.whole)

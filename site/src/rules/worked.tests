@@ -24,7 +24,8 @@ fn expect_answer(wanted: Worked) {
   expect tally.copper_recovery(found) == wanted.recovery
 
   furthest = adjustments.furthest(found) else panic("something moved")
-  expect "{figures.measurement(furthest.metal, furthest.stream)}, {furthest.sigmas().to_fixed(3)}" == wanted.furthest
+  expect "{figures.measurement(furthest.metal, furthest.stream)}, {furthest.sigmas().to_fixed(3)}"
+    == wanted.furthest
   for it in adjustments.ranked(found) {
     expect (F64(it.adjusted) - wanted.adjusted[3 * Int(it.metal) + Int(it.stream)]).abs() <= 1e-5
   }

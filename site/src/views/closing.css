@@ -7,3 +7,5 @@ dd { display: grid; gap: 0.2rem; margin: 0; font-variant-numeric: tabular-nums; 
 dd > * { display: flex; flex-wrap: wrap; align-items: baseline; justify-content: space-between; }
 strong { padding-top: 0.25rem; border-top: 2px solid var(--tint); }
 small { color: var(--muted-foreground); font-weight: 400; }
+
+dt .inferred { display: inline; }

@@ -12,7 +12,10 @@ pub view Closing(balance: Balance) {
       for material in Material.all {
         tonnes = material.tonnes(balance) else continue
         <div class="tint-{material.name}">
-          <dt>{material.label}</dt>
+          <dt>
+            {material.label}
+            if material.is_inferred(balance) { <span class="inferred">" inferred"</span> }
+          </dt>
           <dd>
             <span><small>"Concentrate "</small>"{tonnes.text(:concentrate)} t"</span>
             <span><small>" + Waste "</small>"{tonnes.text(:waste)} t"</span>

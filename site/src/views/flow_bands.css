@@ -79,4 +79,6 @@ strong { text-align: end; }
   .feed h3, .feed .label { padding-inline: 0 0.6rem; }
   .label { grid-template-columns: 1fr auto; column-gap: 0.2rem; }
   .tonnes { grid-area: 2 / 1 / auto / -1; }
+  .stream:not(.feed) .tonnes { justify-self: start; }
+  .stream:not(.feed) .inferred { grid-area: 2 / 1 / auto / -1; place-self: center end; }
 }

@@ -74,5 +74,6 @@ view Label(balance: Balance, material: Material, stream: Stream, end: End) {
     if stream != :feed and material.percentages(balance) is some(percentages) {
       <strong>" {percentages.text(stream)}%"</strong>
     }
+    if material.is_inferred(balance) { <span class="inferred">" inferred"</span> }
   </p>
 }
