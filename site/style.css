@@ -39,13 +39,16 @@ body { background: var(--paper); }
 .desk { display: grid; grid-template-columns: minmax(0, 1fr); gap: 1.25rem; padding-block: 1.25rem 3rem; }
 
 @media screen and (min-width: 62rem) {
-  .desk { grid-template-columns: 25.5rem minmax(0, 1fr); align-items: start; }
+  .desk { grid-template-columns: clamp(24rem, 33vw, 25.5rem) minmax(0, 1fr); align-items: start; }
   .desk > .sheet { position: sticky; top: 0.75rem; max-height: calc(100dvh - 1.5rem); overflow-y: auto; }
 
   /* A figure that's half typed takes the results away for a moment. The page stays about as tall as
      they were, so that someone who was reading the working doesn't lose their place. */
   .desk.edited:has(.no-answer) { min-height: 166rem; }
   .results:has(.no-answer) { position: sticky; top: 0.75rem; overflow-anchor: none; }
+
+  /* A refusal and its table can be taller than the window that they're stuck to. */
+  .edited .results:has(.no-answer) { grid-auto-rows: max-content; max-height: calc(100dvh - 1.5rem); overflow-y: auto; }
 }
 
 .results { display: grid; grid-template-columns: minmax(0, 1fr); gap: 1.25rem; }

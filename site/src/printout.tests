@@ -29,6 +29,7 @@ fn expect_it_fits(tab: BrowserTab, paper: Paper) {
   for (panel, parts) in [
     (".sheet", "input"),
     ("#answer", ":is(.name, .tonnes, strong)"),
+    ("#stories", "td"),
     ("#adjustments", ":is(td, .sigmas > span)"),
     ("#closing", "dd > *"),
   ] {
@@ -56,6 +57,23 @@ test "the printout has the sheet, the answer and all of the working" {
   ] {
     expect (part, is_printed(tab, part)) == (part, true)
   }
+}
+
+test "the printout has the suspects, and all that comes of setting a grade aside" {
+  set_time_limit(120s)
+  tab = open_tab("/")
+  tab.click("A suspect sample")
+  start_printing(tab)
+  expect is_printed(tab, ".suspects") and is_printed(tab, "#stories td")
+
+  tab.set_printing(false)
+  tab.click("Set aside molybdenum in the feed")
+  start_printing(tab)
+  for part in ["[role=switch]", ".dimmed", ".caution", ".inferred"] {
+    expect (part, is_printed(tab, part)) == (part, true)
+  }
+
+  expect tab.is_visible(css("td", text: "set aside"))
 }
 
 test "the printout leaves out what only works on a screen" {
@@ -120,9 +138,14 @@ const longest = "/?assays=999999999.99"
   + "_99.99999_0.00003_49.99999_0.00003_49.99998_0.00003"
   + "_0.00001_0.00003_60.12345_0.00003_60.12346_0.00003_end"
 
+// Two inferred grades make seven cautions.
+const longest_inferred = longest
+  .replace("_99.99999_", "_aside-99.99999_")
+  .replace("_0.00001_0.00003_60", "_aside-0.00001_0.00003_60")
+
 test "each panel fits on a sheet, even with the longest figures" {
   set_time_limit(120s)
-  for address in ["/", longest] {
+  for address in ["/", longest, longest_inferred] {
     tab = open_tab(address)
     for paper in Paper.all {
       start_printing(tab, paper)

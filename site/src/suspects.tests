@@ -1,5 +1,5 @@
 // Leaving each metal out in turn, to find the one that's at fault.
-import test_tabs { BrowserTab, css, open_tab }
+import test_tabs { BrowserTab, css, open_tab, wait }
 
 with test_tabs
 
@@ -76,4 +76,25 @@ test "fixed metals that conflict have no answer together, and neither is a suspe
   expect tab.texts(css("#answer h2")) == ["The fixed grades can't all be right"]
   expect rows(tab)[1].ends_with("The assays agree") and rows(tab)[2].ends_with("No answer")
   expect advice(tab) == []
+}
+
+test "the table under a refusal can be scrolled into view" {
+  set_time_limit(120s)
+  tab = open_tab("/")
+  tab.resize(1366, 700)
+  tab.type("Copper grade in the feed", "0.085")
+  tab.type("Copper grade in the waste", "0.82")
+  tab.scroll_by(css("html"), 0.0, 300.0)
+  tab.scroll_by(css(".results"), 0.0, 500.0)
+  wait(1s)
+  table = tab.bounding_box(css("#stories table"))
+  expect table.y >= 0.0 and table.y + table.height <= 700.0
+}
+
+test "the table fits a phone, even with a huge misfit" {
+  set_time_limit(120s)
+  tab = open_tab("/?assays=100_100_0.00001_0_fixed_0_fixed_1_fixed_2_fixed_0_fixed_2_1_4_1_1_1_end")
+  tab.resize(320, 740)
+  expect rows(tab)[2] == "Mo Molybdenum | 50.00% | 100000000000000.00 | The assays disagree"
+  expect not tab.overflows_horizontally(css("html, #stories"))
 }

@@ -131,3 +131,10 @@ test "the measurements of incomplete metals come last, with no move" {
   tab.resize(360, 740)
   expect tab.texts(css(".no-move"))[..2] == ["set aside", "not used"]
 }
+
+test "the narrowest window that has the sheet alongside still has every column" {
+  set_time_limit(120s)
+  tab = open_tab("/")
+  tab.resize(992, 740)
+  expect rows(tab)[0] == "Mo Molybdenum in the feed | 0.021 | 0.001 | 0.02190 | +0.00090 | +0.90σ"
+}

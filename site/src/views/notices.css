@@ -26,3 +26,8 @@ ul { display: grid; gap: 0.3rem; margin: 0; padding: 0; font-weight: 600; list-s
 
 .suspects { display: flex; gap: 0.4rem; font-weight: 600; }
 .suspects :global(svg) { flex: none; margin-top: 0.15rem; color: var(--primary-text); }
+
+/* An answer with many flags still has to fit on one sheet. */
+@media print {
+  .caution { padding-block: 0.15rem; font-size: 0.8rem; }
+}
