@@ -1,7 +1,7 @@
 // Filling in the sheet, and the page as a whole.
-import test_tabs { css, open_tab, wait }
-import ./rules/assay { Metal, Sample }
-import ./rules/samples { FullSample, address_of }
+import test_tabs { BrowserTab, css, open_tab, wait }
+import ./rules/assay { Metal, Sample, Stream }
+import ./rules/samples { FullSample, address_of, likely_sample, with_aside }
 
 with test_tabs
 
@@ -77,6 +77,25 @@ fn last_places(figure: Str) -> Int {
   Int(digits.parse_digits(10) else panic("{figure} isn't a tonnage"))
 }
 
+// The hyphen in a verdict isn't a minus sign.
+fn expect_only_real_figures(tab: BrowserTab) {
+  shown = tab.texts(css("main")).join(" ").replace("cross-check", "")
+  expect ["NaN", "Infinity", "-"].filter(it => shown.contains(it)).is_empty()
+}
+
+// Whatever the page warns of goes with the figures when they're downloaded.
+fn expect_warnings_downloaded(tab: BrowserTab) {
+  tab.click("Download CSV")
+  file = (tab.downloads().last() else panic("nothing was downloaded")).text()
+  warnings = tab.texts(css(".caution, .verdict strong, .suspects"))
+  expect warnings.filter(it => not file.contains(it)) == []
+}
+
+fn expect_it_adds_up(tab: BrowserTab, material: Str) {
+  figures = tab.texts(css(".tint-{material} .tonnes"))
+  expect last_places(figures[0]) == last_places(figures[1]) + last_places(figures[2])
+}
+
 test "whatever is entered, the page keeps its promises" (drawn: FullSample) {
   set_time_limit(300s)
   sample = drawn.sample()
@@ -101,20 +120,58 @@ test "whatever is entered, the page keeps its promises" (drawn: FullSample) {
   }) == out_of_range
 
   expect tab.count(css("#answer")) == 1 and tab.count(css("#stories")) == 1
-  expect not tab.has_text(css("main"), "NaN") and not tab.has_text(css("main"), "-")
+  expect_only_real_figures(tab)
   if tab.count(css(".diagram")) == 0 { return }
 
   expect tab.count(css(".step")) == 4
-  for material in ["ore", "copper", "iron", "molybdenum"] {
-    figures = tab.texts(css(".tint-{material} .tonnes"))
-    expect last_places(figures[0]) == last_places(figures[1]) + last_places(figures[2])
+  for material in ["ore", "copper", "iron", "molybdenum"] { expect_it_adds_up(tab, material) }
+  expect_warnings_downloaded(tab)
+}
+
+// Returns whether there was an answer.
+fn expect_promises_with_grades_aside(tab: BrowserTab, sample: Sample) -> Bool {
+  tab.visit(address_of(sample))
+  expect tab.count(css("#answer")) == 1 and tab.count(css("#stories")) == 1
+  expect_only_real_figures(tab)
+  if tab.count(css(".diagram")) == 0 { return false }
+
+  flags = tab.texts(css(".caution"))
+  for metal in Metal.all {
+    aside = Stream.all.filter(stream => sample.readings(metal).reading(stream) is none)
+    inferred = flags.filter(it => it.starts_with(metal.label) and it.contains("inferred as"))
+    expect inferred.map(it => Text(it.cut(',').0))
+      == (if aside.size == 1 { ["{metal.label} in the {aside[0].name} is set aside"] } else { [] })
+    expect tab.count(css(".tint-{metal.name} .inferred")) == 4 * inferred.size
+    expect flags.has("{metal.label} is left out.") == (aside.size > 1)
+    if aside.size > 1 {
+      expect tab.count(css(":is(.diagram, #closing) .tint-{metal.name}")) == 0
+    } else {
+      expect_it_adds_up(tab, metal.name)
+    }
   }
 
-  // Whatever the page warns of goes with the figures when they're downloaded.
-  tab.click("Download CSV")
-  file = tab.downloads()[0].text()
-  warnings = tab.texts(css(".caution, .verdict strong, .suspects"))
-  expect warnings.filter(it => not file.contains(it)) == []
+  expect_it_adds_up(tab, "ore")
+  expect_warnings_downloaded(tab)
+  true
+}
+
+test "whatever is set aside, the page keeps its promises" (sample: Sample) {
+  set_time_limit(300s)
+  _ = expect_promises_with_grades_aside(open_tab("/"), sample)
+}
+
+test "it keeps them for lifelike assays too, with each choice of one metal's grades set aside" {
+  set_time_limit(300s)
+  tab = open_tab("/")
+  var answered = 0
+  for metal in 0..3 {
+    for bits in 1..8 {
+      sample = with_aside(likely_sample(u64(8 * metal + bits)), u16(bits << (3 * metal)))
+      if expect_promises_with_grades_aside(tab, sample) { answered += 1 }
+    }
+  }
+
+  expect answered >= 15
 }
 
 test "clicking and typing at random breaks nothing" {
