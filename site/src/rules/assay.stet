@@ -131,6 +131,9 @@ pub fn Sample.assay(self, metal: Metal) -> Assay? { @readings(metal).complete() 
 pub fn Sample.assays(self) -> List<Assay> { Metal.all.filter_map(metal => @assay(metal)) }
 
 pub fn Sample.without(self, metal: Metal) -> Sample {
+  claim result.tonnes == @tonnes and result.readings(metal).is_left_out()
+  claim every other: Metal { other == metal or result.readings(other) == @readings(other) }
+
   var rest = self
   rest.readings(metal) = all_set_aside
   rest

@@ -194,6 +194,16 @@ pub fn reconcile(sample: Sample) -> Outcome {
     if best.is_same(truth) and 0 < truth.part < truth.whole { 0 < best.part < best.whole }
   }
 
+  prove every truth: Split {
+    if best.is_same(truth) and can_infer_all(sample, truth) { can_infer_all(sample, best) }
+  } by {
+    if best.is_same(truth) {
+      flow.the_same_split_overshoots_alike(sample.copper, best, truth)
+      flow.the_same_split_overshoots_alike(sample.iron, best, truth)
+      flow.the_same_split_overshoots_alike(sample.molybdenum, best, truth)
+    }
+  }
+
   if best.part == 0 { return :refused(:no_concentrate) }
   if best.part == best.whole { return :refused(:no_waste) }
   if first_impossible(sample, best) is some(it) { return :refused(:cannot_infer(it)) }

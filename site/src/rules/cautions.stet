@@ -105,6 +105,22 @@ spec fn is_impossible(balance: Balance, stream: Stream) -> Bool {
   metals > 1_000_000_000 * balance.split.parts(stream)
 }
 
+// A metal that's shown with a grade set aside has that grade flagged, and no other grade is. A
+// metal that isn't shown is flagged as left out, and no other is.
+spec fn tells_what_is_set_aside(flags: [Caution], balance: Balance) -> Bool {
+  every metal: Metal {
+    is_shown = balance.flow(metal) is not none
+    flags.has(:left_out(metal)) != is_shown
+      and (every stream: Stream {
+        is_flagged = any it in flags {
+          it is :inferred(grade) and grade.metal == metal and grade.stream == stream
+        }
+
+        is_flagged == (is_shown and balance.sample.readings(metal).reading(stream) is none)
+      })
+  }
+}
+
 // The flags that go with an answer, whose reconciled range is `joint`.
 pub fn about_answer(typed: Sheet, balance: Balance, joint: Estimate?) -> List<Caution> {
   claim every it in about(typed) { result.has(it) }
@@ -113,20 +129,7 @@ pub fn about_answer(typed: Sheet, balance: Balance, joint: Estimate?) -> List<Ca
       == (is_impossible(balance, stream) and not result.has(:overfull(stream)))
   }
 
-  // A metal that's shown with a grade set aside has that grade flagged, and no other grade is.
-  claim every metal: Metal {
-    every stream: Stream {
-      is_inferred =
-        balance.flow(metal) is not none and balance.sample.readings(metal).reading(stream) is none
-      is_inferred == (any it in result {
-        it is :inferred(grade) and grade.metal == metal and grade.stream == stream
-      })
-    }
-  }
-
-  claim every metal: Metal {
-    result.has(:left_out(metal)) == (balance.flow(metal) is none)
-  }
+  claim tells_what_is_set_aside(result, balance)
 
   // A poorly known split is flagged last, with its own range, and no other split is.
   claim if joint is some(range) and range.is_poorly_known() {
@@ -135,17 +138,42 @@ pub fn about_answer(typed: Sheet, balance: Balance, joint: Estimate?) -> List<Ca
     every it in result { it is not :poorly_known(_) }
   }
 
+  about_figures(typed, balance) + about_set_aside(balance, joint) + poorly_known(joint)
+}
+
+fn about_figures(typed: Sheet, balance: Balance) -> List<Caution> {
+  claim every it in about(typed) { result.has(it) }
+  claim every stream: Stream {
+    result.has(:overfilled(stream))
+      == (is_impossible(balance, stream) and not result.has(:overfull(stream)))
+  }
+
+  claim every it in result { it is not :inferred(_) | :left_out(_) | :poorly_known(_) }
+
   about(typed)
     + overfilled(typed, balance, :feed)
     + overfilled(typed, balance, :concentrate)
     + overfilled(typed, balance, :waste)
-    + set_aside(balance, :copper, joint)
+}
+
+fn about_set_aside(balance: Balance, joint: Estimate?) -> List<Caution> {
+  claim tells_what_is_set_aside(result, balance)
+  claim every it in result { it is :inferred(_) | :left_out(_) }
+
+  set_aside(balance, :copper, joint)
     + set_aside(balance, :iron, joint)
     + set_aside(balance, :molybdenum, joint)
-    + poorly_known(joint)
 }
 
 fn set_aside(balance: Balance, metal: Metal, joint: Estimate?) -> List<Caution> {
+  claim if balance.sample.readings(metal).to_infer() is some(stream) {
+    result is [:inferred(it)] and it.metal == metal and it.stream == stream
+  } else if balance.flow(metal) is none {
+    result is [:left_out(it)] and it == metal
+  } else {
+    result.is_empty()
+  }
+
   grade = inference.of_metal(balance, metal, joint) else return left_out(balance.sample, metal)
   [:inferred(grade)]
 }
@@ -157,6 +185,7 @@ fn poorly_known(joint: Estimate?) -> List<Caution> {
 fn overfilled(typed: Sheet, balance: Balance, stream: Stream) -> List<Caution> {
   claim result.has(:overfilled(stream))
     == (is_impossible(balance, stream) and not is_overfull(typed, stream))
+  claim every it in result { it is :overfilled(own) and own == stream }
 
   metals = Metal.all.sum(metal => balance.flow(metal)?.amount(stream) else 0)
   is_too_much = metals > flow.amount(100, balance.split.parts(stream))

@@ -158,6 +158,15 @@ pub fn overshoot(readings: Readings, split: Split) -> Limit? {
   none
 }
 
+// Two fractions of the same size infer the same grade.
+pub proof fn the_same_split_overshoots_alike(readings: Readings, split: Split, same: Split) {
+  require split.is_same(same)
+  claim overshoot(readings, split) == overshoot(readings, same)
+
+  prove surplus(readings, split, 0) * same.whole == surplus(readings, same, 0) * split.whole
+  prove surplus(readings, split, 100) * same.whole == surplus(readings, same, 100) * split.whole
+}
+
 // The flow of a metal that has just one grade set aside.
 pub fn infer(readings: Readings, split: Split) -> Flow? {
   proved require overshoot(readings, split) is none
