@@ -45,11 +45,20 @@ fn describe_inferred(it: Inferred) -> Text {
 }
 
 fn out_of_range(typed: Sheet, metal: Metal) -> List<Caution> {
+  claim every side: Outlier {
+    result.has(:out_of_range(metal, side)) == (typed.outlier(metal) == some(side))
+  }
+
+  claim every it in result { it is :out_of_range(own, _) and own == metal }
+
   side = typed.outlier(metal) else return []
   [:out_of_range(metal, side)]
 }
 
 fn overfull(typed: Sheet, stream: Stream) -> List<Caution> {
+  claim result.has(:overfull(stream)) == is_overfull(typed, stream)
+  claim every it in result { it is :overfull(own) and own == stream }
+
   if is_overfull(typed, stream) { [:overfull(stream)] } else { [] }
 }
 
@@ -70,16 +79,18 @@ pub fn about(typed: Sheet) -> List<Caution> {
     it is :out_of_range(_, _) | :overfull(_) | :products_reversed
   }
 
-  var found =
+  outliers =
     out_of_range(typed, :copper) + out_of_range(typed, :iron) + out_of_range(typed, :molybdenum)
-  found += overfull(typed, :feed) + overfull(typed, :concentrate) + overfull(typed, :waste)
-  if typed.grade(:copper, :concentrate) is some(rich)
-      and typed.grade(:copper, :waste) is some(poor)
-      and rich < poor {
-    found.push(:products_reversed)
-  }
+  too_full = overfull(typed, :feed) + overfull(typed, :concentrate) + overfull(typed, :waste)
+  outliers + too_full + products_reversed(typed)
+}
 
-  found
+fn products_reversed(typed: Sheet) -> List<Caution> {
+  claim every it in result { it is :products_reversed }
+
+  rich = typed.grade(:copper, :concentrate) else return []
+  poor = typed.grade(:copper, :waste) else return []
+  if rich < poor { [:products_reversed] } else { [] }
 }
 
 fn left_out(sample: Sample, metal: Metal) -> List<Caution> {
