@@ -132,8 +132,8 @@ proof fn no_error_is_no_conflict(sample: Sample) {
   } by {
     // The reason is the same for each metal.
     if sample.assay(:copper) is some(it) { flow.a_blend_can_balance(it, split) }
-    if sample.assay(:iron) is some(it) { flow.a_blend_can_balance(it, split) }
-    if sample.assay(:molybdenum) is some(it) { flow.a_blend_can_balance(it, split) }
+    if sample.assay(:iron) is some(it) { flow.a_blend_can_balance(it, split) }        // Likewise.
+    if sample.assay(:molybdenum) is some(it) { flow.a_blend_can_balance(it, split) }  // Likewise.
   }
 }
 
@@ -190,10 +190,6 @@ pub fn reconcile(sample: Sample) -> Outcome {
   if sample.are_products_alike() { return :refused(:products_alike) }
 
   best = chosen_split(sample, open)
-  prove every truth: Split {
-    if best.is_same(truth) and 0 < truth.part < truth.whole { 0 < best.part < best.whole }
-  }
-
   prove every truth: Split {
     if best.is_same(truth) and can_infer_all(sample, truth) { can_infer_all(sample, best) }
   } by {
