@@ -137,3 +137,24 @@ test "however close two conflicting splits are, the lower one reads as lower" {
     .filter_map(it => (try it.cut_last(' ').1).replace("%.", "").to_float())
   expect shown.size == 2 and shown[0] < shown[1]
 }
+
+test "products are alike if only an incomplete metal tells them apart" {
+  tab = open_tab("/?assays=100_aside-2_1_4_1_1_1{"_1_0.1".repeat(6)}_end")
+  expect heading(tab) == ["These assays can't reveal the split"]
+  expect tab.has_text(css("#answer"), "Every metal with all three grades has the same grade")
+}
+
+test "the lab's figures are flagged while they're set aside, unless they can't be read" {
+  tab = open_tab("/")
+  tab.click("Set aside copper in the waste")
+  tab.type("Copper grade in the waste", "98")
+  expect tab.texts(css(".caution"))[..3] == [
+    "Copper is out of range. At 0.82%, the feed is leaner than both of its products (28.4% and 98%).",
+    "The three grades in the waste add up to more than 100%.",
+    "The concentrate has less copper than the waste. Check whether their labels were swapped.",
+  ]
+
+  expect tab.count(css(".caution")) == 4 and tab.count(css(".flag")) == 1
+  tab.type("Copper grade in the waste", "980")
+  expect tab.count(css(".caution")) == 1 and tab.count(css(".flag")) == 0
+}
