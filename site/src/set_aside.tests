@@ -221,6 +221,24 @@ test "with copper left out its recovery is unknown, and its lab figures are stil
   expect tab.texts(css(".glance")) == ["Split 2.43% · Copper's recovery is unknown"]
 }
 
+fn brief_line_without(grade: Str) -> List<Text> {
+  tab = open_tab("/")
+  tab.resize(360, 740)
+  tab.click("Set aside {grade}")
+  tab.texts(css(".glance"))
+}
+
+test "the phone's line says when copper's recovery rests on an inferred grade" {
+  (grade, line) = each(
+    ("copper in the feed", "Split 2.43% · Copper recovery 89.3% (inferred)"),
+    ("copper in the concentrate", "Split 2.43% · Copper recovery 89.9% (inferred)"),
+    ("copper in the waste", "Split 2.43% · Copper recovery 84.1% (inferred)"),
+    ("iron in the feed", "Split 2.58% · Copper recovery 89.8%"),
+  )
+
+  expect brief_line_without(grade) == [line]
+}
+
 test "a padlock and a switch each hold the other off" {
   tab = open_tab("/")
   for metal in ["copper", "iron"] {

@@ -1,5 +1,6 @@
 import icons { Icon }
 import ../rules/balance { Outcome }
+import ../rules/bands { Material }
 import ../rules/stories { Estimate }
 import ../rules/tally
 
@@ -7,7 +8,11 @@ fn in_brief(outcome: Outcome?, joint: Estimate?) -> Text {
   known = outcome else return "Waiting for figures"
   :balanced(balance) = known else return "No answer fits. See why"
   var parts: List<Text> = ["Split {tally.ore_percentages(balance).text(:concentrate)}%"]
-  if tally.copper_recovery(balance) is some(recovery) { parts.push("Copper recovery {recovery}") }
+  if tally.copper_recovery(balance) is some(recovery) {
+    mark = if Material.copper.is_inferred(balance) { " (inferred)" } else { "" }
+    parts.push("Copper recovery {recovery}{mark}")
+  }
+
   if balance.flow(:copper) is none { parts.push("Copper's recovery is unknown") }
   if joint is some(range) and range.is_poorly_known() { parts.push("Poorly known") }
   parts.join(" · ")
