@@ -43,9 +43,9 @@ view Page() {
 }
 
 view Results(balance: Balance, told: Stories) {
-  <Answer typed={desk.typed} balance={balance} joint={told.joint} suspected={desk.suspected}/>
+  <Answer typed={desk.typed} balance={balance} joint={told.joint} suspected={desk.suspected} decimals={desk.decimals}/>
   <StoryRows sample={balance.sample} told={told} trials={desk.trials}/>
   <Valley best={balance} told={told}/>
   <AdjustmentTable typed={desk.typed} balance={balance}/>
-  <Closing balance={balance}/>
+  <Closing balance={balance} decimals={desk.decimals}/>
 }

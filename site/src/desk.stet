@@ -1,4 +1,4 @@
-// The page's state. Only sheets are stored, and everything else follows from them.
+// The page's state. Only sheets and the choice of decimals are stored, and everything else follows from them.
 import storage
 import extra/undo
 import ./rules/assay { Metal, Stream }
@@ -8,6 +8,7 @@ import ./rules/examples { Example }
 import ./rules/sheet { Field, Sheet }
 import ./rules/stories { Stories }
 import ./rules/suspects { Suspect, Trial }
+import ./rules/tally { Decimals }
 
 live saved =
   storage.slot("copper-sheet", Example.ordinary.sheet(), on.outside_change: forget_history())
@@ -15,8 +16,12 @@ live saved =
 live saved_earlier =
   storage.slot("copper-earlier-sheets", List<Sheet>(), on.outside_change: forget_history())
 
+// This isn't part of the sheet, so it has nothing to do with Undo, even when another tab changes it.
+live saved_decimals = storage.slot("copper-tonnage-decimals", Decimals.automatic)
+
 pub live typed = @saved.value
 pub live earlier = @saved_earlier.value
+pub live decimals = @saved_decimals.value
 pub live is_saved = not @saved.has_failed
 
 // These are none while the sheet is unfinished.
@@ -65,6 +70,8 @@ pub fn set_aside(metal: Metal, stream: Stream, is_set_aside: Bool) {
   begin_step()
   @saved.change(it => it.entry(metal, stream).set_aside(is_set_aside))
 }
+
+pub fn choose_decimals(chosen: Decimals) { @saved_decimals.set(chosen) }
 
 // The sheet that was here is put away, since Undo doesn't outlast its tab.
 pub fn load(other: Sheet) {

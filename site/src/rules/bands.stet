@@ -1,7 +1,7 @@
 // The flow bands: what each one says, and where it's drawn.
 import ./assay { Metal, Stream }
 import ./balance { Balance }
-import ./tally { Tally }
+import ./tally { Decimals, Tally }
 
 pub table Material | label: Str   | metal: Metal? {
   ore              | "All ore"    | none
@@ -10,15 +10,16 @@ pub table Material | label: Str   | metal: Metal? {
   molybdenum       | "Molybdenum" | some(:molybdenum)
 }
 
-pub fn Material.tonnes(self, balance: Balance) -> Tally? {
+pub fn Material.tonnes(self, balance: Balance, decimals: Decimals) -> Tally? {
   claim result == match self {
-    :ore => some(tally.ore_tonnes(balance))
-    :copper => tally.metal_tonnes(balance, :copper)
-    :iron => tally.metal_tonnes(balance, :iron)
-    :molybdenum => tally.metal_tonnes(balance, :molybdenum)
+    :ore => some(tally.ore_tonnes(balance, decimals))
+    :copper => tally.metal_tonnes(balance, :copper, decimals)
+    :iron => tally.metal_tonnes(balance, :iron, decimals)
+    :molybdenum => tally.metal_tonnes(balance, :molybdenum, decimals)
   }
 
-  tally.metal_tonnes(balance, @metal else return tally.ore_tonnes(balance))
+  metal = @metal else return tally.ore_tonnes(balance, decimals)
+  tally.metal_tonnes(balance, metal, decimals)
 }
 
 pub fn Material.percentages(self, balance: Balance) -> Tally? {

@@ -10,6 +10,7 @@ import ./numerals { ungrouped }
 import ./sheet { Sheet }
 import ./stories { joint_estimate }
 import ./suspects
+import ./tally { Decimals }
 import ./unused { Unused }
 import ./verdict
 
@@ -66,14 +67,14 @@ fn notes(
   found.join(" ")
 }
 
-pub fn as_csv(typed: Sheet, balance: Balance) -> Text {
+pub fn as_csv(typed: Sheet, balance: Balance, decimals: Decimals) -> Text {
   (moved, unmoved) = (adjustments.ranked(balance), unused.all(typed, balance))
   flags = cautions.about_answer(typed, balance, joint_estimate(balance.sample, balance.split))
   var out = csv.Writer.for_programs(',')
   out.write_row(header)
   for material in Material.all {
     for stream in Stream.all {
-      tonnes = ungrouped(material.tonnes(balance)?.text(stream) else "")
+      tonnes = ungrouped(material.tonnes(balance, decimals)?.text(stream) else "")
       share = material.percentages(balance)?.text(stream) else ""
       adjustment = moved.first_where(it => material.metal == it.metal and it.stream == stream)
       other = unmoved.first_where(it => material.metal == it.metal and it.stream == stream)

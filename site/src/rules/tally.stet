@@ -1,5 +1,6 @@
 // Figures as they're displayed. Rounding three numbers separately can leave their sum off by one in
 // the last place, so the waste is always what the rounded feed and concentrate leave.
+import json { Json }
 import ./assay { Metal, Stream }
 import ./balance { Balance }
 import ./flow { Amount, Flow }
@@ -8,6 +9,17 @@ import ./numerals { grouped }
 // Billionths of a tonne, or of one percent.
 type Fine = Int where 0 <= it <= 1_000_000_000_000_000_000
 type Places = Int where 0 <= it <= 8
+
+// How many decimals the reader wants of a tonnage. With none given, each material gets its own.
+pub table Decimals | label: Str     | places: Places? {
+  automatic        | "Automatic"    | none
+  whole            | "Whole tonnes" | some(0)
+  one              | "1 decimal"    | some(1)
+  two              | "2 decimals"   | some(2)
+  three            | "3 decimals"   | some(3)
+}
+
+Decimals is Json
 
 // The size of one in the last place.
 table last_place(places: Places) -> Int {
@@ -80,10 +92,13 @@ fn portion(quantity: Fine, part: Amount, whole: Amount) -> Fine {
 
 fn fine_tonnes(balance: Balance) -> Fine { balance.sample.tonnes.units * 10_000_000 }
 
-pub fn ore_tonnes(balance: Balance) -> Tally {
-  // The feed is shown just as it was entered.
-  claim result.feed * last_place(result.places) == balance.sample.tonnes.units * 10_000_000
-  claim is_detailed(result, fine_tonnes(balance))
+pub fn ore_tonnes(balance: Balance, decimals: Decimals) -> Tally {
+  // On Automatic, the feed is shown just as it was entered.
+  claim if decimals == :automatic {
+    result.feed * last_place(result.places) == balance.sample.tonnes.units * 10_000_000
+      and is_detailed(result, fine_tonnes(balance))
+  }
+
   claim is_faithful(
     result,
     fine_tonnes(balance),
@@ -93,7 +108,7 @@ pub fn ore_tonnes(balance: Balance) -> Tally {
   feed = fine_tonnes(balance)
   concentrate = portion(feed, balance.split.part, balance.split.whole)
   entered = if feed % last_place(0) == 0 { 0 } else if feed % last_place(1) == 0 { 1 } else { 2 }
-  rounded(feed, concentrate, max(entered, places_for(feed, concentrate, 1000)))
+  rounded(feed, concentrate, decimals.places else max(entered, places_for(feed, concentrate, 1000)))
 }
 
 // The metal in a stream, in billionths of a tonne. Pure metal has a grade of a billion steps.
@@ -102,10 +117,10 @@ spec fn contained(balance: Balance, metal_flow: Flow, stream: Stream) -> Int {
 }
 
 // There are none for a metal that's left out.
-pub fn metal_tonnes(balance: Balance, metal: Metal) -> Tally? {
+pub fn metal_tonnes(balance: Balance, metal: Metal, decimals: Decimals) -> Tally? {
   claim (result is none) == (balance.flow(metal) is none)
   claim if result is some(tonnes) and balance.flow(metal) is some(it) {
-    is_detailed(tonnes, contained(balance, it, :feed))
+    (if decimals == :automatic { is_detailed(tonnes, contained(balance, it, :feed)) })
       and is_faithful(tonnes, contained(balance, it, :feed), contained(balance, it, :concentrate))
   }
 
@@ -113,7 +128,7 @@ pub fn metal_tonnes(balance: Balance, metal: Metal) -> Tally? {
   all_ore = flow.amount(100, balance.split.whole)
   feed = portion(fine_tonnes(balance), metal_flow.feed, all_ore)
   concentrate = portion(fine_tonnes(balance), metal_flow.concentrate, all_ore)
-  rounded(feed, concentrate, places_for(feed, concentrate, 1000))
+  rounded(feed, concentrate, decimals.places else places_for(feed, concentrate, 1000))
 }
 
 // The feed is 100%, with at least one decimal, and the concentrate is `part / whole` of it.

@@ -9,13 +9,13 @@ fn texts(tally: Tally) -> List<Text> {
   Stream.all.map(stream => tally.text(stream).replace("\u{a0}", "_"))
 }
 
-fn tonnes_of(balance: Balance, metal: Metal) -> Tally {
-  metal_tonnes(balance, metal) else panic("no metal is left out")
+fn tonnes_of(balance: Balance, metal: Metal, decimals: Decimals = :automatic) -> Tally {
+  metal_tonnes(balance, metal, decimals) else panic("no metal is left out")
 }
 
 test "an ordinary shift's tonnes and recoveries" {
   shift = balanced(ordinary)
-  expect texts(ore_tonnes(shift)) == ["96_000", "2_476", "93_524"]
+  expect texts(ore_tonnes(shift, :automatic)) == ["96_000", "2_476", "93_524"]
   expect texts(tonnes_of(shift, :copper)) == ["783.88", "704.16", "79.72"]
   expect texts(tonnes_of(shift, :molybdenum)) == ["21.028", "14.875", "6.153"]
   expect texts(ore_percentages(shift)) == ["100.00", "2.58", "97.42"]
@@ -26,12 +26,12 @@ test "an ordinary shift's tonnes and recoveries" {
 test "two halves that would each round up still add up" {
   assay = all_loose(2, 3, 1)
   halves = balanced(Sample { ..sample_of(assay, assay, assay), tonnes: 2001 })
-  expect texts(ore_tonnes(halves)) == ["2_001", "1_001", "1_000"]
+  expect texts(ore_tonnes(halves, :automatic)) == ["2_001", "1_001", "1_000"]
 }
 
 test "the feed keeps the decimals that it was entered with" {
   shift = balanced(Sample { ..ordinary, tonnes: 96_000.25 })
-  expect texts(ore_tonnes(shift)) == ["96_000.25", "2_476.35", "93_523.90"]
+  expect texts(ore_tonnes(shift, :automatic)) == ["96_000.25", "2_476.35", "93_523.90"]
 }
 
 test "the smallest and largest feeds" {
@@ -61,12 +61,16 @@ fn expect_text_adds_up(tally: Tally) {
 test "the printed digits add up" (drawn: FullSample, split: Split) {
   sample = drawn.sample()
   found = balance_at(sample, split) else return
-  expect_text_adds_up(ore_tonnes(found))
-  for metal in Metal.all { expect_text_adds_up(tonnes_of(found, metal)) }
+  for decimals in Decimals.all {
+    expect_text_adds_up(ore_tonnes(found, decimals))
+    for metal in Metal.all {
+      expect_text_adds_up(tonnes_of(found, metal, decimals: decimals))
+    }
+  }
 }
 
 test "Ore fed takes back the page's own figure, up to two decimals" (tonnes: FeedTonnes) {
-  fed = ore_tonnes(balanced(Sample { ..ordinary, tonnes }))
+  fed = ore_tonnes(balanced(Sample { ..ordinary, tonnes }), :automatic)
   if fed.places <= 2 {
     expect read_tonnes(fed.text(:feed)) == tonnes
   } else {

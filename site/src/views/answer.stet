@@ -7,13 +7,13 @@ import ../rules/balance { Balance }
 import ../rules/sheet { Sheet }
 import ../rules/stories { Estimate }
 import ../rules/suspects { Suspect }
-import ../rules/tally
+import ../rules/tally { Decimals }
 import ./flow_bands { FlowBands }
 import ./notices { Cautions, Suspects }
 import ./sharing { Sharing }
 
-pub view Answer(typed: Sheet, balance: Balance, joint: Estimate?, suspected: List<Suspect>) {
-  (ore, split) = (tally.ore_tonnes(balance), tally.ore_percentages(balance))
+pub view Answer(typed: Sheet, balance: Balance, joint: Estimate?, suspected: List<Suspect>, decimals: Decimals) {
+  (ore, split) = (tally.ore_tonnes(balance, decimals), tally.ore_percentages(balance))
 
   <section class="answer panel" id="answer">
     <h2>
@@ -36,12 +36,12 @@ pub view Answer(typed: Sheet, balance: Balance, joint: Estimate?, suspected: Lis
     <Cautions found={cautions.about_answer(typed, balance, joint)} typed={typed}/>
     <Agreement balance={balance}/>
     <Suspects found={suspected}/>
-    <FlowBands balance={balance}/>
+    <FlowBands balance={balance} decimals={decimals}/>
     <footer>
       <small>
         "Each band starts as 100% of that material in the feed. A point marks decimals, and a space marks thousands."
       </small>
-      <Sharing typed={typed} balance={balance}/>
+      <Sharing typed={typed} balance={balance} decimals={decimals}/>
     </footer>
   </section>
 }

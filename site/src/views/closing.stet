@@ -1,16 +1,17 @@
 // The last step of the working, where a reader can add up each line for themselves.
 import ../rules/balance { Balance }
 import ../rules/bands { Material }
+import ../rules/tally { Decimals }
 import ./step { Step }
 
-pub view Closing(balance: Balance) {
+pub view Closing(balance: Balance, decimals: Decimals) {
   <Step id="closing" title="Everything adds up">
     <p class="explanation">
       "With the adjusted grades, what's fed equals the concentrate plus the waste, to the last digit shown. Any rounding is taken up by the waste's last digit."
     </p>
     <dl>
       for material in Material.all {
-        tonnes = material.tonnes(balance) else continue
+        tonnes = material.tonnes(balance, decimals) else continue
         <div class="tint-{material.name}">
           <dt>
             {material.label}

@@ -2,13 +2,14 @@
 import ../rules/assay { Stream }
 import ../rules/balance { Balance }
 import ../rules/bands { Band, End, Material }
+import ../rules/tally { Decimals }
 
 const products: List<Stream> = [:concentrate, :waste]
 
 // A grain runs along a band for every so many pixels of its thickness.
 const lane_thickness = 7.0
 
-pub view FlowBands(balance: Balance) {
+pub view FlowBands(balance: Balance, decimals: Decimals) {
   live layout = bands.lay_out(balance)
 
   <figure>
@@ -24,6 +25,7 @@ pub view FlowBands(balance: Balance) {
           for band in @layout.bands {
             <Label
               balance={balance}
+              decimals={decimals}
               material={band.material}
               stream={stream}
               end={band.end(stream)}
@@ -64,11 +66,11 @@ view Ribbon(band: Band, product: Stream) {
   </g>
 }
 
-view Label(balance: Balance, material: Material, stream: Stream, end: End) {
+view Label(balance: Balance, decimals: Decimals, material: Material, stream: Stream, end: End) {
   <p class="label tint-{material.name}" style.top="{end.middle().round_to(1)}px">
     <span class="edge" style.height="{end.thickness.round_to(1)}px"></span>
     <span class="name">"{material.label} "</span>
-    if material.tonnes(balance) is some(tonnes) {
+    if material.tonnes(balance, decimals) is some(tonnes) {
       <span class="tonnes">"{tonnes.text(stream)} t"</span>
     }
     if stream != :feed and material.percentages(balance) is some(percentages) {

@@ -8,6 +8,7 @@ import ../rules/balance { Balance }
 import ../rules/link
 import ../rules/report
 import ../rules/sheet { Sheet }
+import ../rules/tally { Decimals }
 
 // A browser keeps what follows a # from the host. Older links have their assays after a ?.
 fn linked_assays() -> Text? {
@@ -51,14 +52,20 @@ action copy_link(typed: Sheet) {
   }
 }
 
-pub view Sharing(typed: Sheet, balance: Balance) {
+pub view Sharing(typed: Sheet, balance: Balance, decimals: Decimals) {
   <div class="sharing row">
+    <label>
+      "Tonnages"
+      <select value={decimals} on.change={desk.choose_decimals(value)}>
+        for choice in Decimals.all { <option value={choice.name}>{choice.label}</option> }
+      </select>
+    </label>
     <button class="small" on.click={copy_link(typed)}>
       <Icon name={icons.link}/>"Copy link"
     </button>
     <button
       class="small"
-      on.click={Files.download(File([report.as_csv(typed, balance)], "metal-balance.csv"))}
+      on.click={Files.download(File([report.as_csv(typed, balance, decimals)], "metal-balance.csv"))}
     >
       <Icon name={icons.download}/>"Download CSV"
     </button>

@@ -1,0 +1,124 @@
+// Choosing the decimals of the tonnages.
+import test_tabs { BrowserTab, css, open_tab, role }
+
+with test_tabs
+
+const ore_fed = "Ore fed, in tonnes"
+
+fn choose(tab: BrowserTab, choice: Str) { tab.type("Tonnages", choice) }
+
+fn open_example(title: Str, choice: Str) -> BrowserTab {
+  tab = open_tab("/")
+  tab.click(title)
+  choose(tab, choice)
+  tab
+}
+
+// The CSV's rows, each as its Tonnes and then the rest of it.
+fn download(tab: BrowserTab) -> List<(Text, Text)> {
+  tab.click("Download CSV")
+  file = (tab.downloads().last() else panic("nothing was downloaded")).text()
+  file.lines().map(line => {
+    cells = line.split(',').list()
+    (Text(cells[2]), "{cells[..2].join(",")},{cells[3..].join(",")}")
+  })
+}
+
+// The bands, step 4 and the CSV all have these figures, for the feed, the concentrate and the
+// waste.
+fn expect_tonnes(tab: BrowserTab, material: Str, wanted: [Str; 3]) {
+  (feed, concentrate, waste) = (wanted[0], wanted[1], wanted[2])
+  expect tab.texts(css(".tint-{material} .tonnes")) == wanted.map(it => "{it} t")
+  expect tab.texts(css("#closing .tint-{material} dd > *"))
+    == ["Concentrate {concentrate} t", "+ Waste {waste} t", "= Feed {feed} t"]
+
+  rows = download(tab).filter(row => row.1.cut(',').0.lower_ascii().ends_with(material))
+  expect rows.map(row => row.0) == wanted.map(it => it.replace(" ", ""))
+}
+
+test "there are five choices, and the page starts on Automatic" {
+  tab = open_tab("/")
+  expect tab.texts(css(".sharing option"))
+    == ["Automatic", "Whole tonnes", "1 decimal", "2 decimals", "3 decimals"]
+  expect tab.value("Tonnages") == "automatic"
+}
+
+test "whole tonnes are rounded from the balance, and not from Automatic's figures" {
+  tab = open_example("A suspect sample", "Whole tonnes")
+  expect_tonnes(tab, "ore", ["96 000", "2 586", "93 414"])
+  expect_tonnes(tab, "copper", ["807", "729", "78"])
+  expect_tonnes(tab, "iron", ["3 464", "701", "2 763"])
+  expect_tonnes(tab, "molybdenum", ["24", "17", "7"])
+  expect tab.texts(css(".answer h2 em")) == ["90.3%"]
+
+  choose(tab, "Automatic")
+  expect_tonnes(tab, "iron", ["3 464.5", "701.0", "2 763.5"])
+}
+
+test "two decimals keep their trailing zeros" {
+  tab = open_example("A suspect sample", "2 decimals")
+  expect tab.texts(css(".summary")) == [
+    "Of 96 000.00 t of ore, 2 586.06 t (2.69%) became concentrate and 93 413.94 t (97.31%) went to waste.",
+  ]
+
+  expect_tonnes(tab, "iron", ["3 464.49", "701.02", "2 763.47"])
+  expect_tonnes(tab, "molybdenum", ["24.10", "16.86", "7.24"])
+}
+
+test "a half goes up, and Ore fed stays as it was typed" {
+  tab = open_example("Fixed by the umpire", "3 decimals")
+  expect_tonnes(tab, "copper", ["835.200", "755.373", "79.827"])
+
+  choose(tab, "Whole tonnes")
+  tab.type(ore_fed, "96000.5")
+  expect_tonnes(tab, "ore", ["96 001", "2 660", "93 341"])
+  expect tab.value(ore_fed) == "96000.5"
+
+  for target in ["An ordinary shift", "Earlier sheets"] { tab.click(target) }
+  expect tab.texts(role(:menuitem)) == ["96 000.5 t · Cu 0.87 · Fe 3.62 · Mo 0.021"]
+}
+
+test "an inferred metal has the chosen decimals, and its grade keeps its own" {
+  tab = open_example("An ordinary shift", "1 decimal")
+  tab.click("Set aside copper in the feed")
+  expect_tonnes(tab, "copper", ["741.5", "661.9", "79.6"])
+  expect_tonnes(tab, "molybdenum", ["20.4", "14.1", "6.3"])
+  expect tab.count(css(".tint-copper .inferred")) == 4
+  expect tab.has_text(css(".caution"), "inferred as 0.772%.")
+
+  tab.resize(360, 740)
+  expect tab.texts(css(".glance")) == ["Split 2.43% · Copper recovery 89.3% (inferred)"]
+}
+
+fn outlines(tab: BrowserTab, material: Str) -> List<Text?> {
+  ["concentrate", "waste"].map(to => tab.attribute(css(".to-{to}.tint-{material} .body"), "d"))
+}
+
+test "a tonnage that's too small to show is zero, and keeps its band and its share" {
+  tab = open_tab("/")
+  tab.type(ore_fed, "10")
+  drawn = outlines(tab, "molybdenum")
+  choose(tab, "1 decimal")
+  expect_tonnes(tab, "ore", ["10.0", "0.3", "9.7"])
+  expect_tonnes(tab, "molybdenum", ["0.0", "0.0", "0.0"])
+  expect outlines(tab, "molybdenum") == drawn
+  expect tab.texts(css(".concentrate .tint-molybdenum strong")) == ["70.7%"]
+}
+
+// What the page and the CSV say, apart from their tonnages.
+fn all_but_tonnages(tab: BrowserTab) -> List<Text> {
+  tab.texts(css(".answer h2, .caution, .verdict, .suspects, .label > :not(.tonnes)"))
+    + tab.texts(css(".summary strong")).map(it => Text(it.cut('(').1 else panic("it has a share")))
+    + tab.texts(css("#stories, #valley, #adjustments"))
+    + download(tab).map(row => row.1)
+}
+
+test "the choice changes no split, percentage, grade, flag or verdict" {
+  tab = open_tab("/")
+  tab.click(each("A suspect sample", "Iron out of range", "Set aside copper in the waste"))
+  before = all_but_tonnages(tab)
+  for choice in ["Whole tonnes", "1 decimal", "2 decimals", "3 decimals"] {
+    choose(tab, choice)
+    expect all_but_tonnages(tab) == before
+  }
+}

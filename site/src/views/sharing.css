@@ -1,0 +1,2 @@
+label { display: flex; align-items: center; gap: 0.4rem; }
+select { width: auto; }
