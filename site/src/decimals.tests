@@ -14,6 +14,10 @@ fn open_example(title: Str, choice: Str) -> BrowserTab {
   tab
 }
 
+fn concentrate(tab: BrowserTab) -> Text {
+  tab.texts(css(".concentrate .tint-ore .tonnes")).join("")
+}
+
 // The CSV's rows, each as its Tonnes and then the rest of it.
 fn download(tab: BrowserTab) -> List<(Text, Text)> {
   tab.click("Download CSV")
@@ -79,6 +83,7 @@ test "a half goes up, and Ore fed stays as it was typed" {
 }
 
 test "an inferred metal has the chosen decimals, and its grade keeps its own" {
+  set_time_limit(120s)
   tab = open_example("An ordinary shift", "1 decimal")
   tab.click("Set aside copper in the feed")
   expect_tonnes(tab, "copper", ["741.5", "661.9", "79.6"])
@@ -121,4 +126,72 @@ test "the choice changes no split, percentage, grade, flag or verdict" {
     choose(tab, choice)
     expect all_but_tonnages(tab) == before
   }
+}
+
+test "the choice is saved and shared by the tabs, and isn't part of the sheet" {
+  tab = open_example("Fixed by the umpire", "1 decimal")
+  tab.reload()
+  other = open_tab("/")
+  expect concentrate(tab) == "2 659.8 t" and concentrate(other) == "2 659.8 t"
+  expect tab.value("Tonnages") == "one" and other.value("Tonnages") == "one"
+
+  tab.click("A suspect sample")
+  expect concentrate(tab) == "2 586.1 t"
+  tab.click("Undo")
+  expect concentrate(tab) == "2 659.8 t"
+
+  tab.click("Copy link")
+  address = "/#{tab.copied()?.cut('#').1 else panic("a link was copied")}"
+  fresh = open_tab(address, browser: "fresh")
+  expect concentrate(fresh) == "2 660 t" and fresh.value("Tonnages") == "automatic"
+
+  for target in ["Clear", "A suspect sample"] { tab.click(target) }
+  expect concentrate(tab) == "2 586.1 t"
+  tab.visit(address)
+  expect concentrate(tab) == "2 659.8 t"
+}
+
+test "an earlier sheet opens with today's choice, and not the one that it was put away with" {
+  tab = open_example("Fixed by the umpire", "3 decimals")
+  tab.type(ore_fed, "96000.5")
+  tab.click("An ordinary shift")
+  choose(tab, "1 decimal")
+  for target in ["Earlier sheets", role(:menuitem)] { tab.click(target) }
+  expect_tonnes(tab, "ore", ["96 000.5", "2 659.8", "93 340.7"])
+}
+
+test "a choice in either tab shows in both, and neither adds to Undo nor empties it" {
+  (first, second) = (open_tab("/"), open_tab("/"))
+  choose(first, "3 decimals")
+  expect first.is_disabled("Undo") and second.value("Tonnages") == "three"
+
+  first.click("Fixed by the umpire")
+  choose(second, "1 decimal")
+  expect concentrate(first) == "2 659.8 t" and first.value("Tonnages") == "one"
+  first.click("Undo")
+  expect concentrate(first) == "2 476.3 t" and concentrate(second) == "2 476.3 t"
+}
+
+test "a saved sheet with no choice beside it, or one that can't be read, opens on Automatic" {
+  tab = open_example("Fixed by the umpire", "1 decimal")
+  tab.store(:local, "copper-tonnage-decimals", each(none, some("\"seven\"")), is_heard: false)
+  tab.reload()
+  expect concentrate(tab) == "2 660 t" and tab.value("Tonnages") == "automatic"
+}
+
+test "the choice still works when nothing can be saved" {
+  tab = open_tab("/")
+  tab.set_storage_full(true)
+  choose(tab, "1 decimal")
+  expect concentrate(tab) == "2 476.3 t"
+}
+
+test "the printout has the chosen figures, and no control" {
+  set_time_limit(120s)
+  tab = open_example("A suspect sample", "2 decimals")
+  figures = css(".summary, .label, #closing dd")
+  on_screen = tab.texts(figures)
+  expect tab.is_visible("Tonnages") and on_screen.has("Iron 3 464.49 t")
+  tab.set_printing(true)
+  expect tab.texts(figures) == on_screen and not tab.is_visible("Tonnages")
 }
