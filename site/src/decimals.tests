@@ -1,5 +1,5 @@
 // Choosing the decimals of the tonnages.
-import test_tabs { BrowserTab, css, open_tab, role }
+import test_tabs { BoundingBox, BrowserTab, css, open_tab, role }
 
 with test_tabs
 
@@ -194,4 +194,65 @@ test "the printout has the chosen figures, and no control" {
   expect tab.is_visible("Tonnages") and on_screen.has("Iron 3 464.49 t")
   tab.set_printing(true)
   expect tab.texts(figures) == on_screen and not tab.is_visible("Tonnages")
+}
+
+const billion_tonnes = "/#assays=1000000000_2.9_0.015_20_0.3_1_0.004_4.8_0.08_30_0.4_2_0.07"
+  + "_0.109_0.001_1_0.02_0.01_0.0005_end"
+
+// Nearly all of the ore is molybdenum, which has the longest name, and it's inferred too. Nearly
+// all of both is waste, which makes the longest shares.
+const longest_labels = "/#assays=1000000000_0.00001_fixed_100_fixed_0_fixed_0_0.1_0_0.1_0_0.1"
+  + "_aside-blank_blank_1_0.1_99_0.1_end"
+
+fn right(box: BoundingBox) -> F64 { box.x + box.width }
+
+// Each piece of text is on one line, inside its panel, and clear of the others and of the bands.
+fn expect_room_for_every_figure(tab: BrowserTab) {
+  expect not tab.overflows_horizontally(css("html, .summary, #closing dd"))
+  drawing = tab.bounding_box(css(".diagram svg"))
+  expect drawing.width >= 20.0
+
+  // In step 4, a tonnage may go on the line below its stream's name.
+  for (panel, parts, tallest) in [
+    ("#answer", ":is(.label > :not(.edge), .summary strong)", 25.0),
+    ("#closing", "dd > *", 55.0),
+  ] {
+    frame = tab.bounding_box(css(panel))
+    boxes = tab.bounding_boxes(css("{panel} {parts}"))
+    expect boxes.size >= 12
+    for i, box in boxes {
+      expect frame.x < box.x and right(box) < right(frame) and box.height < tallest
+      expect not box.overlaps(drawing) and boxes[..i].filter(it => it.overlaps(box)) == []
+    }
+  }
+}
+
+fn expect_room_everywhere(tab: BrowserTab) {
+  // At 600 pixels the bands only just have their wide labels, and at 992 the sheet moves beside
+  // them.
+  for width in [320, 360, 390, 600, 992, 1280] {
+    tab.resize(width, 800)
+    expect_room_for_every_figure(tab)
+  }
+
+  tab.resize(680, 1009)  // This is A4, inside margins of 15 mm.
+  tab.set_printing(true)
+  expect_room_for_every_figure(tab)
+}
+
+test "a billion tonnes to three decimals fit on a desk, a phone and A4" {
+  set_time_limit(120s)
+  tab = open_tab(billion_tonnes)
+  choose(tab, "3 decimals")
+  expect_tonnes(tab, "ore", ["1 000 000 000.000", "100 000 000.000", "900 000 000.000"])
+  expect_room_everywhere(tab)
+}
+
+test "so do the longest labels" {
+  set_time_limit(120s)
+  tab = open_tab(longest_labels)
+  choose(tab, "3 decimals")
+  expect tab.texts(css(".waste .tint-molybdenum"))
+    == ["Molybdenum 989 999 901.000 t 100.00000% inferred"]
+  expect_room_everywhere(tab)
 }

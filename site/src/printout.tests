@@ -145,6 +145,7 @@ const longest_inferred = longest
 
 test "each panel fits on a sheet, even with the longest figures" {
   set_time_limit(120s)
+  open_tab("/").type("Tonnages", each("Automatic", "3 decimals"))  // The later tabs share this.
   for address in ["/", longest, longest_inferred] {
     tab = open_tab(address)
     for paper in Paper.all {

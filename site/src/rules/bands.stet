@@ -22,6 +22,12 @@ pub fn Material.tonnes(self, balance: Balance, decimals: Decimals) -> Tally? {
   tally.metal_tonnes(balance, metal, decimals)
 }
 
+// The views leave room for this many digits. With chosen decimals, no tonnage has more than the ore
+// that's fed, and on Automatic one that has more is short anyway.
+pub fn most_digits(balance: Balance, decimals: Decimals) -> Int {
+  tally.ore_tonnes(balance, decimals).text(:feed).bytes.count(byte => byte.is_digit())
+}
+
 pub fn Material.percentages(self, balance: Balance) -> Tally? {
   claim result == match self {
     :ore => some(tally.ore_percentages(balance))

@@ -12,7 +12,13 @@ import ./flow_bands { FlowBands }
 import ./notices { Cautions, Suspects }
 import ./sharing { Sharing }
 
-pub view Answer(typed: Sheet, balance: Balance, joint: Estimate?, suspected: List<Suspect>, decimals: Decimals) {
+pub view Answer(
+  typed: Sheet,
+  balance: Balance,
+  joint: Estimate?,
+  suspected: List<Suspect>,
+  decimals: Decimals,
+) {
   (ore, split) = (tally.ore_tonnes(balance, decimals), tally.ore_percentages(balance))
 
   <section class="answer panel" id="answer">

@@ -1,4 +1,12 @@
-dl { display: grid; grid-template-columns: repeat(auto-fit, minmax(min(11.5rem, 45%), 1fr)); gap: 1rem 1.5rem; margin: 0.4rem 0 0; }
+dl {
+  /* A column always has room for the longest tonnage, with its spaces and its unit. */
+  --column: max(min(11.5rem, 45%), (var(--digits) + 4) * 1ch);
+  display: grid;
+  grid-template-columns: repeat(auto-fit, minmax(var(--column), 1fr));
+  gap: 1rem 1.5rem;
+  margin: 0.4rem 0 0;
+}
+
 dl > div { display: block; }
 dt { padding-bottom: 0.3rem; color: var(--tint); font-weight: 700; }
 dd { display: grid; gap: 0.2rem; margin: 0; font-variant-numeric: tabular-nums; }

@@ -9,7 +9,7 @@ pub view Closing(balance: Balance, decimals: Decimals) {
     <p class="explanation">
       "With the adjusted grades, what's fed equals the concentrate plus the waste, to the last digit shown. Any rounding is taken up by the waste's last digit."
     </p>
-    <dl>
+    <dl style.--digits={bands.most_digits(balance, decimals)}>
       for material in Material.all {
         tonnes = material.tonnes(balance, decimals) else continue
         <div class="tint-{material.name}">

@@ -1,8 +1,10 @@
 figure { margin: 0; container-type: inline-size; }
 
 .diagram {
-  --left: 6.8rem;
-  --right: 16rem;
+  /* The columns widen for a long tonnage, whose spaces, point and unit take three digits' room. */
+  --tonnage: calc((var(--digits) + 3) * 1ch);
+  --left: max(6.8rem, var(--tonnage) + 0.9rem);
+  --right: max(16rem, var(--tonnage) + 11rem);
   position: relative;
   font-size: 0.875rem;
   font-variant-numeric: tabular-nums;
@@ -74,7 +76,8 @@ strong { text-align: end; }
 @keyframes drift { to { stroke-dashoffset: -360; } }
 
 @container (max-width: 34rem) {
-  .diagram { --left: 5.4rem; --right: 7.8rem; font-size: 0.72rem; }
+  .diagram { --left: max(5.4rem, var(--tonnage) + 0.2rem); --right: 7.8rem; font-size: 0.72rem; }
+  .diagram:has(.inferred) { --right: max(7.8rem, var(--tonnage) + 2.7rem); }
   h3, .label { padding-inline: 0.6rem 0; }
   .feed h3, .feed .label { padding-inline: 0 0.6rem; }
   .label { grid-template-columns: 1fr auto; column-gap: 0.2rem; }
