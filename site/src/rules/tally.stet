@@ -57,9 +57,34 @@ spec fn is_detailed(tally: Tally, feed: Int) -> Bool {
   tally.feed >= 1000 or tally.places == 8 or feed == 0
 }
 
+// The figure is the nearest to a quantity, and the higher if two are as near. Every half is a whole
+// number of billionths, so it makes no difference that the quantity has been rounded down to one.
+spec fn is_nearest(count: Int, places: Places, quantity: Int) -> Bool {
+  unit = last_place(places)
+  -unit < 2 * (count * unit - quantity) <= unit
+}
+
+// The tally has just the decimals that were chosen, with the nearest feed and concentrate.
+spec fn is_as_chosen(tally: Tally, decimals: Decimals, feed: Int, concentrate: Int) -> Bool {
+  places = match decimals {
+    :automatic => return true
+    :whole => 0
+    :one => 1
+    :two => 2
+    :three => 3
+  }
+
+  tally.places == places
+    and is_nearest(tally.feed, tally.places, feed)
+    and is_nearest(tally.concentrate, tally.places, concentrate)
+}
+
 fn rounded(feed: Fine, concentrate: Fine, places: Places) -> Tally {
   proved require concentrate <= feed
   claim is_faithful(result, feed, concentrate)
+  claim result.places == places
+  claim is_nearest(result.feed, places, feed)
+    and is_nearest(result.concentrate, places, concentrate)
 
   unit = last_place(places)
   (all, kept) = ((feed + unit / 2) / unit, (concentrate + unit / 2) / unit)
@@ -99,11 +124,9 @@ pub fn ore_tonnes(balance: Balance, decimals: Decimals) -> Tally {
       and is_detailed(result, fine_tonnes(balance))
   }
 
-  claim is_faithful(
-    result,
-    fine_tonnes(balance),
-    fine_tonnes(balance) * balance.split.part / balance.split.whole,
-  )
+  spec kept = fine_tonnes(balance) * balance.split.part / balance.split.whole
+  claim is_faithful(result, fine_tonnes(balance), kept)
+  claim is_as_chosen(result, decimals, fine_tonnes(balance), kept)
 
   feed = fine_tonnes(balance)
   concentrate = portion(feed, balance.split.part, balance.split.whole)
@@ -122,6 +145,15 @@ pub fn metal_tonnes(balance: Balance, metal: Metal, decimals: Decimals) -> Tally
   claim if result is some(tonnes) and balance.flow(metal) is some(it) {
     (if decimals == :automatic { is_detailed(tonnes, contained(balance, it, :feed)) })
       and is_faithful(tonnes, contained(balance, it, :feed), contained(balance, it, :concentrate))
+  }
+
+  claim if result is some(tonnes) and balance.flow(metal) is some(it) {
+    is_as_chosen(
+      tonnes,
+      decimals,
+      contained(balance, it, :feed),
+      contained(balance, it, :concentrate),
+    )
   }
 
   metal_flow = try balance.flow(metal)
