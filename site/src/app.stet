@@ -43,7 +43,13 @@ view Page() {
 }
 
 view Results(balance: Balance, told: Stories) {
-  <Answer typed={desk.typed} balance={balance} joint={told.joint} suspected={desk.suspected} decimals={desk.decimals}/>
+  <Answer
+    typed={desk.typed}
+    balance={balance}
+    joint={told.joint}
+    suspected={desk.suspected}
+    decimals={desk.decimals}
+  />
   <StoryRows sample={balance.sample} told={told} trials={desk.trials}/>
   <Valley best={balance} told={told}/>
   <AdjustmentTable typed={desk.typed} balance={balance}/>

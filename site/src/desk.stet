@@ -1,4 +1,5 @@
-// The page's state. Only sheets and the choice of decimals are stored, and everything else follows from them.
+// The page's state. Only sheets and the choice of decimals are stored, and everything else follows
+// from them.
 import storage
 import extra/undo
 import ./rules/assay { Metal, Stream }
@@ -16,7 +17,8 @@ live saved =
 live saved_earlier =
   storage.slot("copper-earlier-sheets", List<Sheet>(), on.outside_change: forget_history())
 
-// This isn't part of the sheet, so it has nothing to do with Undo, even when another tab changes it.
+// This isn't part of the sheet, so it has nothing to do with Undo, even when another tab changes
+// it.
 live saved_decimals = storage.slot("copper-tonnage-decimals", Decimals.automatic)
 
 pub live typed = @saved.value

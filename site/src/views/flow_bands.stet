@@ -13,7 +13,11 @@ pub view FlowBands(balance: Balance, decimals: Decimals) {
   live layout = bands.lay_out(balance)
 
   <figure>
-    <div class="diagram" style.height="{bands.height}px" style.--digits={bands.most_digits(balance, decimals)}>
+    <div
+      class="diagram"
+      style.height="{bands.height}px"
+      style.--digits={bands.most_digits(balance, decimals)}
+    >
       <svg viewBox="0 0 100 {bands.height}" preserveAspectRatio="none" aria-hidden="true">
         for band in @layout.bands {
           for product in products { <Ribbon band={band} product={product}/> }

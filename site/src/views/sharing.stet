@@ -65,7 +65,9 @@ pub view Sharing(typed: Sheet, balance: Balance, decimals: Decimals) {
     </button>
     <button
       class="small"
-      on.click={Files.download(File([report.as_csv(typed, balance, decimals)], "metal-balance.csv"))}
+      on.click={Files.download(
+        File([report.as_csv(typed, balance, decimals)], "metal-balance.csv")
+      )}
     >
       <Icon name={icons.download}/>"Download CSV"
     </button>
