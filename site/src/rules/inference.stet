@@ -45,6 +45,15 @@ pub fn of_metal(balance: Balance, metal: Metal, joint: Estimate?) -> Inferred? {
   claim result?.stream == balance.sample.readings(metal).to_infer()
   claim if result is some(it) { it.metal == metal }
 
+  // A grade goes without a range only if nothing that it's worked out from is in any doubt.
+  claim if result is some(it) and joint is some(split) {
+    (it.range is none)
+      == (split.is_set_by_fixed_grades()
+        and (every stream: Stream {
+          balance.sample.readings(metal).reading(stream)?.uncertainty is none
+        }))
+  }
+
   readings = balance.sample.readings(metal)
   stream = try readings.to_infer()
   range = if joint is some(it) { range_across(readings, it) } else { none }

@@ -1,4 +1,5 @@
-import ./assay { Sample }
+import random
+import ./assay { Grade, Reading, Sample }
 import ./balance { reconcile }
 import ./samples {
   all_fixed, all_loose, balanced, in_full, likely_sample, loose, ordinary, sample_of, with_aside,
@@ -54,4 +55,51 @@ test "an inferred grade and its range are the slow model's" (seed: u64) {
 
     expect [low, high].any(shown => min(a, b) - 1e-12 <= shown <= max(a, b) + 1e-12)
   }
+}
+
+// The lab misses the true grade by a normal error of the size that it states.
+fn honest_reading(edit rng: random.Rng, truth: F64, like: Reading?) -> Reading {
+  uncertainty = like?.uncertainty else panic("the ordinary shift has every uncertainty")
+  measured = (truth + F64(uncertainty) * rng.normal()) * 100_000.0
+  loose(Grade.units(measured.round().to_int_clamped(0, 10_000_000)), uncertainty)
+}
+
+// The ordinary shift's products, and the feed that they blend to at a split of 2.6%.
+fn true_grades(metal: Metal) -> [F64; 3] {
+  assay = ordinary.assay(metal) else panic("it's complete")
+  (rich, poor) = (F64(assay.concentrate.grade), F64(assay.waste.grade))
+  [0.026 * rich + 0.974 * poor, rich, poor]
+}
+
+fn honest_shift(edit rng: random.Rng) -> Sample {
+  var shift = ordinary
+  for metal in Metal.all {
+    (truth, like) = (true_grades(metal), ordinary.readings(metal))
+    shift.readings(metal) = Readings {
+      feed: honest_reading(edit rng, truth[0], like.feed),
+      concentrate: honest_reading(edit rng, truth[1], like.concentrate),
+      waste: honest_reading(edit rng, truth[2], like.waste),
+    }
+  }
+
+  shift
+}
+
+test "on honest shifts, a grade's range holds the truth about 95 times in 100" {
+  set_time_limit(120s)
+  (metal, stream) = (each(Metal.all), each(Stream.all))
+  aside = u16(1 << (3 * Int(metal) + Int(stream)))
+  var rng = random.new(aside), answered = 0, held = 0
+  for _ in 0..300 {
+    sample = with_aside(honest_shift(edit rng), aside)
+    :balanced(found) = reconcile(sample) else continue
+    (low, high) = of_metal(found, metal, joint_estimate(sample, found.split))?.range
+      else panic("nothing is fixed")
+    answered += 1
+    if low <= true_grades(metal)[Int(stream)] <= high { held += 1 }
+  }
+
+  // Copper's waste is refused when it would be below 0%. Four points are three standard errors.
+  expect answered >= 270
+  expect (F64(held) / F64(answered)).is_near(0.95, 0.04)
 }
