@@ -45,7 +45,7 @@ fn expect_copper_feed_inferred(tab: BrowserTab) {
   )
   expect sum(tab, "copper") == "661.91 t + 79.62 t = 741.53 t"
   expect flags(tab) == [
-    "Copper in the feed is set aside, and inferred as 0.772%. Across the split's range it runs from 0.672% to 0.877%.",
+    "Copper in the feed is set aside, and inferred as 0.772%. Its 95% range is 0.671% to 0.878%.",
   ]
 }
 
@@ -67,8 +67,9 @@ test "a set-aside grade is inferred, whatever is in its fields" {
     expect results(tab) == before and tab.count(css(".advice, [aria-invalid=true]")) == 0
   }
 
+  // Fixing one of the other two only narrows the range.
   tab.click("Fix copper in the concentrate")
-  expect results(tab) == before
+  expect results(tab) == before.map(it => it.replace("0.671% to 0.878%", "0.672% to 0.877%"))
 }
 
 test "an inferred metal's bands and sum are marked, and no other's are" {
@@ -159,7 +160,7 @@ test "a product's grade is inferred, unless it would pass 0% or 100%" {
   expect headline(tab) == "84.1% of the copper reached the concentrate"
   expect sum(tab, "copper") == "661.9 t + 125.3 t = 787.2 t"
   expect flags(tab) == [
-    "Copper in the waste is set aside, and inferred as 0.134%. Across the split's range it runs from 0.0265% to 0.236%.",
+    "Copper in the waste is set aside, and inferred as 0.134%. Its 95% range is 0.0214% to 0.241%.",
   ]
 
   // Copper's waste couldn't be inferred at this split, but the other metals still have a misfit.
@@ -197,7 +198,7 @@ test "one complete metal is enough, and none isn't" {
     "Nothing is left to cross-check. No measurement had to move.",
   )
   expect flags(tab) == [
-    "Iron in the feed is set aside, and inferred as 3.58%. Across the split's range it runs from 3.55% to 3.61%.",
+    "Iron in the feed is set aside, and inferred as 3.58%. Its 95% range is 3.44% to 3.72%.",
     "Molybdenum is left out.",
   ]
 

@@ -41,7 +41,7 @@ pub fn Caution.describe(self, typed: Sheet) -> Text {
 fn describe_inferred(it: Inferred) -> Text {
   flag = "{figures.measurement(it.metal, it.stream)} is set aside, and inferred as {figures.inferred(it.grade)}%."
   (low, high) = it.range else return flag
-  "{flag} Across the split's range it runs from {figures.inferred(low)}% to {figures.inferred(high)}%."
+  "{flag} Its 95% range is {figures.inferred(low)}% to {figures.inferred(high)}%."
 }
 
 fn out_of_range(typed: Sheet, metal: Metal) -> List<Caution> {

@@ -1,10 +1,13 @@
-// A grade that's been inferred, and how far it could be off across the split's range.
+// A grade that's been inferred, and how far it could be off.
 import ./assay { Metal, Readings, Stream }
 import ./balance { Balance }
 import ./flow
+import ./split { Split }
 import ./stories { Estimate }
 
-// The grades are in percent. There's no range if fixed grades set the split.
+const sigmas_for_95 = 1.96
+
+// The grades are in percent. The range is a 95% one, and there's none if the grade is exact.
 pub data Inferred { metal: Metal, stream: Stream, grade: F64, range: (F64, F64)? }
 
 // This is read back from the balanced flow.
@@ -35,11 +38,30 @@ fn grade_at(readings: Readings, split: F64) -> F64 {
   unheld.clamp(0.0, 100.0)
 }
 
-fn range_across(readings: Readings, joint: Estimate) -> (F64, F64)? {
-  if joint.is_set_by_fixed_grades() { return none }
-  (a, b) = (grade_at(readings, joint.low), grade_at(readings, joint.high))
-  (min(a, b), max(a, b))
+// The standard deviation that the other two grades give the set-aside one, at this split.
+fn deviation(readings: Readings, stream: Stream, split: Split) -> F64 {
+  variance = Stream.all.sum(other => {
+    uncertainty = readings.reading(other)?.uncertainty else return 0.0
+    (F64(uncertainty) * F64(split.parts(other))).powi(2)
+  })
+
+  variance.sqrt() / F64(split.parts(stream))
 }
+
+// The split's error and the other two grades' are independent, so they add as squares.
+fn range_of(readings: Readings, grade: F64, spread: F64, joint: Estimate) -> (F64, F64)? {
+  are_others_fixed = Stream.all.all(stream => readings.reading(stream)?.uncertainty is none)
+  if joint.is_set_by_fixed_grades() and are_others_fixed { return none }
+
+  (a, b) = (grade_at(readings, joint.low), grade_at(readings, joint.high))
+  (low, high) = (min(a, b), max(a, b))
+  margin = sigmas_for_95 * spread
+  (max(low - widening(grade - low, margin), 0.0), min(high + widening(high - grade, margin), 100.0))
+}
+
+// How much further out an end goes, if it's this far from the grade. With no margin that's exactly
+// nothing, so rounding can't change the end's digits.
+fn widening(distance: F64, margin: F64) -> F64 { distance.hypot(margin) - distance }
 
 pub fn of_metal(balance: Balance, metal: Metal, joint: Estimate?) -> Inferred? {
   claim result?.stream == balance.sample.readings(metal).to_infer()
@@ -56,6 +78,8 @@ pub fn of_metal(balance: Balance, metal: Metal, joint: Estimate?) -> Inferred? {
 
   readings = balance.sample.readings(metal)
   stream = try readings.to_infer()
-  range = if joint is some(it) { range_across(readings, it) } else { none }
-  Inferred { metal, stream, grade: grade(balance, metal, stream) else never, range }
+  found = grade(balance, metal, stream) else never
+  spread = deviation(readings, stream, balance.split)
+  range = if joint is some(it) { range_of(readings, found, spread, it) } else { none }
+  Inferred { metal, stream, grade: found, range }
 }

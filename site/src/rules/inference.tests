@@ -2,7 +2,8 @@ import random
 import ./assay { Grade, Reading, Sample }
 import ./balance { reconcile }
 import ./samples {
-  all_fixed, all_loose, balanced, in_full, likely_sample, loose, ordinary, sample_of, with_aside,
+  all_fixed, all_loose, balanced, fixed, in_full, likely_sample, loose, ordinary, sample_of,
+  with_aside,
 }
 import ./split { Split }
 import ./stories { joint_estimate }
@@ -13,23 +14,40 @@ fn copper_in(sample: Sample) -> Inferred {
   of_metal(found, :copper, joint_estimate(sample, found.split)) else panic("it has a grade aside")
 }
 
-test "there's no range if fixed grades set the split" {
-  copper = Readings { feed: none, concentrate: loose(21, 1), waste: loose(11, 1) }
-  expect copper_in(Sample { ..ordinary, copper, iron: in_full(all_fixed(3, 21, 1)) })
+test "there's no range if fixed grades set the split, and the other two are fixed as well" {
+  decided = Sample { ..ordinary, iron: in_full(all_fixed(3, 21, 1)) }
+  exact = Readings { feed: none, concentrate: fixed(21), waste: fixed(11) }
+  expect copper_in(Sample { ..decided, copper: exact })
     == Inferred { metal: :copper, stream: :feed, grade: 12.0, range: none }
+
+  // The concentrate is a tenth of the ore, so the feed has a tenth of its uncertainty.
+  copper = Readings { ..exact, concentrate: loose(21, 1) }
+  expect copper_in(Sample { ..decided, copper }).range is some((low, high))
+    and low.is_near(11.804, 1e-12)
+    and high.is_near(12.196, 1e-12)
 }
 
-test "a range that reaches 0% and 100% gives real grades at both ends" {
-  vague = all_loose(2, 3, 1, each: 50)
+test "a split's range that reaches 0% and 100% gives real grades at both ends" {
+  vague = sample_of(all_loose(2, 3, 1, each: 50), all_loose(2, 3, 1, each: 50), all_fixed(0, 0, 0))
   for (feed, wanted) in [
-    (loose(6, 1), (6.0, 100.0)), (loose(5, 1), (5.0, 5.0)), (loose(4, 1), (0.0, 4.0)),
+    (fixed(6), (6.0, 100.0)), (fixed(5), (5.0, 5.0)), (fixed(4), (0.0, 4.0)),
+    (loose(6, 5), (0.0, 100.0)),
   ] {
     copper = each(
-      Readings { feed, concentrate: none, waste: loose(5, 1) },
-      Readings { feed, concentrate: loose(5, 1), waste: none },
+      Readings { feed, concentrate: none, waste: fixed(5) },
+      Readings { feed, concentrate: fixed(5), waste: none },
     )
-    expect copper_in(Sample { ..sample_of(vague, vague, vague), copper }).range == wanted
+    expect copper_in(Sample { ..vague, copper }).range == wanted
   }
+}
+
+// Where the README puts an end of the range, if the split's own range ends at this split.
+fn model_end(readings: Readings, best: Split, end: Split, side: F64) -> F64 {
+  [grade, there] = [best, end].map(it => textbook.inferred(readings, it) else panic("one is aside"))
+    else panic("there are two")
+  d = there.clamp(0.0, 100.0) - grade
+  e = 1.96 * (textbook.inferred_deviation(readings, best) else panic("one is aside"))
+  (grade + side * (d * d + e * e).sqrt()).clamp(0.0, 100.0)
 }
 
 test "an inferred grade and its range are the slow model's" (seed: u64) {
@@ -46,14 +64,14 @@ test "an inferred grade and its range are the slow model's" (seed: u64) {
   // An end lies between two splits that are a billionth to either side, and so does its grade.
   for end in [joint.low, joint.high] {
     if not (1e-6 < end < 1.0 - 1e-6) { continue }
-    [a, b] = [end - 1e-9, end + 1e-9].map(split => {
-      (textbook.inferred(sample.copper, Split.nearest(split)) else panic("one is aside")).clamp(
-        0.0,
-        100.0,
+    splits = [Split.nearest(end - 1e-9), Split.nearest(end + 1e-9)]
+    expect [(low, -1.0), (high, 1.0)].any(((shown, side)) => {
+      (a, b) = (
+        model_end(sample.copper, found.split, splits[0], side),
+        model_end(sample.copper, found.split, splits[1], side),
       )
-    }) else panic("there are two")
-
-    expect [low, high].any(shown => min(a, b) - 1e-12 <= shown <= max(a, b) + 1e-12)
+      min(a, b) - 1e-12 <= shown <= max(a, b) + 1e-12
+    })
   }
 }
 

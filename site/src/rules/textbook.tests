@@ -118,6 +118,22 @@ pub fn inferred(readings: Readings, split: Split) -> F64? {
   Fraction { over: whole(over), under: whole(under * per_point) }.float()
 }
 
+// That formula is a straight line in each of the other two grades. So its standard deviation comes
+// from how far it shifts when each in turn is off by its own uncertainty.
+pub fn inferred_deviation(readings: Readings, split: Split) -> F64? {
+  all = [readings.feed, readings.concentrate, readings.waste]
+  var variance = 0.0
+  for i, reading in all {
+    uncertainty = reading?.uncertainty else continue
+    var off = all.map(it => it.map(_ => fixed(0)))
+    off[i] = fixed(uncertainty)
+    shift = try inferred(Readings { feed: off[0], concentrate: off[1], waste: off[2] }, split)
+    variance += shift * shift
+  }
+
+  variance.sqrt()
+}
+
 const half = Split { part: 1, whole: 2 }
 
 fn grades(assay: Assay, split: Split) -> List<F64>? {
