@@ -111,6 +111,19 @@ test "the printout shows the answer, and not a split that was being tried" {
   }
 }
 
+// The browser lays out the paper before the Print button's handler has ended, and so before the
+// page can hear that it's printing. Trying a split once the print styles are on is just like that.
+test "the printout has the answer, even if the page isn't told that it's printing" {
+  set_time_limit(120s)
+  tab = open_tab("/")
+  start_printing(tab)
+  tab.type("Split to try", "200")
+  expect tab.texts(css(".readout :is(h3, .total dd, p)"))
+    == ["The answer, 2.58%", "1.50", "Molybdenum in the feed moves furthest here, by +0.90σ."]
+  tab.set_printing(false)
+  expect tab.texts(css(".readout h3")) == ["Trying 3.50%"]
+}
+
 test "the Print button starts the printing" {
   set_time_limit(120s)
   tab = open_tab("/")
