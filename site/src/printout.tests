@@ -1,6 +1,6 @@
 // The page with its print styles. A test's tab isn't cut into sheets, so these measure whether each
 // panel would fit on one.
-import test_tabs { BrowserTab, css, open_tab }
+import test_tabs { BoundingBox, BrowserTab, css, open_tab }
 
 with test_tabs
 
@@ -122,6 +122,26 @@ test "the printout has the answer, even if the page isn't told that it's printin
     == ["The answer, 2.58%", "1.50", "Molybdenum in the feed moves furthest here, by +0.90σ."]
   tab.set_printing(false)
   expect tab.texts(css(".readout h3")) == ["Trying 3.50%"]
+}
+
+// The words on the paper, and where the marks on step 2's chart are.
+fn paper(tab: BrowserTab) -> (List<Text>, List<BoundingBox>) {
+  plot = tab.bounding_box(css(".plot"))
+  marks = tab.bounding_boxes(css(".cursor, .ball")).filter(box => box.width > 0.0)
+  (tab.texts(css("body")), marks.map(box => BoundingBox { ..box, y: (box.y - plot.y).round_to(1) }))
+}
+
+test "wherever the slider is, the paper is the same as if it had never been touched" {
+  set_time_limit(300s)
+  tab = open_tab("/")
+  tab.click(each("An ordinary shift", "A suspect sample", "Fixed by the umpire"))
+  start_printing(tab)
+  untouched = paper(tab)
+  expect untouched.0[0].contains("The answer, ") and untouched.1.size == 2
+  for step in 0..=200 by 25 {
+    tab.type("Split to try", "{step}")
+    expect paper(tab) == untouched
+  }
 }
 
 test "the Print button starts the printing" {
