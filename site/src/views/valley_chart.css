@@ -45,6 +45,12 @@ dt { color: inherit; }
 dd { margin: 0; }
 .total { padding-top: 0.35rem; border-top: 3px solid; font-weight: 700; }
 
+.part { display: contents; }
+
+@media screen {
+  .on-paper { display: none; }
+}
+
 @media print {
-  .readout button, .cursor::before { display: none; }
+  .tried, .readout button, .cursor::before { display: none; }
 }

@@ -45,14 +45,11 @@ pub view Valley(best: Balance, told: Stories) {
 view Explorer(best: Balance, open: Span, across: Scale, splits: List<F64>) {
   var tried: Split? = none
   live current = @tried else best.split
-
-  // A split has a misfit even where some other metal's grade couldn't be inferred.
-  live trial = balance_at(best.sample.only_complete(), @current)
   live up = valley.misfit_axis(adjustments.misfit(best))
   live position = across.position(@current.fraction())
 
-  // On paper, a split that was only being tried would pass for part of the answer.
-  task print_the_answer {
+  // Once it's been printed, the screen matches the paper.
+  task return_to_the_answer {
     loop {
       await Window.wait_for(["beforeprint"])
       @tried = none
@@ -63,14 +60,11 @@ view Explorer(best: Balance, open: Span, across: Scale, splits: List<F64>) {
     <div class="chart">
       <div class="plot">
         <Curves sample={best.sample} open={open} splits={splits} across={across} up={@up}/>
-        <span class="cursor" style.left="{@position.round_to(1)}%">
-          if @trial is some(trial) and @up.position(adjustments.misfit(trial)) <= 100.0 {
-            <span
-              class="ball"
-              style.bottom="{@up.position(adjustments.misfit(trial)).round_to(1)}%"
-            ></span>
+        <AnswerOnPaper tried={@tried}>
+          view draw(shown) {
+            <Cursor sample={best.sample} split={shown else best.split} across={across} up={@up}/>
           }
-        </span>
+        </AnswerOnPaper>
         <input
           type="range"
           min="0"
@@ -84,15 +78,39 @@ view Explorer(best: Balance, open: Span, across: Scale, splits: List<F64>) {
       <SplitAxis axis={across}/>
     </div>
     <div class="readout">
-      <h3>
-        "{if @tried is none { "The answer," } else { "Trying" }} {split_percent(@current.fraction())}"
-      </h3>
-      <Misfits trial={@trial} split={@current}/>
+      <AnswerOnPaper tried={@tried}>
+        view draw(shown) {
+          split = shown else best.split
+          <h3>
+            "{if shown is none { "The answer," } else { "Trying" }} {split_percent(split.fraction())}"
+          </h3>
+          <Misfits trial={trial_at(best.sample, split)} split={split}/>
+        }
+      </AnswerOnPaper>
       <button class="small" disabled={@tried is none} on.click={@tried = none}>
         "Back to the answer"
       </button>
     </div>
   </div>
+}
+
+// On paper, a split that was only being tried would pass for the answer. The styles choose between
+// them, since a page can't always redraw before it's printed.
+view AnswerOnPaper(tried: Split?, draw: view(Split?)) {
+  <div class="part" class.tried={tried is not none}>draw(tried)</div>
+  if tried is not none { <div class="part on-paper">draw(none)</div> }
+}
+
+// A split has a misfit even where some other metal's grade couldn't be inferred.
+fn trial_at(sample: Sample, split: Split) -> Balance? { balance_at(sample.only_complete(), split) }
+
+view Cursor(sample: Sample, split: Split, across: Scale, up: Scale) {
+  <span class="cursor" style.left="{across.position(split.fraction()).round_to(1)}%">
+    if trial_at(sample, split) is some(trial) {
+      height = up.position(adjustments.misfit(trial))
+      if height <= 100.0 { <span class="ball" style.bottom="{height.round_to(1)}%"></span> }
+    }
+  </span>
 }
 
 view Curves(sample: Sample, open: Span, splits: List<F64>, across: Scale, up: Scale) {

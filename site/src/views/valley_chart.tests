@@ -25,8 +25,8 @@ test "trying another split shows what it costs, and leaves the answer alone" {
     "15.43",
     "Copper in the feed moves furthest here, by +2.79σ.",
   ]
-  expect tab.attribute(css(".cursor"), "style") == "left: 65%;"
-  expect tab.attribute(css(".ball"), "style") == "bottom: 77.2%;"
+  expect tab.attribute(css(".tried .cursor"), "style") == "left: 65%;"
+  expect tab.attribute(css(".tried .ball"), "style") == "bottom: 77.2%;"
   expect tab.has_text(css(".summary"), "2\u{a0}476 t (2.58%)")
   tab.click("Back to the answer")
   expect readout(tab) == answer and tab.value("Split to try") == "108"
