@@ -1,6 +1,6 @@
 // Whether the adjustments are small enough to put down to chance. This is a chi-squared test.
 import ./adjustments
-import ./assay { Sample }
+import ./assay { Metal, Sample, Stream }
 import ./balance { Balance }
 
 pub table Verdict | title: Str {
@@ -28,7 +28,37 @@ pub fn chance(balance: Balance) -> F64? {
   }
 }
 
+// The metal is complete, and the lab found some of it.
+spec fn is_found(sample: Sample, metal: Metal) -> Bool {
+  sample.assay(metal) is some(assay) and (any stream: Stream { assay.reading(stream).grade > 0 })
+}
+
+spec fn can_give(sample: Sample, metal: Metal) -> Bool {
+  is_found(sample, metal)
+    and (any stream: Stream {
+      sample.readings(metal).reading(stream)?.uncertainty is not none
+    })
+}
+
 pub fn judge(balance: Balance) -> Verdict {
+  // Nothing passes for a cross-check unless one metal that's there is set against another.
+  claim if result != :unchecked {
+    any a: Metal {
+      any b: Metal {
+        a != b and can_give(balance.sample, a) and is_found(balance.sample, b)
+      }
+    }
+  }
+
+  // Two such metals that can both move always get a verdict.
+  claim every a: Metal {
+    every b: Metal {
+      if a != b and can_give(balance.sample, a) and can_give(balance.sample, b) {
+        result != :unchecked
+      }
+    }
+  }
+
   often = chance(balance) else return :unchecked
   if often >= 0.05 { :agree } else if often >= 0.01 { :strained } else { :disagree }
 }

@@ -1,7 +1,10 @@
-import ./assay { Grade }
+import ./assay { Grade, Reading, Uncertainty }
+import ./balance { reconcile }
 import ./samples {
-  in_full, all_fixed, all_loose, assay_of, balanced, fixed, loose, ordinary, sample_of,
+  in_full, all_fixed, all_loose, assay_of, balanced, fixed, likely_sample, loose, ordinary,
+  sample_of,
 }
+import ./suspects
 
 fn has_chance(sample: Sample, expected: F64) -> Bool {
   chance(balanced(sample)) is some(found) and found.is_near(expected, 1e-4)
@@ -34,4 +37,25 @@ test "with no check to spare there's no verdict" {
 test "a metal that's left out is one check fewer" {
   expect has_chance(ordinary.without(:molybdenum), 0.6860)
   expect judge(balanced(ordinary.without(:molybdenum).without(:iron))) == :unchecked
+}
+
+// The verdict, its odds, Leave one metal out and the suspects.
+fn judgments(sample: Sample) -> (Verdict?, F64?, List<suspects.Trial>, List<suspects.Suspect>) {
+  (whole, tried) = (reconcile(sample), suspects.trials(sample))
+  named = suspects.find(sample, whole, tried)
+  :balanced(found) = whole else return (none, none, tried, named)
+  (judge(found), chance(found), tried, named)
+}
+
+test "three zeros are judged as if they were fixed, whatever their uncertainties" (
+  seed: u64,
+  metal: Metal,
+  sizes: [Uncertainty?; 3],
+) {
+  set_time_limit(120s)
+  zeros = sizes.map(size => Reading { grade: 0, uncertainty: size })
+  var entered = likely_sample(seed), held = likely_sample(seed)
+  entered.readings(metal) = in_full(assay_of(zeros[0], zeros[1], zeros[2]))
+  held.readings(metal) = in_full(all_fixed(0, 0, 0))
+  expect judgments(entered) == judgments(held)
 }
