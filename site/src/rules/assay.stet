@@ -54,6 +54,11 @@ pub fn Assay.is_all_fixed(self) -> Bool {
 // A metal whose two products have the same grade can't tell one split from another.
 pub fn Assay.is_silent(self) -> Bool { @concentrate.grade == @waste.grade }
 
+// The lab found none of this metal, in any stream.
+pub fn Assay.is_absent(self) -> Bool {
+  @feed.grade == 0 and @concentrate.grade == 0 and @waste.grade == 0
+}
+
 pub type Outlier = richer | leaner
 
 // Says whether the feed is richer or leaner than both of its products, which no blend of them is.

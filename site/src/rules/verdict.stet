@@ -11,11 +11,12 @@ pub table Verdict | title: Str {
 }
 
 // Each metal that can move is one check, and finding the split uses one up, unless a wholly fixed
-// metal has already decided it.
+// metal has already decided it. Three zeros balance at any split, so they check nothing.
 fn degrees_of_freedom(sample: Sample) -> Int {
   assays = sample.assays()
   is_decided = assays.any(assay => assay.is_all_fixed() and not assay.is_silent())
-  assays.count(assay => not assay.is_all_fixed()) - (if is_decided { 0 } else { 1 })
+  checks = assays.count(assay => not assay.is_all_fixed() and not assay.is_absent())
+  checks - (if is_decided { 0 } else { 1 })
 }
 
 // How often honest errors of the stated sizes would need adjustments at least this large.
