@@ -5,6 +5,7 @@ import test_tabs { BrowserTab, css, open_tab, role }
 with test_tabs
 
 const ore_fed = "Ore fed, in tonnes"
+const unreadable = "{ore_fed} should be written like 96000, 96 000 or 12.5, with at most 2 decimals. Only a space can mark thousands."
 
 test "a space marks thousands, and a point marks decimals" {
   tab = open_tab("/")
@@ -18,6 +19,40 @@ test "Ore fed takes any of four spaces between its thousands" {
   tab.type(ore_fed, "")
   tab.paste(ore_fed, "96{each(" ", "\u{a0}", "\u{2009}", "\u{202f}")}000")
   expect tab.texts(css(".advice")) == [] and tab.texts(css(".summary, .tonnes")) == answer
+}
+
+test "a space that doesn't mark thousands is refused, in a saved sheet too" {
+  typed = each("2500 2400", "9 6000", "96 00", "1000 000", "12 5", "96 000. 5")
+  tab = open_tab("/")
+  tab.type(ore_fed, typed)
+  for _ in 0..2 {
+    expect tab.texts(css(".advice")) == [unreadable] and tab.count(css(".summary")) == 0
+    expect tab.value(ore_fed) == typed
+    tab.reload()
+  }
+}
+
+test "a space that could mark thousands does, and one at either end is ignored" {
+  (typed, read) = each(
+    ("96 000", "96 000"),
+    (" 96000 ", "96 000"),
+    ("1 000 000", "1 000 000"),
+    ("96 000,5", "96 000.5"),
+    ("250 240", "250 240"),
+  )
+
+  tab = open_tab("/")
+  tab.type(ore_fed, typed)
+  expect tab.texts(css(".feed .tint-ore .tonnes")) == ["{read} t"]
+}
+
+test "a link with two tonnages is damaged, and one with thousands marked isn't" {
+  (start, grades) = ("/{each("#", "?")}assays=", "{"_2_0.1_4_0.1_1_0.1".repeat(3)}_end")
+  tab = open_tab("{start}2500%202400{grades}")
+  expect tab.is_visible("That link is damaged, so the sheet hasn't changed.")
+  expect tab.value(ore_fed) == "96000" and tab.is_disabled("Undo")
+  tab.visit("{start}2%20500{grades}")
+  expect tab.value(ore_fed) == "2 500"
 }
 
 // Each figure that has a "t" after it, anywhere on the screen.
@@ -72,9 +107,7 @@ test "a point or a comma between thousands is refused, and isn't repeated as a t
   tab = open_tab("/")
   tab.type(ore_fed, each("96,000", "96.000"))
   expect tab.count(css(".summary")) == 0
-  expect tab.texts(css(".advice")) == [
-    "Ore fed, in tonnes should be written like 96000, 96 000 or 12.5, with at most 2 decimals. Only a space can mark thousands.",
-  ]
+  expect tab.texts(css(".advice")) == [unreadable]
 
   for target in ["An ordinary shift", "Earlier sheets"] { tab.click(target) }
   expect tab.texts(role(:menuitem)) == ["? t · Cu 0.82 · Fe 3.62 · Mo 0.021"]
