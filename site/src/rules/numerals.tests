@@ -27,6 +27,41 @@ test "a thousands mark is never taken for a decimal mark" {
   }
 }
 
+// Puts a space before each character whose bit is set.
+fn spaced(number: Str, gaps: Int, space: Str) -> Text {
+  var typed = ""
+  for at in 0..number.size {
+    if ((gaps >> at) & 1) == 1 { typed.add(space) }
+    typed.push(number[at])
+  }
+
+  typed
+}
+
+test "of all the ways to space a tonnage, only the page's own is read" {
+  space = each(" ", "\u{a0}", "\u{2009}", "\u{202f}")
+  (mark, end) = each((".", ""), (",", " \u{a0}"))
+  number = "{"123456789".first_bytes(each(1..=9))}{each("", ".", ".25")}"
+  (plain, as_written) = (number.replace(".", mark), grouped(number).replace(".", mark))
+  for gaps in 0..(1 << plain.size) by 2 {
+    typed = spaced(plain, gaps, space)
+    if typed == plain or typed == as_written.replace("\u{a0}", space) {
+      expect read_tonnes("{end}{typed}{end}") == read_tonnes(plain)
+    } else {
+      expect read_tonnes("{end}{typed}{end}") fails Mistake.not_tonnes
+    }
+
+    if typed != plain {
+      expect read_tonnes(spaced(plain, gaps, "{space} ")) fails Mistake.not_tonnes
+    }
+  }
+}
+
+test "a minus sign doesn't hide a stray space, or make one of a good one" {
+  expect read_tonnes(each("-100 000", "−96 000", " -5")) fails Mistake.negative
+  expect read_tonnes(each("-2500 2400", "- 500")) fails Mistake.not_tonnes
+}
+
 test "tonnes have limits" {
   expect read_tonnes("0") fails Mistake.tonnes_out_of_range
   expect read_tonnes("1000000000.01") fails Mistake.tonnes_out_of_range
