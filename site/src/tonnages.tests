@@ -81,7 +81,7 @@ fn is_well_written(figure: Str) -> Bool {
 
 test "every tonnage is written one way, whatever its size and however the feed was typed" {
   set_time_limit(300s)
-  var feeds: List<Text> = ["0,01", "999", "1000", "0096000", "9 6000", "1 000 000 000,00"]
+  var feeds: List<Text> = ["0,01", "999", "1000", "0096000", "096 000", "1 000 000 000,00"]
   for digits in 1..=9 { feeds.push("{"123456789".first_bytes(digits)},25") }
 
   tab = open_tab("/")

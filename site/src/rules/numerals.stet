@@ -46,12 +46,26 @@ pub fn read_uncertainty(typed: Str) -> Uncertainty fails Mistake {
 // Sets off the thousands before the point by a space that never breaks a line.
 pub fn grouped(number: Str) -> Text { number.with_commas().replace(",", "\u{a0}") }
 
-// Takes out each ordinary, no-break, thin or narrow no-break space.
-pub fn ungrouped(number: Str) -> Text {
-  number.replace(" ", "").replace("\u{a0}", "").replace("\u{2009}", "").replace("\u{202f}", "")
+// Makes each no-break, thin or narrow no-break space an ordinary one.
+fn with_plain_spaces(number: Str) -> Text {
+  number.replace("\u{a0}", " ").replace("\u{2009}", " ").replace("\u{202f}", " ")
+}
+
+pub fn ungrouped(number: Str) -> Text { with_plain_spaces(number).replace(" ", "") }
+
+// A space inside a number that doesn't mark thousands may be what parts two numbers.
+fn has_stray_space(typed: Str) -> Bool {
+  text = with_plain_spaces(typed).trim().replace(",", ".")
+  unsigned = text.strip_prefix("-") else text.strip_prefix("−") else text
+  (whole, fraction) = unsigned.cut('.')
+  if fraction is some(digits) and digits.has(' ') { return true }
+
+  groups = whole.split(' ').list()
+  groups.size > 1 and not (1 <= groups[0].size <= 3 and groups[1..].all(it => it.size == 3))
 }
 
 pub fn read_tonnes(typed: Str) -> FeedTonnes fails Mistake {
+  if has_stray_space(typed) { fail Mistake.not_tonnes }
   units = read_units(ungrouped(typed), Tonnes.places) catch mistake {
     fail if mistake is :not_a_number | :too_precise { Mistake.not_tonnes } else { mistake }
   }
