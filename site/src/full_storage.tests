@@ -1,0 +1,93 @@
+// Replacing a sheet when the browser's storage has no room to keep it.
+import test_tabs { BrowserTab, css, open_tab, role, wait }
+
+with test_tabs
+
+const ore_fed = "Ore fed, in tonnes"
+const copper = "Copper grade in the feed"
+const warning = "This browser couldn't keep the sheet that was replaced. Undo brings it back."
+
+// The characters that a browser stores for one site, in its keys and values together.
+const quota = 5 * 1024 * 1024
+
+// Stet keeps a key of its own, of 100 to 200 characters, so this leaves no more than 100 free.
+fn fill_storage(tab: BrowserTab) {
+  tab.store(:local, "fill", "")
+  used = tab.stored_keys(:local).sum(key => key.size + (tab.stored(:local, key) else "").size)
+  tab.store(:local, "fill", "x".repeat(quota - used - 200))
+}
+
+fn link_to(tonnes: Int) -> Text {
+  "/#assays={tonnes}_0.82_0.015_28.4_0.3_0.085_0.004_3.62_0.08_27.1_0.4_2.95_0.07"
+    + "_0.021_0.001_0.61_0.02_0.0068_0.0005_end"
+}
+
+fn with_my_sheet() -> BrowserTab {
+  tab = open_tab("/")
+  tab.type(ore_fed, "11111")
+  tab.type(copper, "0.91")
+  tab
+}
+
+const my_sheet = "11 111 t · Cu 0.91 · Fe 3.62 · Mo 0.021"
+
+fn has_my_sheet(tab: BrowserTab) -> Bool {
+  tab.value(ore_fed) == "11111" and tab.value(copper) == "0.91"
+}
+
+fn earlier_sheets(tab: BrowserTab) -> List<Text> {
+  if not tab.is_visible("Earlier sheets") { return [] }
+  tab.click("Earlier sheets")
+  titles = tab.texts(role(:menuitem))
+  tab.press("escape")
+  titles
+}
+
+fn replace_it(tab: BrowserTab, is_by_link: Bool) {
+  if is_by_link { tab.visit(link_to(22222)) } else { tab.click("A suspect sample") }
+  expect tab.value(ore_fed) == (if is_by_link { "22222" } else { "96000" })
+}
+
+test "a sheet that can't be kept is warned of, and Undo brings it back for good" {
+  set_time_limit(120s)
+  tab = with_my_sheet()
+  fill_storage(tab)
+  replace_it(tab, each(true, false))
+  expect tab.is_visible(warning) and not tab.has_text(css("body"), "Earlier sheets")
+  tab.click("Undo")
+  expect has_my_sheet(tab) and not tab.is_visible(warning)
+  tab.reload()
+  expect has_my_sheet(tab)
+}
+
+test "with room in the storage there's no warning, and the sheet is kept" {
+  (tab, is_by_link) = (with_my_sheet(), each(true, false))
+  replace_it(tab, is_by_link)
+  expect not tab.is_visible(warning)
+  expect tab.has_text(css("body"), "are under Earlier sheets") == is_by_link
+  tab.reload()
+  expect earlier_sheets(tab) == [my_sheet]
+}
+
+test "an example that replaces another gives no warning, even when the storage is full" {
+  set_time_limit(120s)
+  tab = open_tab("/")
+  tab.click("Swapped labels")
+  if each(true, false) { fill_storage(tab) } else { tab.set_storage_full(true) }
+  tab.click("A suspect sample")
+  expect tab.value("Molybdenum grade in the feed") == "0.029" and not tab.is_visible(warning)
+}
+
+test "the warning stays until it's dismissed or another sheet is opened" {
+  set_time_limit(120s)
+  tab = with_my_sheet()
+  fill_storage(tab)
+  tab.click("A suspect sample")
+  wait(10m)
+  tab.type(ore_fed, "5")
+  for target in ["Undo", "A suspect sample"] { tab.click(target) }
+  expect tab.is_visible(warning)
+  tab.click(each("OK", "Swapped labels"))
+  wait(1s)
+  expect not tab.is_visible(warning)
+}
