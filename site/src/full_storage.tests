@@ -1,4 +1,5 @@
 // Replacing a sheet when the browser's storage has no room to keep it.
+import random
 import test_tabs { BrowserTab, css, open_tab, role, wait }
 
 with test_tabs
@@ -90,4 +91,72 @@ test "the warning stays until it's dismissed or another sheet is opened" {
   tab.click(each("OK", "Swapped labels"))
   wait(1s)
   expect not tab.is_visible(warning)
+}
+
+type Deed = write | try_example | follow_link | open_earlier | undo | redo | fill_or_empty
+
+// Each sheet goes by its tonnes, which are under 1000 unless it's an example.
+fn stored_tonnages(tab: BrowserTab) -> List<Text> {
+  stored = tab.stored(:local, "copper-earlier-sheets") else return []
+  stored.split_text(`"tonnes":"`).list()[1..].map(rest => Text(rest.cut('"').0))
+}
+
+// The sheet is safely stored, or else the page says that it isn't, and names a way back that works.
+fn expect_kept_or_warned_of(tab: BrowserTab, tonnes: Str, back: Str, forth: Str) {
+  is_lost = tonnes != "96000" and not stored_tonnages(tab).has(tonnes)
+  expect tab.has_text(css("body"), "couldn't keep") == is_lost
+  if not is_lost { return }
+
+  expect not tab.has_text(css("body"), "under Earlier sheets")
+  for _ in 0..2 {
+    expect tab.is_visible(warning.replace("Undo", back))
+    tab.click(back)
+    expect tab.value(ore_fed) == tonnes
+    tab.click(forth)
+  }
+}
+
+test "however the storage comes and goes, no sheet is lost without a word, or listed and not kept" {
+  set_time_limit(300s)
+  var rng = random.new(each(0..12)), is_full = false
+  var done = List<Deed>(), undone = List<Deed>()
+  tab = with_my_sheet()
+  tab.type(ore_fed, "99")
+  tab.reload()
+  for at in 100..130 {
+    (deed, before) = (Deed.all[rng.below(Deed.all.size)], tab.value(ore_fed))
+    match deed {
+      :write => {
+        tab.type(ore_fed, "{at}")
+        tab.focus(copper)
+      }
+      :try_example => if before != "96000" { tab.click("A suspect sample") }
+      :follow_link => tab.visit(link_to(at))
+      :open_earlier => if tab.is_visible("Earlier sheets") {
+        for target in ["Earlier sheets", css("[role=menuitem]:last-child")] { tab.click(target) }
+      }
+      :undo => if done.pop() is some(step) {
+        tab.click("Undo")
+        if step == :open_earlier { expect_kept_or_warned_of(tab, before, "Redo", "Undo") }
+        undone.push(step)
+      }
+      :redo => if undone.pop() is some(step) {
+        tab.click("Redo")
+        if step != :write { expect_kept_or_warned_of(tab, before, "Undo", "Redo") }
+        done.push(step)
+      }
+      :fill_or_empty => {
+        is_full = not is_full
+        tab.set_storage_full(is_full)
+      }
+    }
+
+    if deed is not :undo | :redo and tab.value(ore_fed) != before {
+      if deed != :write { expect_kept_or_warned_of(tab, before, "Undo", "Redo") }
+      done.push(deed)
+      undone.clear()
+    }
+
+    expect earlier_sheets(tab).map(it => Text(it.cut(' ').0)) == stored_tonnages(tab)
+  }
 }
