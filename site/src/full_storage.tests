@@ -6,6 +6,7 @@ with test_tabs
 
 const ore_fed = "Ore fed, in tonnes"
 const copper = "Copper grade in the feed"
+const menu = role(:button, "Earlier sheets")
 const warning = "This browser couldn't keep the sheet that was replaced. Undo brings it back."
 
 // The characters that a browser stores for one site, in its keys and values together.
@@ -30,15 +31,13 @@ fn with_my_sheet() -> BrowserTab {
   tab
 }
 
-const my_sheet = "11 111 t · Cu 0.91 · Fe 3.62 · Mo 0.021"
-
 fn has_my_sheet(tab: BrowserTab) -> Bool {
   tab.value(ore_fed) == "11111" and tab.value(copper) == "0.91"
 }
 
 fn earlier_sheets(tab: BrowserTab) -> List<Text> {
-  if not tab.is_visible("Earlier sheets") { return [] }
-  tab.click("Earlier sheets")
+  if not tab.is_visible(menu) { return [] }
+  tab.click(menu)
   titles = tab.texts(role(:menuitem))
   tab.press("escape")
   titles
@@ -67,7 +66,7 @@ test "with room in the storage there's no warning, and the sheet is kept" {
   expect not tab.is_visible(warning)
   expect tab.has_text(css("body"), "are under Earlier sheets") == is_by_link
   tab.reload()
-  expect earlier_sheets(tab) == [my_sheet]
+  expect earlier_sheets(tab) == ["11 111 t · Cu 0.91 · Fe 3.62 · Mo 0.021"]
 }
 
 test "an example that replaces another gives no warning, even when the storage is full" {
@@ -91,6 +90,54 @@ test "the warning stays until it's dismissed or another sheet is opened" {
   tab.click(each("OK", "Swapped labels"))
   wait(1s)
   expect not tab.is_visible(warning)
+}
+
+test "a link that opens in a new tab warns there, until the other tab takes its Undo away" {
+  set_time_limit(120s)
+  mine = with_my_sheet()
+  fill_storage(mine)
+  linked = open_tab(link_to(22222))
+  expect linked.is_visible(warning) and linked.is_enabled("Undo")
+  mine.type(copper, "0.7")
+  wait(1s)
+  expect not linked.is_visible(warning) and linked.is_disabled("Undo")
+}
+
+test "a tab that couldn't keep a sheet doesn't erase those that another keeps later" {
+  tab = with_my_sheet()
+  tab.set_storage_full(true)
+  tab.click("A suspect sample")
+  tab.set_storage_full(false)
+  tab.type(ore_fed, "500")
+  open_tab(link_to(600)).close()
+  tab.click("Swapped labels")
+  expect not tab.is_visible(warning) and stored_tonnages(tab) == ["600", "500"]
+}
+
+test "a long sheet can change places with a short earlier one, though the storage is full" {
+  set_time_limit(120s)
+  tab = with_my_sheet()
+  tab.visit(link_to(600))
+  tab.paste(copper, "0".repeat(300))
+  fill_storage(tab)
+  for target in [menu, role(:menuitem)] { tab.click(target) }
+  expect has_my_sheet(tab) and not tab.is_visible(warning) and stored_tonnages(tab) == ["600"]
+}
+
+test "an Undo that can't put an earlier sheet back says so each time, until there's room" {
+  tab = with_my_sheet()
+  for target in ["A suspect sample", menu, role(:menuitem)] { tab.click(target) }
+  tab.set_storage_full(true)
+  for _ in 0..2 {
+    tab.click("Undo")
+    expect tab.is_visible(warning.replace("Undo", "Redo")) and earlier_sheets(tab) == []
+    tab.click("Redo")
+    expect has_my_sheet(tab)
+  }
+
+  tab.set_storage_full(false)
+  tab.click("Undo")
+  expect not tab.has_text(css("body"), "couldn't keep") and stored_tonnages(tab) == ["11111"]
 }
 
 type Deed = write | try_example | follow_link | open_earlier | undo | redo | fill_or_empty
@@ -132,8 +179,8 @@ test "however the storage comes and goes, no sheet is lost without a word, or li
       }
       :try_example => if before != "96000" { tab.click("A suspect sample") }
       :follow_link => tab.visit(link_to(at))
-      :open_earlier => if tab.is_visible("Earlier sheets") {
-        for target in ["Earlier sheets", css("[role=menuitem]:last-child")] { tab.click(target) }
+      :open_earlier => if tab.is_visible(menu) {
+        for target in [menu, css("[role=menuitem]:last-child")] { tab.click(target) }
       }
       :undo => if done.pop() is some(step) {
         tab.click("Undo")

@@ -10,6 +10,8 @@ import ../rules/report
 import ../rules/sheet { Sheet }
 import ../rules/tally { Decimals }
 
+const from_link = "These assays came from the link."
+
 // A browser keeps what follows a # from the host. Older links have their assays after a ?.
 fn linked_assays() -> Text? {
   fragment = router.fragment()
@@ -25,10 +27,7 @@ pub fn open_link() {
   if link.read(text) is some(sent) {
     if link.write(sent) == link.write(desk.typed) { return }
     desk.load(sent)
-    toasts.show(
-      "These assays came from the link. Any figures that they replaced are under Earlier sheets.",
-      duration: 10s,
-    )
+    if desk.loss is none { report_link() } else { toasts.show(from_link, duration: 10s) }
   } else {
     report_damage()
   }
@@ -39,6 +38,24 @@ action report_damage() {
   restart if running
 
   message = "That link is damaged, so the sheet hasn't changed."
+  _ = await toasts.show_with_button(message, "OK", kind: :error, duration: 0s)
+}
+
+// This too has to be taken back, if the next sheet that's replaced can't be kept.
+action report_link() {
+  restart if running
+
+  message = "{from_link} Any figures that they replaced are under Earlier sheets."
+  _ = await toasts.show_with_button(message, "OK", duration: 10s)
+}
+
+task report_loss {
+  restart on desk.loss
+
+  loss = desk.loss else return
+  report_link.stop()
+  message =
+    "This browser couldn't keep the sheet that was replaced. {loss.way_back} brings it back."
   _ = await toasts.show_with_button(message, "OK", kind: :error, duration: 0s)
 }
 

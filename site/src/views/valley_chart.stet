@@ -108,7 +108,9 @@ view Cursor(sample: Sample, split: Split, across: Scale, up: Scale) {
   <span class="cursor" style.left="{across.position(split.fraction()).round_to(1)}%">
     if trial_at(sample, split) is some(trial) {
       height = up.position(adjustments.misfit(trial))
-      if height <= 100.0 { <span class="ball" style.bottom="{height.round_to(1)}%"></span> }
+      if height <= 100.0 {
+        <span class="ball" style.bottom="{height.round_to(1)}%"></span>
+      }
     }
   </span>
 }
