@@ -165,7 +165,7 @@ test "a product's grade is inferred, unless it would pass 0% or 100%" {
 
   // Copper's waste couldn't be inferred at this split, but the other metals still have a misfit.
   tab.type("Split to try", "200")
-  expect tab.count(css(".readout .total")) == 1
+  expect tab.count(css(".readout .tried .total")) == 1
 
   tab.type(copper_feed, "0.6")
   expect headline(tab) == "Copper in the waste can't be inferred"
