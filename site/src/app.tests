@@ -1,5 +1,6 @@
 // Filling in the sheet, and the page as a whole.
 import test_tabs { BrowserTab, css, open_tab, wait }
+import ./helpers { answer_flags, brief_line, download, open_phone }
 import ./rules/assay { Metal, Sample, Stream }
 import ./rules/samples { FullSample, address_of, likely_sample, with_aside }
 
@@ -60,15 +61,14 @@ test "a feed out of range is flagged as soon as its three grades are in" {
 
 test "on a phone nothing spills sideways, and the gist stays in sight" {
   set_time_limit(120s)
-  tab = open_tab("/")
-  tab.resize(360, 740)
-  expect tab.texts(css(".glance")) == ["Split 2.58% · Copper recovery 89.8%"]
+  tab = open_phone()
+  expect brief_line(tab) == "Split 2.58% · Copper recovery 89.8%"
   for example in ["A suspect sample", "Iron out of range", "Swapped labels"] {
     tab.click(example)
     expect not tab.overflows_horizontally(css("html"))
   }
 
-  expect tab.texts(css(".glance")) == ["No answer fits. See why"]
+  expect brief_line(tab) == "No answer fits. See why"
 }
 
 // A minus sign would stop a figure from being read here.
@@ -85,8 +85,7 @@ fn expect_only_real_figures(tab: BrowserTab) {
 
 // Whatever the page warns of goes with the figures when they're downloaded.
 fn expect_warnings_downloaded(tab: BrowserTab) {
-  tab.click("Download CSV")
-  file = (tab.downloads().last() else panic("nothing was downloaded")).text()
+  file = download(tab).join("\n")
   warnings = tab.texts(css(".caution, .verdict strong, .suspects"))
   expect warnings.filter(it => not file.contains(it)) == []
 }
@@ -114,7 +113,7 @@ test "whatever is entered, the page keeps its promises" (drawn: FullSample) {
     }
   }
 
-  expect tab.texts(css(".caution")).filter_map(text => {
+  expect answer_flags(tab).filter_map(text => {
     (metal, some(_)) = text.cut_text(" is out of range") else return none
     Text(metal)
   }) == out_of_range
@@ -135,7 +134,7 @@ fn expect_promises_with_grades_aside(tab: BrowserTab, sample: Sample) -> Bool {
   expect_only_real_figures(tab)
   if tab.count(css(".diagram")) == 0 { return false }
 
-  flags = tab.texts(css(".caution"))
+  flags = answer_flags(tab)
   for metal in Metal.all {
     aside = Stream.all.filter(stream => sample.readings(metal).reading(stream) is none)
     inferred = flags.filter(it => it.starts_with(metal.label) and it.contains("inferred as"))

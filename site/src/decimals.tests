@@ -1,31 +1,24 @@
 // Choosing the decimals of the tonnages.
-import test_tabs { BoundingBox, BrowserTab, css, open_tab, role }
+import test_tabs { BoundingBox, BrowserTab, css, open_tab }
+import ./helpers {
+  brief_line, concentrate_tonnes, copied_address, download, earlier_sheets, open_example,
+  open_oldest_sheet, ore_fed,
+}
 
 with test_tabs
 
-const ore_fed = "Ore fed, in tonnes"
-
 fn choose(tab: BrowserTab, choice: Str) { tab.type("Tonnages", choice) }
 
-fn open_example(title: Str, choice: Str) -> BrowserTab {
-  tab = open_tab("/")
-  tab.click(title)
+fn open_with_choice(title: Str, choice: Str) -> BrowserTab {
+  tab = open_example(title)
   choose(tab, choice)
   tab
 }
 
-fn concentrate(tab: BrowserTab) -> Text {
-  tab.texts(css(".concentrate .tint-ore .tonnes")).join("")
-}
-
-// The CSV's rows, each as its Tonnes and then the rest of it.
-fn download(tab: BrowserTab) -> List<(Text, Text)> {
-  tab.click("Download CSV")
-  file = (tab.downloads().last() else panic("nothing was downloaded")).text()
-  file.lines().map(line => {
-    cells = line.split(',').list()
-    (Text(cells[2]), "{cells[..2].join(",")},{cells[3..].join(",")}")
-  })
+// A line of the CSV, as its Tonnes and then the rest of it.
+fn tonnes_and_rest(line: Str) -> (Text, Text) {
+  cells = line.split(',').list()
+  (Text(cells[2]), "{cells[..2].join(",")},{cells[3..].join(",")}")
 }
 
 // The bands, step 4 and the CSV all have these figures, for the feed, the concentrate and the
@@ -36,8 +29,8 @@ fn expect_tonnes(tab: BrowserTab, material: Str, wanted: [Str; 3]) {
   expect tab.texts(css("#closing .tint-{material} dd > *"))
     == ["Concentrate {concentrate} t", "+ Waste {waste} t", "= Feed {feed} t"]
 
-  rows = download(tab).filter(row => row.1.cut(',').0.lower_ascii().ends_with(material))
-  expect rows.map(row => row.0) == wanted.map(it => it.replace(" ", ""))
+  rows = download(tab).filter(line => line.cut(',').0.lower_ascii().ends_with(material))
+  expect rows.map(line => tonnes_and_rest(line).0) == wanted.map(it => it.replace(" ", ""))
 }
 
 test "there are five choices, and the page starts on Automatic" {
@@ -48,7 +41,7 @@ test "there are five choices, and the page starts on Automatic" {
 }
 
 test "whole tonnes are rounded from the balance, and not from Automatic's figures" {
-  tab = open_example("A suspect sample", "Whole tonnes")
+  tab = open_with_choice("A suspect sample", "Whole tonnes")
   expect_tonnes(tab, "ore", ["96 000", "2 586", "93 414"])
   expect_tonnes(tab, "copper", ["807", "729", "78"])
   expect_tonnes(tab, "iron", ["3 464", "701", "2 763"])
@@ -60,7 +53,7 @@ test "whole tonnes are rounded from the balance, and not from Automatic's figure
 }
 
 test "two decimals keep their trailing zeros" {
-  tab = open_example("A suspect sample", "2 decimals")
+  tab = open_with_choice("A suspect sample", "2 decimals")
   expect tab.texts(css(".summary")) == [
     "Of 96 000.00 t of ore, 2 586.06 t (2.69%) became concentrate and 93 413.94 t (97.31%) went to waste.",
   ]
@@ -70,7 +63,7 @@ test "two decimals keep their trailing zeros" {
 }
 
 test "a half goes up, and Ore fed stays as it was typed" {
-  tab = open_example("Fixed by the umpire", "3 decimals")
+  tab = open_with_choice("Fixed by the umpire", "3 decimals")
   expect_tonnes(tab, "copper", ["835.200", "755.373", "79.827"])
 
   choose(tab, "Whole tonnes")
@@ -78,13 +71,13 @@ test "a half goes up, and Ore fed stays as it was typed" {
   expect_tonnes(tab, "ore", ["96 001", "2 660", "93 341"])
   expect tab.value(ore_fed) == "96000.5"
 
-  for target in ["An ordinary shift", "Earlier sheets"] { tab.click(target) }
-  expect tab.texts(role(:menuitem)) == ["96 000.5 t · Cu 0.87 · Fe 3.62 · Mo 0.021"]
+  tab.click("An ordinary shift")
+  expect earlier_sheets(tab) == ["96 000.5 t · Cu 0.87 · Fe 3.62 · Mo 0.021"]
 }
 
 test "an inferred metal has the chosen decimals, and its grade keeps its own" {
   set_time_limit(120s)
-  tab = open_example("An ordinary shift", "1 decimal")
+  tab = open_with_choice("An ordinary shift", "1 decimal")
   tab.click("Set aside copper in the feed")
   expect_tonnes(tab, "copper", ["741.5", "661.9", "79.6"])
   expect_tonnes(tab, "molybdenum", ["20.4", "14.1", "6.3"])
@@ -92,7 +85,7 @@ test "an inferred metal has the chosen decimals, and its grade keeps its own" {
   expect tab.has_text(css(".caution"), "inferred as 0.772%.")
 
   tab.resize(360, 740)
-  expect tab.texts(css(".glance")) == ["Split 2.43% · Copper recovery 89.3% (inferred)"]
+  expect brief_line(tab) == "Split 2.43% · Copper recovery 89.3% (inferred)"
 }
 
 fn outlines(tab: BrowserTab, material: Str) -> List<Text?> {
@@ -115,7 +108,7 @@ fn all_but_tonnages(tab: BrowserTab) -> List<Text> {
   tab.texts(css(".answer h2, .caution, .verdict, .suspects, .label > :not(.tonnes)"))
     + tab.texts(css(".summary strong")).map(it => Text(it.cut('(').1 else panic("it has a share")))
     + tab.texts(css("#stories, #valley, #adjustments"))
-    + download(tab).map(row => row.1)
+    + download(tab).map(line => tonnes_and_rest(line).1)
 }
 
 test "the choice changes no split, percentage, grade, flag or verdict" {
@@ -129,34 +122,33 @@ test "the choice changes no split, percentage, grade, flag or verdict" {
 }
 
 test "the choice is saved and shared by the tabs, and isn't part of the sheet" {
-  tab = open_example("Fixed by the umpire", "1 decimal")
+  tab = open_with_choice("Fixed by the umpire", "1 decimal")
   tab.reload()
   other = open_tab("/")
-  expect concentrate(tab) == "2 659.8 t" and concentrate(other) == "2 659.8 t"
+  expect concentrate_tonnes(tab) == "2 659.8 t" and concentrate_tonnes(other) == "2 659.8 t"
   expect tab.value("Tonnages") == "one" and other.value("Tonnages") == "one"
 
   tab.click("A suspect sample")
-  expect concentrate(tab) == "2 586.1 t"
+  expect concentrate_tonnes(tab) == "2 586.1 t"
   tab.click("Undo")
-  expect concentrate(tab) == "2 659.8 t"
+  expect concentrate_tonnes(tab) == "2 659.8 t"
 
-  tab.click("Copy link")
-  address = "/#{tab.copied()?.cut('#').1 else panic("a link was copied")}"
+  address = copied_address(tab)
   fresh = open_tab(address, browser: "fresh")
-  expect concentrate(fresh) == "2 660 t" and fresh.value("Tonnages") == "automatic"
+  expect concentrate_tonnes(fresh) == "2 660 t" and fresh.value("Tonnages") == "automatic"
 
   for target in ["Clear", "A suspect sample"] { tab.click(target) }
-  expect concentrate(tab) == "2 586.1 t"
+  expect concentrate_tonnes(tab) == "2 586.1 t"
   tab.visit(address)
-  expect concentrate(tab) == "2 659.8 t"
+  expect concentrate_tonnes(tab) == "2 659.8 t"
 }
 
 test "an earlier sheet opens with today's choice, and not the one that it was put away with" {
-  tab = open_example("Fixed by the umpire", "3 decimals")
+  tab = open_with_choice("Fixed by the umpire", "3 decimals")
   tab.type(ore_fed, "96000.5")
   tab.click("An ordinary shift")
   choose(tab, "1 decimal")
-  for target in ["Earlier sheets", role(:menuitem)] { tab.click(target) }
+  open_oldest_sheet(tab)
   expect_tonnes(tab, "ore", ["96 000.5", "2 659.8", "93 340.7"])
 }
 
@@ -167,28 +159,28 @@ test "a choice in either tab shows in both, and neither adds to Undo nor empties
 
   first.click("Fixed by the umpire")
   choose(second, "1 decimal")
-  expect concentrate(first) == "2 659.8 t" and first.value("Tonnages") == "one"
+  expect concentrate_tonnes(first) == "2 659.8 t" and first.value("Tonnages") == "one"
   first.click("Undo")
-  expect concentrate(first) == "2 476.3 t" and concentrate(second) == "2 476.3 t"
+  expect concentrate_tonnes(first) == "2 476.3 t" and concentrate_tonnes(second) == "2 476.3 t"
 }
 
 test "a saved sheet with no choice beside it, or one that can't be read, opens on Automatic" {
-  tab = open_example("Fixed by the umpire", "1 decimal")
+  tab = open_with_choice("Fixed by the umpire", "1 decimal")
   tab.store(:local, "copper-tonnage-decimals", each(none, some("\"seven\"")), is_heard: false)
   tab.reload()
-  expect concentrate(tab) == "2 660 t" and tab.value("Tonnages") == "automatic"
+  expect concentrate_tonnes(tab) == "2 660 t" and tab.value("Tonnages") == "automatic"
 }
 
 test "the choice still works when nothing can be saved" {
   tab = open_tab("/")
   tab.set_storage_full(true)
   choose(tab, "1 decimal")
-  expect concentrate(tab) == "2 476.3 t"
+  expect concentrate_tonnes(tab) == "2 476.3 t"
 }
 
 test "the printout has the chosen figures, and no control" {
   set_time_limit(120s)
-  tab = open_example("A suspect sample", "2 decimals")
+  tab = open_with_choice("A suspect sample", "2 decimals")
   figures = css(".summary, .label, #closing dd")
   on_screen = tab.texts(figures)
   expect tab.is_visible("Tonnages") and on_screen.has("Iron 3 464.49 t")

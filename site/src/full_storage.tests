@@ -1,12 +1,12 @@
 // Replacing a sheet when the browser's storage has no room to keep it.
 import random
-import test_tabs { BrowserTab, css, open_tab, role, wait }
+import test_tabs { BrowserTab, css, open_tab, wait }
+import ./helpers {
+  copper_feed, earlier_menu, earlier_sheets, link_to, open_example, open_oldest_sheet, ore_fed,
+}
 
 with test_tabs
 
-const ore_fed = "Ore fed, in tonnes"
-const copper = "Copper grade in the feed"
-const menu = role(:button, "Earlier sheets")
 const warning = "This browser couldn't keep the sheet that was replaced. Undo brings it back."
 
 // The characters that a browser stores for one site, in its keys and values together.
@@ -19,28 +19,15 @@ fn fill_storage(tab: BrowserTab) {
   tab.store(:local, "fill", "x".repeat(quota - used - 200))
 }
 
-fn link_to(tonnes: Int) -> Text {
-  "/#assays={tonnes}_0.82_0.015_28.4_0.3_0.085_0.004_3.62_0.08_27.1_0.4_2.95_0.07"
-    + "_0.021_0.001_0.61_0.02_0.0068_0.0005_end"
-}
-
 fn with_my_sheet() -> BrowserTab {
   tab = open_tab("/")
   tab.type(ore_fed, "11111")
-  tab.type(copper, "0.91")
+  tab.type(copper_feed, "0.91")
   tab
 }
 
 fn has_my_sheet(tab: BrowserTab) -> Bool {
-  tab.value(ore_fed) == "11111" and tab.value(copper) == "0.91"
-}
-
-fn earlier_sheets(tab: BrowserTab) -> List<Text> {
-  if not tab.is_visible(menu) { return [] }
-  tab.click(menu)
-  titles = tab.texts(role(:menuitem))
-  tab.press("escape")
-  titles
+  tab.value(ore_fed) == "11111" and tab.value(copper_feed) == "0.91"
 }
 
 fn replace_it(tab: BrowserTab, is_by_link: Bool) {
@@ -71,8 +58,7 @@ test "with room in the storage there's no warning, and the sheet is kept" {
 
 test "an example that replaces another gives no warning, even when the storage is full" {
   set_time_limit(120s)
-  tab = open_tab("/")
-  tab.click("Swapped labels")
+  tab = open_example("Swapped labels")
   if each(true, false) { fill_storage(tab) } else { tab.set_storage_full(true) }
   tab.click("A suspect sample")
   expect tab.value("Molybdenum grade in the feed") == "0.029" and not tab.is_visible(warning)
@@ -98,7 +84,7 @@ test "a link that opens in a new tab warns there, until the other tab takes its 
   fill_storage(mine)
   linked = open_tab(link_to(22222))
   expect linked.is_visible(warning) and linked.is_enabled("Undo")
-  mine.type(copper, "0.7")
+  mine.type(copper_feed, "0.7")
   wait(1s)
   expect not linked.is_visible(warning) and linked.is_disabled("Undo")
 }
@@ -118,15 +104,16 @@ test "a long sheet can change places with a short earlier one, though the storag
   set_time_limit(120s)
   tab = with_my_sheet()
   tab.visit(link_to(600))
-  tab.paste(copper, "0".repeat(300))
+  tab.paste(copper_feed, "0".repeat(300))
   fill_storage(tab)
-  for target in [menu, role(:menuitem)] { tab.click(target) }
+  open_oldest_sheet(tab)
   expect has_my_sheet(tab) and not tab.is_visible(warning) and stored_tonnages(tab) == ["600"]
 }
 
 test "an Undo that can't put an earlier sheet back says so each time, until there's room" {
   tab = with_my_sheet()
-  for target in ["A suspect sample", menu, role(:menuitem)] { tab.click(target) }
+  tab.click("A suspect sample")
+  open_oldest_sheet(tab)
   tab.set_storage_full(true)
   for _ in 0..2 {
     tab.click("Undo")
@@ -175,13 +162,11 @@ test "however the storage comes and goes, no sheet is lost without a word, or li
     match deed {
       :write => {
         tab.type(ore_fed, "{at}")
-        tab.focus(copper)
+        tab.focus(copper_feed)
       }
       :try_example => if before != "96000" { tab.click("A suspect sample") }
       :follow_link => tab.visit(link_to(at))
-      :open_earlier => if tab.is_visible(menu) {
-        for target in [menu, css("[role=menuitem]:last-child")] { tab.click(target) }
-      }
+      :open_earlier => if tab.is_visible(earlier_menu) { open_oldest_sheet(tab) }
       :undo => if done.pop() is some(step) {
         tab.click("Undo")
         if step == :open_earlier { expect_kept_or_warned_of(tab, before, "Redo", "Undo") }

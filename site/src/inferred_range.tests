@@ -1,13 +1,8 @@
 // The 95% range of an inferred grade, starting each time from the ordinary shift.
-import test_tabs { BrowserTab, css, open_tab }
+import test_tabs { open_tab }
+import ./helpers { answer_flags, copper_feed, download, fix_all }
 
 with test_tabs
-
-fn flags(tab: BrowserTab) -> List<Text> { tab.texts(css(".caution")) }
-
-fn fix(tab: BrowserTab, metal: Str, streams: [Str]) {
-  for stream in streams { tab.click("Fix {metal} in the {stream}") }
-}
 
 test "the range allows for the other two grades' errors, and not for what's behind the switch" {
   set_time_limit(120s)
@@ -18,38 +13,37 @@ test "the range allows for the other two grades' errors, and not for what's behi
   for (grade, uncertainty) in [("27.1", "0.4"), ("99", "5")] {
     tab.type("Iron grade in the concentrate", grade)
     tab.type("Iron uncertainty in the concentrate", uncertainty)
-    expect flags(tab).last() == flag
-    tab.click("Download CSV")
-    expect tab.downloads().last()?.text().contains(",\"{flag}\"") == true
+    expect answer_flags(tab).last() == flag
+    expect download(tab).any(line => line.ends_with(",\"{flag}\""))
     tab.set_printing(true)
-    expect flags(tab).last() == flag
+    expect answer_flags(tab).last() == flag
     tab.set_printing(false)
   }
 
-  fix(tab, "iron", ["feed", "waste"])
-  expect flags(tab).last() == "{inferred} Its 95% range is 27.8% to 30.2%."
+  for stream in ["feed", "waste"] { tab.click("Fix iron in the {stream}") }
+  expect answer_flags(tab).last() == "{inferred} Its 95% range is 27.8% to 30.2%."
 }
 
 test "where fixed grades set the split, there's a range until the other two are fixed as well" {
   tab = open_tab("/")
-  fix(tab, "copper", ["feed", "concentrate", "waste"])
+  fix_all(tab, "copper")
   tab.click("Set aside iron in the concentrate")
   inferred = "Iron in the concentrate is set aside, and inferred as 28.8%."
-  expect flags(tab) == ["{inferred} Its 95% range is 20.8% to 36.7%."]
-  fix(tab, "iron", ["feed", "waste"])
-  expect flags(tab) == [inferred]
+  expect answer_flags(tab) == ["{inferred} Its 95% range is 20.8% to 36.7%."]
+  for stream in ["feed", "waste"] { tab.click("Fix iron in the {stream}") }
+  expect answer_flags(tab) == [inferred]
 }
 
 test "a grade in any stream has a range, which stops at 0%" {
-  (copper_feed, aside, grade, range) = each(
+  (fed, aside, grade, range) = each(
     ("0.82", "copper in the feed", "0.772%", "0.671% to 0.878%"),
     ("0.82", "molybdenum in the concentrate", "0.553%", "0.466% to 0.641%"),
     ("0.75", "copper in the waste", "0.0620%", "0% to 0.170%"),
   )
 
   tab = open_tab("/")
-  tab.type("Copper grade in the feed", copper_feed)
+  tab.type(copper_feed, fed)
   tab.click("Set aside {aside}")
-  expect flags(tab).map(it => Text(it.cut(',').1 else ""))
+  expect answer_flags(tab).map(it => Text(it.cut(',').1 else ""))
     == [" and inferred as {grade}. Its 95% range is {range}."]
 }

@@ -1,5 +1,9 @@
 // The flag on an answer whose split is little better than a guess.
 import test_tabs { BrowserTab, css, open_tab }
+import ./helpers {
+  answer_flags, answer_heading, brief_line, concentrate_tonnes, download, open_phone, type_grades,
+  verdict_title,
+}
 import ./rules/assay { Sample }
 import ./rules/balance { reconcile }
 import ./rules/examples { Example }
@@ -13,14 +17,6 @@ fn flag(low: Str, high: Str) -> Text {
   "The split is poorly known. Anything from {low} to {high} fits these assays."
 }
 
-fn flags(tab: BrowserTab) -> List<Text> { tab.texts(css(".caution")) }
-
-// The download's third line is the row for all the ore in the concentrate.
-fn download(tab: BrowserTab) -> List<Text> {
-  tab.click("Download CSV")
-  (tab.downloads().last() else panic("nothing was downloaded")).text().lines().map(it => Text(it))
-}
-
 const barely_separated = "/?assays=96000"
   + "_0.82_0.05_0.84_0.05_0.80_0.05"
   + "_3.62_0.2_3.7_0.2_3.55_0.2"
@@ -28,10 +24,10 @@ const barely_separated = "/?assays=96000"
 
 test "an answer that any split would fit is flagged, and still shown" {
   tab = open_tab(barely_separated)
-  expect tab.texts(css(".answer h2")) == ["50.4% of the copper reached the concentrate"]
-  expect tab.texts(css(".concentrate .tint-ore .tonnes")) == ["47 183 t"]
-  expect tab.texts(css(".verdict strong")) == ["The assays agree."] and tab.count(css(".step")) == 4
-  expect flags(tab) == [flag("0.00%", "100.00%")]
+  expect answer_heading(tab) == "50.4% of the copper reached the concentrate"
+  expect concentrate_tonnes(tab) == "47 183 t"
+  expect verdict_title(tab) == "The assays agree." and tab.count(css(".step")) == 4
+  expect answer_flags(tab) == [flag("0.00%", "100.00%")]
   expect download(tab)[2] == "All ore,Concentrate,47183,49.1,,,,,{flag("0.00%", "100.00%")}"
 }
 
@@ -41,12 +37,12 @@ test "a split is flagged if its concentrate could more than double" {
     tab.type("{metal} uncertainty in the feed", size)
   }
 
-  expect tab.texts(css(".concentrate .tint-ore .tonnes")) == ["2 464 t"]
-  expect flags(tab) == [flag("1.32%", "3.82%")]
+  expect concentrate_tonnes(tab) == "2 464 t"
+  expect answer_flags(tab) == [flag("1.32%", "3.82%")]
 
   tab.type("Copper uncertainty in the feed", "0.1")
-  expect tab.texts(css(".concentrate .tint-ore .tonnes")) == ["2 484 t"]
-  expect tab.has_text(css("#stories"), "in a range of 1.91% to 3.26%") and flags(tab) == []
+  expect concentrate_tonnes(tab) == "2 484 t"
+  expect tab.has_text(css("#stories"), "in a range of 1.91% to 3.26%") and answer_flags(tab) == []
 }
 
 test "a split is flagged if its waste could more than double, until fixed grades set it" {
@@ -54,9 +50,9 @@ test "a split is flagged if its waste could more than double, until fixed grades
     "/?assays=1000_19_0.5_20_fixed_10_fixed_28_1_30_fixed_10_fixed_1.9_0.05_2_fixed_1_fixed_end"
   )
   expect tab.texts(css(".tint-joint .caption strong")) == ["90.00%"]
-  expect flags(tab) == [flag("84.34%", "95.66%")]
+  expect answer_flags(tab) == [flag("84.34%", "95.66%")]
   tab.click("Fix copper in the feed")
-  expect tab.has_text(css("#stories"), "90.00%, set by fixed grades") and flags(tab) == []
+  expect tab.has_text(css("#stories"), "90.00%, set by fixed grades") and answer_flags(tab) == []
 }
 
 // search.tests checks the range's ends against the slow model.
@@ -72,22 +68,17 @@ fn expect_flagged(tab: BrowserTab) {
   range = tab.texts(css(".tint-joint .caption p"))[0].cut_text("in a range of ").1 else ""
   (low, high) = range.cut_text(" to ")
   wanted = flag(low, high else "")
-  expect flags(tab).last() == wanted and flags(tab).count(it => it.contains("poorly")) == 1
-  expect tab.texts(css(".glance"))[0].ends_with("% · Poorly known")
+  expect answer_flags(tab).last() == wanted
+    and answer_flags(tab).count(it => it.contains("poorly")) == 1
+  expect brief_line(tab).ends_with("% · Poorly known")
   [row] = download(tab).filter(it => it.contains("poorly")) else panic("just one row has the flag")
   expect row.starts_with("All ore,Concentrate,") and row.replace("\"", "").ends_with(wanted)
 }
 
 fn expect_unflagged(tab: BrowserTab) {
-  var said = flags(tab) + [tab.texts(css(".glance"))[0]]
+  var said = answer_flags(tab) + [brief_line(tab)]
   if tab.count(css(".answer")) > 0 { said += download(tab) }
   expect said.filter(it => it.lower_ascii().contains("poorly")) == []
-}
-
-fn open_phone() -> BrowserTab {
-  tab = open_tab("/")
-  tab.resize(360, 740)
-  tab
 }
 
 test "the page, its brief line and its download flag a split just when a product could double" {
@@ -116,10 +107,10 @@ test "the brief line fits a phone, and says so even with no copper to recover" {
   set_time_limit(120s)
   tab = open_phone()
   tab.visit(barely_separated)
-  expect tab.texts(css(".glance")) == ["Split 49.1% · Copper recovery 50.4% · Poorly known"]
+  expect brief_line(tab) == "Split 49.1% · Copper recovery 50.4% · Poorly known"
   expect not tab.overflows_horizontally(css("html, .glance"))
-  for stream in ["feed", "concentrate", "waste"] { tab.type("Copper grade in the {stream}", "0") }
-  expect tab.texts(css(".glance")) == ["Split 48.8% · Poorly known"]
+  type_grades(tab, "Copper", ["0", "0", "0"])
+  expect brief_line(tab) == "Split 48.8% · Poorly known"
 }
 
 test "the flag is printed" {

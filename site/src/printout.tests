@@ -1,6 +1,7 @@
 // The page with its print styles. A test's tab isn't cut into sheets, so these measure whether each
 // panel would fit on one.
 import test_tabs { BoundingBox, BrowserTab, css, open_tab }
+import ./helpers { damaged, open_example }
 
 with test_tabs
 
@@ -43,8 +44,7 @@ fn expect_it_fits(tab: BrowserTab, paper: Paper) {
 
 test "the printout has the sheet, the answer and all of the working" {
   set_time_limit(120s)
-  tab = open_tab("/")
-  tab.click("Iron out of range")
+  tab = open_example("Iron out of range")
   tab.click("Fix copper in the feed")
   figures = css(":is(.answer h2, .summary, .label, .caption, td, dd)")
   on_screen = tab.texts(figures)
@@ -61,8 +61,7 @@ test "the printout has the sheet, the answer and all of the working" {
 
 test "the printout has the suspects, and all that comes of setting a grade aside" {
   set_time_limit(120s)
-  tab = open_tab("/")
-  tab.click("A suspect sample")
+  tab = open_example("A suspect sample")
   start_printing(tab)
   expect is_printed(tab, ".suspects") and is_printed(tab, "#stories td")
 
@@ -89,7 +88,7 @@ test "the printout leaves out what only works on a screen" {
     "See the working",
     "Drag across the chart to try another.",
     "Back to the answer",
-    "That link is damaged, so the sheet hasn't changed.",
+    damaged,
   ]
 
   expect controls.filter(it => tab.is_visible(it)) == controls
@@ -157,8 +156,7 @@ test "the Print button starts the printing" {
 
 test "a refusal is printed with its reason, and with no tonnage" {
   set_time_limit(120s)
-  tab = open_tab("/")
-  tab.click("Swapped labels")
+  tab = open_example("Swapped labels")
   start_printing(tab)
   expect tab.is_visible("No real split fits these assays") and is_printed(tab, ".no-answer p")
   expect tab.count(css(".results .tonnes")) == 0

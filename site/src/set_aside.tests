@@ -1,14 +1,12 @@
 // Setting grades aside, starting each time from the ordinary shift.
-import test_tabs { BrowserTab, css, open_tab, role, wait }
+import test_tabs { BrowserTab, css, open_tab, wait }
+import ./helpers {
+  answer_flags, answer_heading, brief_line, concentrate_tonnes, copied_address, copper_feed,
+  download, open_oldest_sheet, open_phone, streams, verdict_title,
+}
 
 with test_tabs
 
-const copper_feed = "Copper grade in the feed"
-const streams: List<Text> = ["feed", "concentrate", "waste"]
-
-fn headline(tab: BrowserTab) -> Text { tab.texts(css("#answer h2")).join("") }
-fn flags(tab: BrowserTab) -> List<Text> { tab.texts(css(".caution")) }
-fn concentrate(tab: BrowserTab) -> List<Text> { tab.texts(css(".concentrate .tint-ore .tonnes")) }
 fn results(tab: BrowserTab) -> List<Text> { tab.texts(css("#answer, #stories, #valley, #closing")) }
 
 fn sum(tab: BrowserTab, metal: Str) -> Text {
@@ -23,7 +21,7 @@ fn with_bad_copper_aside() -> BrowserTab {
   tab
 }
 
-fn without_molybdenum() -> BrowserTab {
+fn with_molybdenum_aside() -> BrowserTab {
   tab = open_tab("/")
   for stream in streams {
     tab.type("Molybdenum grade in the {stream}", "")
@@ -35,7 +33,7 @@ fn without_molybdenum() -> BrowserTab {
 }
 
 fn expect_copper_feed_inferred(tab: BrowserTab) {
-  expect headline(tab) == "89.3% of the copper reached the concentrate"
+  expect answer_heading(tab) == "89.3% of the copper reached the concentrate"
   expect tab.texts(css(".tint-ore .tonnes")) == ["96 000 t", "2 331 t", "93 669 t"]
   expect tab.texts(css(".tint-joint .caption p"))
     == ["Reconciled 2.43%, in a range of 2.07% to 2.80%"]
@@ -44,13 +42,13 @@ fn expect_copper_feed_inferred(tab: BrowserTab) {
     "The assays agree. Iron in the feed moved furthest, by 0.60 ",
   )
   expect sum(tab, "copper") == "661.91 t + 79.62 t = 741.53 t"
-  expect flags(tab) == [
+  expect answer_flags(tab) == [
     "Copper in the feed is set aside, and inferred as 0.772%. Its 95% range is 0.671% to 0.878%.",
   ]
 }
 
 fn expect_copper_suspected(tab: BrowserTab) {
-  expect concentrate(tab) == ["3 398 t"] and tab.has_text(css(".suspects"), "Check copper:")
+  expect concentrate_tonnes(tab) == "3 398 t" and tab.has_text(css(".suspects"), "Check copper:")
   expect tab.count(css("#stories tbody tr")) == 3
 }
 
@@ -117,15 +115,11 @@ test "a switch is saved, undone, cleared and kept like any edit" {
   tab.reload()
   expect_copper_feed_inferred(tab)
 
-  for target in ["A suspect sample", "Earlier sheets", role(:menuitem)] { tab.click(target) }
+  tab.click("A suspect sample")
+  open_oldest_sheet(tab)
   expect_copper_feed_inferred(tab)
   tab.click("Clear")
   expect not tab.is_checked("Set aside copper in the feed")
-}
-
-fn copied_address(tab: BrowserTab) -> Text {
-  tab.click("Copy link")
-  "/#{tab.copied()?.cut('#').1 else panic("no link was copied")}"
 }
 
 test "a link carries the switch, and the figure behind it" {
@@ -157,9 +151,9 @@ test "a sheet that was saved before there were switches still opens" {
 test "a product's grade is inferred, unless it would pass 0% or 100%" {
   tab = open_tab("/")
   tab.click("Set aside copper in the waste")
-  expect headline(tab) == "84.1% of the copper reached the concentrate"
+  expect answer_heading(tab) == "84.1% of the copper reached the concentrate"
   expect sum(tab, "copper") == "661.9 t + 125.3 t = 787.2 t"
-  expect flags(tab) == [
+  expect answer_flags(tab) == [
     "Copper in the waste is set aside, and inferred as 0.134%. Its 95% range is 0.0214% to 0.241%.",
   ]
 
@@ -168,43 +162,45 @@ test "a product's grade is inferred, unless it would pass 0% or 100%" {
   expect tab.count(css(".readout .tried .total")) == 1
 
   tab.type(copper_feed, "0.6")
-  expect headline(tab) == "Copper in the waste can't be inferred"
+  expect answer_heading(tab) == "Copper in the waste can't be inferred"
   expect tab.has_text(css("#answer"), "it would be below 0%")
   expect tab.count(css(".results .tonnes, .summary, #closing")) == 0
 
   for stream in ["waste", "concentrate"] { tab.click("Set aside copper in the {stream}") }
   tab.type(copper_feed, "8.2")
-  expect headline(tab) == "Copper in the concentrate can't be inferred"
+  expect answer_heading(tab) == "Copper in the concentrate can't be inferred"
   expect tab.has_text(css("#answer"), "it would be above 100%")
 }
 
 test "a metal with no assays is left out" {
-  tab = without_molybdenum()
-  expect headline(tab) == "89.9% of the copper reached the concentrate"
-  expect concentrate(tab) == ["2 495 t"] and sum(tab, "copper") == "708.47 t + 79.43 t = 787.90 t"
-  expect tab.texts(css(".verdict strong")) == ["The assays agree."]
-  expect flags(tab) == ["Molybdenum is left out."]
+  tab = with_molybdenum_aside()
+  expect answer_heading(tab) == "89.9% of the copper reached the concentrate"
+  expect concentrate_tonnes(tab) == "2 495 t"
+    and sum(tab, "copper") == "708.47 t + 79.43 t = 787.90 t"
+  expect verdict_title(tab) == "The assays agree."
+  expect answer_flags(tab) == ["Molybdenum is left out."]
   expect tab.count(css(".inferred")) == 0
   expect tab.count(css(":is(.diagram, #closing) .tint-iron")) == 6
   expect tab.count(css(":is(.diagram, #closing) .tint-molybdenum")) == 0
 }
 
 test "one complete metal is enough, and none isn't" {
-  tab = without_molybdenum()
+  tab = with_molybdenum_aside()
   tab.click("Set aside iron in the feed")
-  expect concentrate(tab) == ["2 492 t"] and sum(tab, "iron") == "675.3 t + 2 758.5 t = 3 433.8 t"
+  expect concentrate_tonnes(tab) == "2 492 t"
+    and sum(tab, "iron") == "675.3 t + 2 758.5 t = 3 433.8 t"
   expect tab.has_text(
     css(".verdict"),
     "Nothing is left to cross-check. No measurement had to move.",
   )
-  expect flags(tab) == [
+  expect answer_flags(tab) == [
     "Iron in the feed is set aside, and inferred as 3.58%. Its 95% range is 3.44% to 3.72%.",
     "Molybdenum is left out.",
   ]
 
   tab.click("Set aside copper in the waste")
-  expect headline(tab) == "At least one metal needs all three grades"
-  expect flags(tab) == ["Molybdenum is left out."]
+  expect answer_heading(tab) == "At least one metal needs all three grades"
+  expect answer_flags(tab) == ["Molybdenum is left out."]
 }
 
 test "with copper left out its recovery is unknown, and its lab figures are still flagged" {
@@ -212,21 +208,15 @@ test "with copper left out its recovery is unknown, and its lab figures are stil
   tab.type(copper_feed, "0.085")
   tab.type("Copper grade in the waste", "0.82")
   for stream in ["feed", "waste"] { tab.click("Set aside copper in the {stream}") }
-  expect headline(tab) == "Copper's recovery is unknown" and concentrate(tab) == ["2 331 t"]
-  expect flags(tab) == [
+  expect answer_heading(tab) == "Copper's recovery is unknown"
+    and concentrate_tonnes(tab) == "2 331 t"
+  expect answer_flags(tab) == [
     "Copper is out of range. At 0.085%, the feed is leaner than both of its products (28.4% and 0.82%).",
     "Copper is left out.",
   ]
 
   tab.resize(360, 740)
-  expect tab.texts(css(".glance")) == ["Split 2.43% · Copper's recovery is unknown"]
-}
-
-fn brief_line_without(grade: Str) -> List<Text> {
-  tab = open_tab("/")
-  tab.resize(360, 740)
-  tab.click("Set aside {grade}")
-  tab.texts(css(".glance"))
+  expect brief_line(tab) == "Split 2.43% · Copper's recovery is unknown"
 }
 
 test "the phone's line says when copper's recovery rests on an inferred grade" {
@@ -237,7 +227,9 @@ test "the phone's line says when copper's recovery rests on an inferred grade" {
     ("iron in the feed", "Split 2.58% · Copper recovery 89.8%"),
   )
 
-  expect brief_line_without(grade) == [line]
+  tab = open_phone()
+  tab.click("Set aside {grade}")
+  expect brief_line(tab) == line
 }
 
 test "a padlock and a switch each hold the other off" {
@@ -252,7 +244,7 @@ test "a padlock and a switch each hold the other off" {
   tab.click("Fix iron in the waste")
   tab.click("Set aside iron in the waste")
   expect tab.is_disabled("Fix iron in the waste")
-  expect flags(tab) == ["Iron in the waste is set aside, and inferred as 2.99%."]
+  expect answer_flags(tab) == ["Iron in the waste is set aside, and inferred as 2.99%."]
 }
 
 test "two tabs can't fix a grade and set it aside at once" {
@@ -268,23 +260,18 @@ test "two tabs can't fix a grade and set it aside at once" {
     and not tab.is_checked("Set aside copper in the feed")
 }
 
-fn download(tab: BrowserTab) -> List<Text> {
-  tab.click("Download CSV")
-  (tab.downloads().last() else panic("nothing was downloaded")).text().lines().map(it => Text(it))
-}
-
 test "the download has an inferred grade as the adjusted one, and its flag on the feed's row" {
   tab = open_tab("/")
   tab.click("Set aside copper in the waste")
   expect download(tab)[4..7] == [
-    "Copper,Feed,787.2,100.0,0.82,0.015,0.82,0.00,\"{flags(tab)[0]}\"",
+    "Copper,Feed,787.2,100.0,0.82,0.015,0.82,0.00,\"{answer_flags(tab)[0]}\"",
     "Copper,Concentrate,661.9,84.1,28.4,0.3,28.4,0.00,",
     "Copper,Waste,125.3,15.9,0.085,set aside,0.134,,",
   ]
 }
 
 test "the download keeps the rows of a metal that's left out, with no worked figures" {
-  tab = without_molybdenum()
+  tab = with_molybdenum_aside()
   expect download(tab)[10..] == [
     "Molybdenum,Feed,,,,set aside,,,Molybdenum is left out.",
     "Molybdenum,Concentrate,,,,set aside,,,",

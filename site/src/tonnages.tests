@@ -1,10 +1,10 @@
 // How tonnages are written, wherever they are on the page. `texts` gives every kind of space as an
 // ordinary one, and `has_text` tells them apart.
-import test_tabs { BrowserTab, css, open_tab, role }
+import test_tabs { BrowserTab, css, open_tab }
+import ./helpers { damaged, earlier_sheets, ore_fed }
 
 with test_tabs
 
-const ore_fed = "Ore fed, in tonnes"
 const unreadable = "{ore_fed} should be written like 96000, 96 000 or 12.5, with at most 2 decimals. Only a space can mark thousands."
 
 test "a space marks thousands, and a point marks decimals" {
@@ -49,7 +49,7 @@ test "a space that could mark thousands does, and one at either end is ignored" 
 test "a link with two tonnages is damaged, and one with thousands marked isn't" {
   (start, grades) = ("/{each("#", "?")}assays=", "{"_2_0.1_4_0.1_1_0.1".repeat(3)}_end")
   tab = open_tab("{start}2500%202400{grades}")
-  expect tab.is_visible("That link is damaged, so the sheet hasn't changed.")
+  expect tab.is_visible(damaged)
   expect tab.value(ore_fed) == "96000" and tab.is_disabled("Undo")
   tab.visit("{start}2%20500{grades}")
   expect tab.value(ore_fed) == "2 500"
@@ -90,11 +90,10 @@ test "every tonnage is written one way, whatever its size and however the feed w
     shown = tonnages_shown(tab)
     expect shown.size == 27 and shown.filter(it => not is_well_written(it)) == []
 
-    for target in ["An ordinary shift", "Earlier sheets"] { tab.click(target) }
-    kept = Text(tab.texts(role(:menuitem))[0].cut_text(" t").0)
+    tab.click("An ordinary shift")
+    kept = Text(earlier_sheets(tab)[0].cut_text(" t").0)
     expect is_well_written(kept)
     expect kept.replace(" ", "").to_float() == typed.replace(" ", "").replace(",", ".").to_float()
-    tab.press("escape")
   }
 }
 
@@ -109,8 +108,8 @@ test "a point or a comma between thousands is refused, and isn't repeated as a t
   expect tab.count(css(".summary")) == 0
   expect tab.texts(css(".advice")) == [unreadable]
 
-  for target in ["An ordinary shift", "Earlier sheets"] { tab.click(target) }
-  expect tab.texts(role(:menuitem)) == ["? t · Cu 0.82 · Fe 3.62 · Mo 0.021"]
+  tab.click("An ordinary shift")
+  expect earlier_sheets(tab) == ["? t · Cu 0.82 · Fe 3.62 · Mo 0.021"]
 }
 
 test "the limit on Ore fed is written as a tonnage is" {

@@ -1,16 +1,12 @@
 // The figures here were worked out apart from the page, by scanning the textbook formula.
-import test_tabs { BrowserTab, css, open_tab }
+import test_tabs { css, open_tab }
+import ../helpers { copper_feed, fix_all, open_example, table_rows, type_grades, verdict_title }
 
 with test_tabs
 
-fn rows(tab: BrowserTab) -> List<Text> {
-  cells = tab.texts(css("#adjustments tbody td"))
-  cells.chunks(6).map(row => row.join(" | "))
-}
-
 test "every measurement is listed, with the furthest moved first" {
   tab = open_tab("/")
-  expect rows(tab) == [
+  expect table_rows(tab, "#adjustments") == [
     "Mo Molybdenum in the feed | 0.021 | 0.001 | 0.02190 | +0.00090 | +0.90σ",
     "Mo Molybdenum in the concentrate | 0.61 | 0.02 | 0.6007 | −0.0093 | −0.47σ",
     "Mo Molybdenum in the waste | 0.0068 | 0.0005 | 0.006580 | −0.000220 | −0.44σ",
@@ -36,31 +32,25 @@ test "a bar grows right for a rise and left for a fall, on a scale of three sigm
 }
 
 test "the working picks out a suspect sample, however the table is sorted" {
-  tab = open_tab("/")
-  tab.click("A suspect sample")
-  expect tab.texts(css(".verdict strong")) == ["The assays disagree."]
+  tab = open_example("A suspect sample")
+  expect verdict_title(tab) == "The assays disagree."
   expect tab.has_text(css("#adjustments"), "on less than 1 shift in 100.")
   tab.click("Measurement")
-  expect rows(tab)[0].starts_with("Cu Copper in the concentrate")
+  expect table_rows(tab, "#adjustments")[0].starts_with("Cu Copper in the concentrate")
   expect tab.texts(css(".furthest .words")) == ["Molybdenum in the feed"]
 }
 
 test "a fixed measurement doesn't move, even if it's the suspect" {
-  tab = open_tab("/")
-  tab.click("A suspect sample")
+  tab = open_example("A suspect sample")
   tab.click("Fix molybdenum in the feed")
-  expect rows(tab).last() == "Mo Molybdenum in the feed | 0.029 | fixed | 0.029 | 0.000 | 0.00σ"
+  expect table_rows(tab, "#adjustments").last()
+    == "Mo Molybdenum in the feed | 0.029 | fixed | 0.029 | 0.000 | 0.00σ"
   expect tab.texts(css(".feed .label.tint-molybdenum")) == ["Molybdenum 27.840 t"]
 }
 
 test "nothing is singled out when the metals agree" {
   tab = open_tab("/")
-  for metal in ["Copper", "Iron", "Molybdenum"] {
-    for (stream, grade) in [("feed", "2"), ("concentrate", "4"), ("waste", "1")] {
-      tab.type("{metal} grade in the {stream}", grade)
-    }
-  }
-
+  for metal in ["Copper", "Iron", "Molybdenum"] { type_grades(tab, metal, ["2", "4", "1"]) }
   expect tab.has_text(css(".verdict"), "No measurement had to move.")
   expect tab.count(css(".furthest")) == 0
 }
@@ -76,21 +66,18 @@ test "the closing sums add up" {
 }
 
 test "the bars' scale grows to fit a move of more than three sigmas" {
-  tab = open_tab("/")
-  tab.click("A suspect sample")
+  tab = open_example("A suspect sample")
   expect tab.attribute(css("tbody tr:nth-child(1) .bar"), "style") == "left: 0%; width: 50%;"
 }
 
 test "no odds are given when nothing is left to cross-check" {
   tab = open_tab("/")
   for metal in ["Iron", "Molybdenum"] {
-    for stream in ["feed", "concentrate", "waste"] {
-      tab.type("{metal} grade in the {stream}", "1")
-      tab.click("Fix {metal.lower_ascii()} in the {stream}")
-    }
+    type_grades(tab, metal, ["1", "1", "1"])
+    fix_all(tab, metal.lower_ascii())
   }
 
-  expect tab.texts(css(".verdict strong")) == ["Nothing is left to cross-check."]
+  expect verdict_title(tab) == "Nothing is left to cross-check."
   expect not tab.has_text(css("#adjustments"), "in 100")
 }
 
@@ -108,7 +95,7 @@ test "a move is named even if it's tiny beside its uncertainty" {
 test "the measurements of incomplete metals come last, with no move" {
   set_time_limit(120s)
   tab = open_tab("/")
-  tab.type("Copper grade in the feed", "1.12")
+  tab.type(copper_feed, "1.12")
   tab.type("Molybdenum grade in the waste", "n/a")
   tab.click("Fix copper in the waste")
   for it in ["copper in the feed", "molybdenum in the feed", "molybdenum in the waste"] {
@@ -123,9 +110,9 @@ test "the measurements of incomplete metals come last, with no move" {
     "Mo Molybdenum in the concentrate | 0.61 | 0.02 |  | not used | ",
     "Mo Molybdenum in the waste |  | 0.0005 |  | set aside | ",
   ]
-  expect rows(tab)[3..] == last and tab.count(css(".furthest")) == 0
+  expect table_rows(tab, "#adjustments")[3..] == last and tab.count(css(".furthest")) == 0
   tab.click("In σ")
-  expect rows(tab)[3..] == last
+  expect table_rows(tab, "#adjustments")[3..] == last
 
   // A phone has no room for the move in points.
   tab.resize(360, 740)
@@ -136,5 +123,6 @@ test "the narrowest window that has the sheet alongside still has every column" 
   set_time_limit(120s)
   tab = open_tab("/")
   tab.resize(992, 740)
-  expect rows(tab)[0] == "Mo Molybdenum in the feed | 0.021 | 0.001 | 0.02190 | +0.00090 | +0.90σ"
+  expect table_rows(tab, "#adjustments")[0]
+    == "Mo Molybdenum in the feed | 0.021 | 0.001 | 0.02190 | +0.00090 | +0.90σ"
 }

@@ -1,11 +1,12 @@
 // The figures here were worked out apart from the page, by scanning the textbook formula.
 import test_tabs { css, open_tab }
+import ../helpers { answer_heading, ore_fed, type_grades }
 
 with test_tabs
 
 test "the headline gives the copper's recovery and the ore's split" {
   tab = open_tab("/")
-  expect tab.texts(css(".answer h2")) == ["89.8% of the copper reached the concentrate"]
+  expect answer_heading(tab) == "89.8% of the copper reached the concentrate"
   expect tab.texts(css(".summary")) == [
     "Of 96 000 t of ore, 2 476 t (2.58%) became concentrate and 93 524 t (97.42%) went to waste.",
   ]
@@ -45,15 +46,15 @@ test "each band is as thick as its share of 56 pixels" {
 
 test "the tonnages follow the ore that's fed" {
   tab = open_tab("/")
-  tab.type("Ore fed, in tonnes", "12,5")
+  tab.type(ore_fed, "12,5")
   expect tab.texts(css(".label.tint-ore"))
     == ["All ore 12.5000 t", "All ore 0.3224 t 2.58%", "All ore 12.1776 t 97.42%"]
 }
 
 test "an ore with no copper has no recovery" {
   tab = open_tab("/")
-  for stream in ["feed", "concentrate", "waste"] { tab.type("Copper grade in the {stream}", "0") }
-  expect tab.texts(css(".answer h2")) == ["There was no copper to recover"]
+  type_grades(tab, "Copper", ["0", "0", "0"])
+  expect answer_heading(tab) == "There was no copper to recover"
   expect tab.texts(css(".label.tint-copper")) == ["Copper 0 t", "Copper 0 t", "Copper 0 t"]
 }
 

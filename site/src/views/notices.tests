@@ -1,4 +1,5 @@
-import test_tabs { BrowserTab, css, open_tab }
+import test_tabs { css, open_tab }
+import ../helpers { answer_flags, answer_heading, copper_feed, fix_all, open_example, ore_fed }
 import ../rules/assay { Grade }
 import ../rules/samples { address_of, all_fixed, all_loose, sample_of }
 
@@ -6,27 +7,21 @@ with test_tabs
 
 const overfilled = "Once adjusted, the three metals in the concentrate weigh more than the whole of it, so this answer can't be right."
 
-fn heading(tab: BrowserTab) -> List<Text> { tab.texts(css("#answer h2")) }
-
-fn fix_all(tab: BrowserTab, metal: Str) {
-  for stream in ["feed", "concentrate", "waste"] { tab.click("Fix {metal} in the {stream}") }
-}
-
 test "an unfinished sheet takes the answer away, and says what's missing" {
   tab = open_tab("/")
   expect tab.count(css(".diagram")) == 1
   tab.type("Iron grade in the waste", "")
-  tab.type("Ore fed, in tonnes", "-5")
-  expect heading(tab) == ["Waiting for 2 figures"] and tab.count(css(".diagram")) == 0
+  tab.type(ore_fed, "-5")
+  expect answer_heading(tab) == "Waiting for 2 figures" and tab.count(css(".diagram")) == 0
   expect tab.texts(css("#answer li"))
     == ["Ore fed, in tonnes can't be negative.", "Iron grade in the waste is empty."]
   tab.click("Clear")
-  expect heading(tab) == ["Waiting for 19 figures"]
+  expect answer_heading(tab) == "Waiting for 19 figures"
 }
 
 test "one metal out of range is flagged beside the answer" {
   tab = open_tab("/")
-  expect tab.count(css(".caution")) == 0
+  expect answer_flags(tab).size == 0
   tab.click("Iron out of range")
   expect tab.texts(css(".answer .caution")) == [
     "Iron is out of range. At 2.87%, the feed is leaner than both of its products (27.1% and 2.95%).",
@@ -34,11 +29,10 @@ test "one metal out of range is flagged beside the answer" {
 }
 
 test "assays that ask for a negative tonnage get flags and no tonnages" {
-  tab = open_tab("/")
-  tab.click("Swapped labels")
-  expect heading(tab) == ["No real split fits these assays"]
+  tab = open_example("Swapped labels")
+  expect answer_heading(tab) == "No real split fits these assays"
   expect tab.has_text(css("#answer"), "leaves the concentrate with nothing")
-  expect tab.count(css(".caution")) == 3 and tab.count(css(".diagram")) == 0
+  expect answer_flags(tab).size == 3 and tab.count(css(".diagram")) == 0
 }
 
 test "fixed metals that conflict each say what they allow" {
@@ -46,7 +40,7 @@ test "fixed metals that conflict each say what they allow" {
   fix_all(tab, "copper")
   expect tab.count(css(".diagram")) == 1
   fix_all(tab, "iron")
-  expect heading(tab) == ["The fixed grades can't all be right"]
+  expect answer_heading(tab) == "The fixed grades can't all be right"
   expect tab.texts(css("#answer li")) == [
     "Copper's fixed grades allow only a split of 2.60%.",
     "Iron's fixed grades allow only a split of 2.77%.",
@@ -57,8 +51,7 @@ test "fixed metals that conflict each say what they allow" {
 }
 
 test "a fixed metal that's out of range allows no split" {
-  tab = open_tab("/")
-  tab.click("Iron out of range")
+  tab = open_example("Iron out of range")
   fix_all(tab, "iron")
   expect tab.texts(css("#answer li")) == ["Iron's fixed grades allow no split at all."]
 }
@@ -69,7 +62,7 @@ test "products that are alike can't reveal the split" {
     tab.type("{metal} grade in the concentrate", grade)
   }
 
-  expect heading(tab) == ["These assays can't reveal the split"]
+  expect answer_heading(tab) == "These assays can't reveal the split"
 }
 
 test "an overfull stream and reversed products are pointed out" {
@@ -77,19 +70,17 @@ test "an overfull stream and reversed products are pointed out" {
 
   // The lab's grades come to just 100%, and the adjusted ones to 100.11%.
   tab.type("Iron grade in the concentrate", "70.99")
-  expect tab.texts(css(".caution")) == [overfilled]
+  expect answer_flags(tab) == [overfilled]
   tab.type("Iron grade in the concentrate", "71")
-  expect tab.texts(css(".caution"))
-    == ["The three grades in the concentrate add up to more than 100%."]
+  expect answer_flags(tab) == ["The three grades in the concentrate add up to more than 100%."]
   tab.type("Copper grade in the concentrate", "0.085")
   tab.type("Copper grade in the waste", "28.4")
-  expect tab.texts(css(".caution"))
+  expect answer_flags(tab)
     == ["The concentrate has less copper than the waste. Check whether their labels were swapped."]
 }
 
 test "two fixed grades allow a stretch of splits, which another metal can miss" {
-  tab = open_tab("/")
-  tab.click("Fixed by the umpire")
+  tab = open_example("Fixed by the umpire")
   tab.type("Iron grade in the feed", "4")
   fix_all(tab, "iron")
   expect tab.texts(css("#answer li")) == [
@@ -105,15 +96,15 @@ test "a feed that's richer than the concentrate would leave negative waste" {
   }
 
   expect tab.has_text(css("#answer"), "leaves the waste with nothing")
-  expect tab.count(css(".caution")) == 3 and tab.count(css(".diagram")) == 0
+  expect answer_flags(tab).size == 3 and tab.count(css(".diagram")) == 0
 }
 
 test "an answer whose metals outweigh their stream is flagged" {
   tab = open_tab("/")
-  tab.type("Copper grade in the feed", "2.1")
+  tab.type(copper_feed, "2.1")
   tab.type("Copper uncertainty in the concentrate", "30")
   expect tab.texts(css(".concentrate .tonnes")) == ["2 393 t", "1 935.89 t", "649.1 t", "14.463 t"]
-  expect tab.texts(css(".caution")) == [overfilled]
+  expect answer_flags(tab) == [overfilled]
 }
 
 test "fixed metals that only just conflict are shown with enough decimals to see it" {
@@ -140,7 +131,7 @@ test "however close two conflicting splits are, the lower one reads as lower" {
 
 test "products are alike if only an incomplete metal tells them apart" {
   tab = open_tab("/?assays=100_aside-2_1_4_1_1_1{"_1_0.1".repeat(6)}_end")
-  expect heading(tab) == ["These assays can't reveal the split"]
+  expect answer_heading(tab) == "These assays can't reveal the split"
   expect tab.has_text(css("#answer"), "Every metal with all three grades has the same grade")
 }
 
@@ -148,13 +139,13 @@ test "the lab's figures are flagged while they're set aside, unless they can't b
   tab = open_tab("/")
   tab.click("Set aside copper in the waste")
   tab.type("Copper grade in the waste", "98")
-  expect tab.texts(css(".caution"))[..3] == [
+  expect answer_flags(tab)[..3] == [
     "Copper is out of range. At 0.82%, the feed is leaner than both of its products (28.4% and 98%).",
     "The three grades in the waste add up to more than 100%.",
     "The concentrate has less copper than the waste. Check whether their labels were swapped.",
   ]
 
-  expect tab.count(css(".caution")) == 4 and tab.count(css(".flag")) == 1
+  expect answer_flags(tab).size == 4 and tab.count(css(".flag")) == 1
   tab.type("Copper grade in the waste", "980")
-  expect tab.count(css(".caution")) == 1 and tab.count(css(".flag")) == 0
+  expect answer_flags(tab).size == 1 and tab.count(css(".flag")) == 0
 }

@@ -1,4 +1,8 @@
-import test_tabs { BrowserTab, css, open_tab, role, wait }
+import test_tabs { BrowserTab, css, open_tab, wait }
+import ../helpers {
+  copied_address, copper_feed, damaged, download, earlier_sheets, open_example, ore_fed,
+  type_grades,
+}
 import ../rules/assay { Metal, Sample, Stream }
 import ../rules/balance { reconcile }
 import ../rules/samples { FullSample, address_of }
@@ -6,45 +10,31 @@ import ../rules/sheet { Entry, Field, Sheet }
 
 with test_tabs
 
-const damaged = "That link is damaged, so the sheet hasn't changed."
-
-// All of the link that follows the site's name.
-fn copied_address(tab: BrowserTab) -> Text {
-  tab.click("Copy link")
-  copied = tab.copied() else panic("nothing was copied")
-  after_scheme = copied.cut_text("://").1 else panic("{copied} isn't a whole link")
-  "/{after_scheme.cut('/').1 else ""}"
-}
-
 test "a link shows a friend the same answer, and then gets out of the way" {
-  mine = open_tab("/")
-  mine.click("Fixed by the umpire")
+  mine = open_example("Fixed by the umpire")
   theirs = open_tab("/", browser: "friend")
-  theirs.type("Ore fed, in tonnes", "777")
+  theirs.type(ore_fed, "777")
   theirs.visit(copied_address(mine))
   expect theirs.texts(css(".label")) == mine.texts(css(".label"))
   expect theirs.is_checked("Fix copper in the feed") and theirs.address() == "/"
 
   theirs.click("Undo")
   theirs.reload()
-  expect theirs.value("Ore fed, in tonnes") == "777"
+  expect theirs.value(ore_fed) == "777"
 }
 
 test "a damaged link changes nothing" {
   tab = open_tab("/")
   address = copied_address(tab)
-  tab.type("Ore fed, in tonnes", "777")
+  tab.type(ore_fed, "777")
   tab.visit(address.first_bytes(address.size - 6))
   expect tab.is_visible(damaged)
-  expect tab.value("Ore fed, in tonnes") == "777"
+  expect tab.value(ore_fed) == "777"
 }
 
 test "the download has the figures that are on the page" {
   tab = open_tab("/")
-  tab.click("Download CSV")
-  [file] = tab.downloads() else panic("one file")
-  expect file.name == "metal-balance.csv"
-  expect file.text().lines() == [
+  expect download(tab) == [
     "Material,Stream,Tonnes,Share %,Lab grade %,Uncertainty,Adjusted grade %,Moved (sigmas),Notes",
     "All ore,Feed,96000,100.00,,,,,The assays agree.",
     "All ore,Concentrate,2476,2.58,,,,,",
@@ -59,33 +49,28 @@ test "the download has the figures that are on the page" {
     "Molybdenum,Concentrate,14.875,70.7,0.61,0.02,0.6007,-0.47,",
     "Molybdenum,Waste,6.153,29.3,0.0068,0.0005,0.006580,-0.44,",
   ]
+
+  expect tab.downloads().map(file => file.name) == ["metal-balance.csv"]
 }
 
 test "a link to the assays that are already here leaves the sheet as it was typed" {
   tab = open_tab("/")
-  tab.type("Copper grade in the feed", "0,820")
+  tab.type(copper_feed, "0,820")
   address = copied_address(tab)
   tab.reload()  // This leaves nothing to undo.
   tab.visit(address)
-  expect tab.value("Copper grade in the feed") == "0,820" and tab.is_disabled("Undo")
+  expect tab.value(copper_feed) == "0,820" and tab.is_disabled("Undo")
 }
 
 test "the download gives no share of a metal that isn't there" {
   tab = open_tab("/")
-  for stream in ["feed", "concentrate", "waste"] { tab.type("Copper grade in the {stream}", "0") }
-  tab.click("Download CSV")
-  expect tab.downloads()[0].text().lines()[5] == "Copper,Concentrate,0,,0,0.3,0.000,0.00,"
-}
-
-fn download(tab: BrowserTab) -> Text {
-  tab.click("Download CSV")
-  (tab.downloads().last() else panic("nothing was downloaded")).text()
+  type_grades(tab, "Copper", ["0", "0", "0"])
+  expect download(tab)[5] == "Copper,Concentrate,0,,0,0.3,0.000,0.00,"
 }
 
 test "the download flags a feed that's out of range" {
-  tab = open_tab("/")
-  tab.click("Iron out of range")
-  flagged = download(tab).lines().filter(line => line.contains("out of range"))
+  tab = open_example("Iron out of range")
+  flagged = download(tab).filter(line => line.contains("out of range"))
   expect flagged.size == 1 and flagged[0].starts_with("Iron,Feed,")
 }
 
@@ -93,7 +78,7 @@ test "the download gives no sign to a move that rounds to nothing" {
   tab = open_tab("/")
   tab.type("Iron uncertainty in the concentrate", "0.001")
   tab.type("Iron grade in the feed", "3.5")
-  expect download(tab).lines()[8].ends_with(",27.1,0.001,27.10000,0.00,")
+  expect download(tab)[8].ends_with(",27.1,0.001,27.10000,0.00,")
 }
 
 const richer_feed = "assays=96000_0.87_0.015_28.4_0.3_0.085_0.004_3.62_0.08_27.1_0.4_2.95_0.07"
@@ -106,7 +91,7 @@ fn expect_richer_feed(tab: BrowserTab) {
 
 test "a copied link has its assays after a #, which a browser doesn't send" {
   tab = open_tab("/")
-  tab.type("Copper grade in the feed", "0.87")
+  tab.type(copper_feed, "0.87")
   expect copied_address(tab) == "/#{richer_feed}"
 }
 
@@ -142,16 +127,12 @@ fn sheet_in(tab: BrowserTab) -> Sheet {
   found
 }
 
-const ore_fed = "Ore fed, in tonnes"
-
 test "a link that's pasted into an open tab keeps the sheet, and doesn't come back at a reload" {
   tab = open_tab("/")
   tab.type(ore_fed, "50000")
   tab.visit("/#{richer_feed}")
   expect_richer_feed(tab)
-  tab.click("Earlier sheets")
-  expect tab.texts(role(:menuitem)) == ["50 000 t · Cu 0.82 · Fe 3.62 · Mo 0.021"]
-  tab.press("escape")
+  expect earlier_sheets(tab) == ["50 000 t · Cu 0.82 · Fe 3.62 · Mo 0.021"]
 
   tab.type(ore_fed, "1000")
   tab.reload()
@@ -176,7 +157,7 @@ test "of two links in one address, only the one after the # counts" {
   expect_richer_feed(open_tab("/?assays=500{"_2_0.1_4_0.1_1_0.1".repeat(3)}_end#{richer_feed}"))
 
   tab = open_tab("/?{richer_feed}#assays=", browser: "friend")
-  expect tab.is_visible(damaged) and tab.value("Copper grade in the feed") == "0.82"
+  expect tab.is_visible(damaged) and tab.value(copper_feed) == "0.82"
   expect tab.address() == "/"
 }
 

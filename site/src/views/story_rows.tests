@@ -1,4 +1,5 @@
 import test_tabs { css, open_tab }
+import ../helpers { fix_all, open_example }
 
 with test_tabs
 
@@ -24,8 +25,7 @@ test "the dots and ranges sit at their splits on the axis" {
 }
 
 test "a metal out of range shows no split, negative or otherwise" {
-  tab = open_tab("/")
-  tab.click("Iron out of range")
+  tab = open_example("Iron out of range")
   expect tab.texts(css(".story.tint-iron p"))
     == ["Iron No split of its own", "No blend of the two products is as lean as this feed."]
   tab.click("Swapped labels")
@@ -34,6 +34,6 @@ test "a metal out of range shows no split, negative or otherwise" {
 
 test "a wholly fixed metal sets the split" {
   tab = open_tab("/")
-  for stream in ["feed", "concentrate", "waste"] { tab.click("Fix iron in the {stream}") }
+  fix_all(tab, "iron")
   expect tab.texts(css(".tint-joint .caption p")) == ["Reconciled 2.77%, set by fixed grades"]
 }

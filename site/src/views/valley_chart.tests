@@ -1,5 +1,6 @@
 // On the first example the axis runs from 1.5% to 3.5%, so the slider's 130 is 2.80%.
 import test_tabs { BrowserTab, css, open_tab }
+import ../helpers { open_example, open_phone }
 
 with test_tabs
 
@@ -52,8 +53,7 @@ test "new figures put the slider back on the answer" {
 }
 
 test "a split that the fixed grades rule out has no misfit" {
-  tab = open_tab("/")
-  tab.click("Fixed by the umpire")
+  tab = open_example("Fixed by the umpire")
   tab.type("Split to try", "200")
   expect readout(tab)[1..] == ["The fixed grades rule this split out."]
   tab.click("Fix copper in the waste")
@@ -80,8 +80,7 @@ test "the slider's ends show no misfit if they'd leave a product empty" {
 
 test "a huge misfit's labels aren't cut off at the edge of a phone" {
   set_time_limit(120s)
-  tab = open_tab("/")
-  tab.resize(360, 740)
+  tab = open_phone()
   tab.type("Iron grade in the waste", "100")
   for reading in ["iron in the waste", "molybdenum in the feed", "molybdenum in the concentrate"] {
     tab.click("Fix {reading}")
