@@ -160,7 +160,7 @@ test "the page says that the figures are saved only while they are" {
 
 test "an earlier sheet's long title fits on a phone" {
   set_time_limit(120s)
-  tab = open_tab("/?assays=999999999.99{"_45.67891_1".repeat(9)}_end")
+  tab = open_tab("/#assays=999999999.99{"_45.67891_1".repeat(9)}_end")
   tab.click("A suspect sample")
   tab.resize(360, 740)
   tab.click("Earlier sheets")

@@ -1,5 +1,5 @@
 // What the page tests share: the steps that they take, and the ways that they read the page back.
-import test_tabs { BrowserTab, css, open_tab, role }
+import test_tabs { BrowserTab, css, open_tab, role, wait }
 
 pub const ore_fed = "Ore fed, in tonnes"
 pub const copper_feed = "Copper grade in the feed"
@@ -76,8 +76,12 @@ pub fn earlier_sheets(tab: BrowserTab) -> List<Text> {
 
 // The lines of the CSV, of which the first is its header.
 pub fn download(tab: BrowserTab) -> List<Text> {
+  before = tab.downloads().size
+  wait(1s)  // Chromium drops a page's eleventh download in one second.
   tab.click("Download CSV")
-  (tab.downloads().last() else panic("nothing was downloaded")).text().lines().map(it => Text(it))
+  (tab.downloads().get(before) else panic("nothing was downloaded")).text()
+    .lines()
+    .map(it => Text(it))
 }
 
 // All of the link that follows the site's name.

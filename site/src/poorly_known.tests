@@ -17,7 +17,7 @@ fn flag(low: Str, high: Str) -> Text {
   "The split is poorly known. Anything from {low} to {high} fits these assays."
 }
 
-const barely_separated = "/?assays=96000"
+const barely_separated = "/#assays=96000"
   + "_0.82_0.05_0.84_0.05_0.80_0.05"
   + "_3.62_0.2_3.7_0.2_3.55_0.2"
   + "_0.021_0.002_0.022_0.002_0.020_0.002_end"
@@ -47,7 +47,7 @@ test "a split is flagged if its concentrate could more than double" {
 
 test "a split is flagged if its waste could more than double, until fixed grades set it" {
   tab = open_tab(
-    "/?assays=1000_19_0.5_20_fixed_10_fixed_28_1_30_fixed_10_fixed_1.9_0.05_2_fixed_1_fixed_end"
+    "/#assays=1000_19_0.5_20_fixed_10_fixed_28_1_30_fixed_10_fixed_1.9_0.05_2_fixed_1_fixed_end"
   )
   expect tab.texts(css(".tint-joint .caption strong")) == ["90.00%"]
   expect answer_flags(tab) == [flag("84.34%", "95.66%")]

@@ -77,7 +77,7 @@ test "the printout has the suspects, and all that comes of setting a grade aside
 
 test "the printout leaves out what only works on a screen" {
   set_time_limit(120s)
-  tab = open_tab("/?assays=damaged")
+  tab = open_tab("/#assays=damaged")
   controls: List<Text> = [
     "Print",
     "Copy link",
@@ -164,7 +164,7 @@ test "a refusal is printed with its reason, and with no tonnage" {
 }
 
 // The most tonnes, the most decimals, five cautions, and moves of millions of sigmas.
-const longest = "/?assays=999999999.99"
+const longest = "/#assays=999999999.99"
   + "_45.67891_0.00001_98.76543_0.00001_10.12345_0.00001"
   + "_99.99999_0.00003_49.99999_0.00003_49.99998_0.00003"
   + "_0.00001_0.00003_60.12345_0.00003_60.12346_0.00003_end"

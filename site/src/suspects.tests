@@ -86,7 +86,7 @@ test "the table under a refusal can be scrolled into view" {
 
 test "the table fits a phone, even with a huge misfit" {
   set_time_limit(120s)
-  tab = open_tab("/?assays=100_100_0.00001_0_fixed_0_fixed_1_fixed_2_fixed_0_fixed_2_1_4_1_1_1_end")
+  tab = open_tab("/#assays=100_100_0.00001_0_fixed_0_fixed_1_fixed_2_fixed_0_fixed_2_1_4_1_1_1_end")
   tab.resize(320, 740)
   expect table_rows(tab, "#stories")[2]
     == "Mo Molybdenum | 50.00% | 100000000000000.00 | The assays disagree"

@@ -76,7 +76,7 @@ pub fn sheet_of(sample: Sample) -> Sheet {
   typed
 }
 
-pub fn address_of(sample: Sample) -> Text { "/?assays={link.write(sheet_of(sample))}" }
+pub fn address_of(sample: Sample) -> Text { "/#assays={link.write(sheet_of(sample))}" }
 
 // Grades and uncertainties are spread over several powers of ten, as real ones are.
 fn random_grade(edit rng: random.Rng) -> F64 { F64(10).pow(2.0 + 4.9 * rng.float()) }

@@ -84,7 +84,7 @@ test "no odds are given when nothing is left to cross-check" {
 test "a move is named even if it's tiny beside its uncertainty" {
   // Every uncertainty is 5. Iron in the feed goes from 3.62 to 3.6071, and molybdenum's trebles.
   tab = open_tab(
-    "/?assays=96000_0.82_5_28.4_5_0.085_5_3.62_5_27.1_5_2.95_5_0.006_5_0.61_5_0.0068_5_end"
+    "/#assays=96000_0.82_5_28.4_5_0.085_5_3.62_5_27.1_5_2.95_5_0.006_5_0.61_5_0.0068_5_end"
   )
   expect tab.texts(css(".verdict")) == [
     "The assays agree. Iron in the feed moved furthest, by less than 0.01 times its uncertainty. See the working",

@@ -130,7 +130,7 @@ test "however close two conflicting splits are, the lower one reads as lower" {
 }
 
 test "products are alike if only an incomplete metal tells them apart" {
-  tab = open_tab("/?assays=100_aside-2_1_4_1_1_1{"_1_0.1".repeat(6)}_end")
+  tab = open_tab("/#assays=100_aside-2_1_4_1_1_1{"_1_0.1".repeat(6)}_end")
   expect answer_heading(tab) == "These assays can't reveal the split"
   expect tab.has_text(css("#answer"), "Every metal with all three grades has the same grade")
 }

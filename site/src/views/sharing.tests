@@ -5,7 +5,7 @@ import ../helpers {
 }
 import ../rules/assay { Metal, Sample, Stream }
 import ../rules/balance { reconcile }
-import ../rules/samples { FullSample, address_of }
+import ../rules/samples { FullSample, address_of, likely_sample, with_aside }
 import ../rules/sheet { Entry, Field, Sheet }
 
 with test_tabs
@@ -163,6 +163,16 @@ test "of two links in one address, only the one after the # counts" {
 
 test "an older link still opens with some other # after it" {
   expect_richer_feed(open_tab("/?{richer_feed}#adjustments"))
+}
+
+test "an older link gives its sample, switches and all, and keeps the sheet that it replaces" {
+  sample = with_aside(likely_sample(u64(each(0..4))), each(0, 0b110_000_001))
+  tab = open_tab("/")
+  tab.type(ore_fed, "777")
+  tab.visit(address_of(sample).replace("#", "?"))
+  expect sheet_in(tab).sample() == sample
+  tab.reload()
+  expect earlier_sheets(tab) == ["777 t · Cu 0.82 · Fe 3.62 · Mo 0.021"]
 }
 
 test "a link is said to be damaged until a whole one is opened" {

@@ -71,7 +71,7 @@ test "the pointer and the arrow keys both move the slider" {
 }
 
 test "the slider's ends show no misfit if they'd leave a product empty" {
-  tab = open_tab("/?assays=100{"_2_5_3_5_1_5".repeat(3)}_end")
+  tab = open_tab("/#assays=100{"_2_5_3_5_1_5".repeat(3)}_end")
   for (step, split) in [("0", "0.00%"), ("200", "100.00%")] {
     tab.type("Split to try", step)
     expect readout(tab) == ["Trying {split}", "This would leave one product with nothing in it."]
@@ -107,7 +107,7 @@ test "the charts' labels are whole and apart, at any scale" {
   for grading in gradings {
     for uncertainty in ["1", "0.01", "0.001", "0.00001"] {
       figures = grading.flat_map(it => it.words().list().map(grade => "_{grade}_{uncertainty}"))
-      tab.visit("/?assays=100{figures.join("")}_end")
+      tab.visit("/#assays=100{figures.join("")}_end")
       for (panel, labels) in [
         ("#stories", ".tick"), ("#valley", ".tick"), ("#valley", ".level > span"),
       ] {
