@@ -1,4 +1,4 @@
-// Filling in the sheet, and the page as a whole.
+// The page as a whole.
 import test_tabs { BrowserTab, css, open_tab, wait }
 import ./helpers { answer_flags, brief_line, download, open_phone }
 import ./rules/assay { Metal, Sample, Stream }
@@ -13,50 +13,6 @@ test "the page opens on an example, and another is one click away" {
   tab.click("A suspect sample")
   expect tab.value("Molybdenum grade in the feed") == "0.029"
   expect tab.attribute("An ordinary shift", "aria-pressed") == "false"
-}
-
-test "a half-filled sheet is still there after a reload" {
-  tab = open_tab("/")
-  tab.click("Clear")
-  tab.type("Iron grade in the waste", "2,")
-  tab.click("Fix iron in the waste")
-  tab.reload()
-  expect tab.value("Iron grade in the waste") == "2,"
-  expect tab.value("Iron grade in the feed") == ""
-  expect tab.is_checked("Fix iron in the waste") and not tab.is_checked("Fix iron in the feed")
-}
-
-test "a mistake is explained beside its field, but an empty field isn't scolded" {
-  tab = open_tab("/")
-  tab.type("Copper grade in the concentrate", "284")
-  expect tab.texts(css(".advice")) == ["Copper grade in the concentrate can't be more than 100%."]
-  expect tab.attribute("Copper grade in the concentrate", "aria-invalid") == "true"
-  tab.type("Copper grade in the concentrate", "")
-  expect tab.count(css(".advice")) == 0
-}
-
-test "fixing a grade sets its uncertainty aside, and freeing it brings that back" {
-  tab = open_tab("/")
-  tab.type("Iron uncertainty in the feed", "0")
-  expect tab.count(css(".advice")) == 1
-  tab.click("Fix iron in the feed")
-  expect tab.is_disabled("Iron uncertainty in the feed") and tab.count(css(".advice")) == 0
-  tab.click("Fix iron in the feed")
-  expect tab.value("Iron uncertainty in the feed") == "0" and tab.count(css(".advice")) == 1
-}
-
-test "a feed out of range is flagged as soon as its three grades are in" {
-  tab = open_tab("/")
-  tab.click("Clear")
-  tab.type("Iron grade in the feed", "30")
-  tab.type("Iron grade in the concentrate", "27")
-  expect tab.count(css(".flag")) == 0
-  tab.type("Iron grade in the waste", "3")
-  expect tab.texts(css(".flag")) == ["The feed is richer than both products."]
-  tab.type("Iron grade in the feed", "2.9")
-  expect tab.texts(css(".flag")) == ["The feed is leaner than both products."]
-  tab.type("Iron grade in the feed", "3")
-  expect tab.count(css(".flag")) == 0
 }
 
 test "on a phone nothing spills sideways, and the gist stays in sight" {

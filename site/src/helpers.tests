@@ -91,3 +91,8 @@ pub fn copied_address(tab: BrowserTab) -> Text {
   after_scheme = copied.cut_text("://").1 else panic("{copied} isn't a whole link")
   "/{after_scheme.cut('/').1 else ""}"
 }
+
+// Whether some saved sheet has a field with just this text.
+pub fn is_in_storage(tab: BrowserTab, figure: Str) -> Bool {
+  tab.stored_keys(:local).any(key => (tab.stored(:local, key) else "").contains("\"{figure}\""))
+}

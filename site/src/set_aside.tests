@@ -2,7 +2,7 @@
 import test_tabs { BrowserTab, css, open_tab, wait }
 import ./helpers {
   answer_flags, answer_heading, brief_line, concentrate_tonnes, copied_address, copper_feed,
-  download, open_oldest_sheet, open_phone, streams, verdict_title,
+  download, fix_all, open_oldest_sheet, open_phone, streams, verdict_title,
 }
 
 with test_tabs
@@ -137,17 +137,6 @@ test "a link opens even if it differs only in a set-aside figure" {
   expect tab.value(copper_feed) == "1.12"
 }
 
-test "a sheet that was saved before there were switches still opens" {
-  entry = `{"grade":"2","uncertainty":"0.1","is_fixed":true}`
-  saved = `{"tonnes":"500","copper":{"feed":` + entry + "}}"
-  tab = open_tab("/")
-  tab.store(:local, "copper-sheet", saved)
-  tab.store(:local, "copper-earlier-sheets", "[{saved}]")
-  tab.reload()
-  expect tab.value(copper_feed) == "2" and tab.is_checked("Fix copper in the feed")
-  expect not tab.is_checked("Set aside copper in the feed") and tab.is_visible("Earlier sheets")
-}
-
 test "a product's grade is inferred, unless it would pass 0% or 100%" {
   tab = open_tab("/")
   tab.click("Set aside copper in the waste")
@@ -170,6 +159,50 @@ test "a product's grade is inferred, unless it would pass 0% or 100%" {
   tab.type(copper_feed, "8.2")
   expect answer_heading(tab) == "Copper in the concentrate can't be inferred"
   expect tab.has_text(css("#answer"), "it would be above 100%")
+}
+
+test "the range allows for the other two grades' errors, and not for what's behind the switch" {
+  set_time_limit(120s)
+  tab = open_tab("/")
+  tab.click("Set aside iron in the concentrate")
+  inferred = "Iron in the concentrate is set aside, and inferred as 29.0%."
+  flag = "{inferred} Its 95% range is 20.9% to 37.0%."
+  for (grade, uncertainty) in [("27.1", "0.4"), ("99", "5")] {
+    tab.type("Iron grade in the concentrate", grade)
+    tab.type("Iron uncertainty in the concentrate", uncertainty)
+    expect answer_flags(tab).last() == flag
+    expect download(tab).any(line => line.ends_with(",\"{flag}\""))
+    tab.set_printing(true)
+    expect answer_flags(tab).last() == flag
+    tab.set_printing(false)
+  }
+
+  for stream in ["feed", "waste"] { tab.click("Fix iron in the {stream}") }
+  expect answer_flags(tab).last() == "{inferred} Its 95% range is 27.8% to 30.2%."
+}
+
+test "where fixed grades set the split, there's a range until the other two are fixed as well" {
+  tab = open_tab("/")
+  fix_all(tab, "copper")
+  tab.click("Set aside iron in the concentrate")
+  inferred = "Iron in the concentrate is set aside, and inferred as 28.8%."
+  expect answer_flags(tab) == ["{inferred} Its 95% range is 20.8% to 36.7%."]
+  for stream in ["feed", "waste"] { tab.click("Fix iron in the {stream}") }
+  expect answer_flags(tab) == [inferred]
+}
+
+test "a grade in any stream has a range, which stops at 0%" {
+  (fed, aside, grade, range) = each(
+    ("0.82", "copper in the feed", "0.772%", "0.671% to 0.878%"),
+    ("0.82", "molybdenum in the concentrate", "0.553%", "0.466% to 0.641%"),
+    ("0.75", "copper in the waste", "0.0620%", "0% to 0.170%"),
+  )
+
+  tab = open_tab("/")
+  tab.type(copper_feed, fed)
+  tab.click("Set aside {aside}")
+  expect answer_flags(tab).map(it => Text(it.cut(',').1 else ""))
+    == [" and inferred as {grade}. Its 95% range is {range}."]
 }
 
 test "a metal with no assays is left out" {

@@ -1,6 +1,6 @@
 // The figures here were worked out apart from the page, by scanning the textbook formula.
-import test_tabs { css, open_tab }
-import ../helpers { answer_heading, ore_fed, type_grades }
+import test_tabs { BrowserTab, css, open_tab }
+import ../helpers { answer_heading, ore_fed, streams, type_grades, verdict_title }
 
 with test_tabs
 
@@ -67,4 +67,39 @@ test "a label sits where its band ends" {
   expect (tab.attribute(css(".to-concentrate.tint-copper .body"), "d") else "").contains(
     "100 64.0 V114.3"
   )
+}
+
+const unchecked = "Nothing is left to cross-check"
+
+// The lab didn't find any, and iron's feed is a little high.
+fn with_zero_molybdenum() -> BrowserTab {
+  tab = open_tab("/")
+  type_grades(tab, "Molybdenum", ["0", "0", "0"])
+  for stream in streams { tab.type("Molybdenum uncertainty in the {stream}", "0.001") }
+  tab.type("Iron grade in the feed", "3.83")
+  tab
+}
+
+fn split_and_verdict(tab: BrowserTab) -> List<Text> {
+  tab.texts(css(".concentrate .tint-ore strong")) + [verdict_title(tab)]
+}
+
+test "three zeros don't soften the verdict, or vouch for another metal" {
+  tab = with_zero_molybdenum()
+  expect split_and_verdict(tab) == ["2.62%", "The assays barely agree."]
+  expect tab.has_text(css("#adjustments .explanation"), "on about 2 shifts in 100.")
+  expect tab.texts(css("#stories tbody td:last-child"))
+    == [unchecked, unchecked, "The assays barely agree"]
+  expect tab.count(css(".suspects")) == 0
+}
+
+test "three zeros leave copper standing alone, and the least grade above 0 doesn't" {
+  tab = with_zero_molybdenum()
+  tab.click("Set aside iron in the feed")
+  expect split_and_verdict(tab) == ["2.60%", "{unchecked}."]
+  expect not tab.has_text(css("#adjustments .explanation"), "shift")
+
+  tab.click("Set aside iron in the feed")
+  tab.type("Molybdenum grade in the concentrate", each("0.001", "0.00001"))
+  expect split_and_verdict(tab) == ["2.62%", "The assays agree."]
 }

@@ -186,6 +186,15 @@ test "a link is said to be damaged until a whole one is opened" {
   expect not tab.is_visible(damaged)
 }
 
+test "a link with two tonnages is damaged, and one with thousands marked isn't" {
+  (start, grades) = ("/{each("#", "?")}assays=", "{"_2_0.1_4_0.1_1_0.1".repeat(3)}_end")
+  tab = open_tab("{start}2500%202400{grades}")
+  expect tab.is_visible(damaged)
+  expect tab.value(ore_fed) == "96000" and tab.is_disabled("Undo")
+  tab.visit("{start}2%20500{grades}")
+  expect tab.value(ore_fed) == "2 500"
+}
+
 test "See the working goes to the table of moves, and isn't taken for a link" {
   set_time_limit(120s)
   tab = open_tab("/#{richer_feed}")

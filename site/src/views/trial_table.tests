@@ -1,6 +1,6 @@
 // Leaving each metal out in turn, to find the one that's at fault.
 import test_tabs { BrowserTab, css, open_tab, wait }
-import ./helpers {
+import ../helpers {
   answer_heading, concentrate_tonnes, copper_feed, download, fix_all, open_example, table_rows,
 }
 
