@@ -25,6 +25,9 @@ pub fn link_to(tonnes: Int) -> Text {
     + "_0.021_0.001_0.61_0.02_0.0068_0.0005_end"
 }
 
+// How that sheet is listed under Earlier sheets, if its tonnes are under 1000.
+pub fn ordinary_title(tonnes: Int) -> Text { "{tonnes} t · Cu 0.82 · Fe 3.62 · Mo 0.021" }
+
 // The grades are for the feed, the concentrate and the waste.
 pub fn type_grades(tab: BrowserTab, metal: Str, grades: [Str; 3]) {
   for at, stream in streams { tab.type("{metal} grade in the {stream}", grades[at]) }

@@ -1,5 +1,5 @@
 // The figures here were worked out apart from the page, by scanning the textbook formula.
-import test_tabs { css, open_tab }
+import test_tabs { BrowserTab, css, open_tab }
 import ../helpers { copper_feed, fix_all, open_example, table_rows, type_grades, verdict_title }
 
 with test_tabs
@@ -58,6 +58,17 @@ test "nothing is singled out when the metals agree" {
 test "the bars' scale grows to fit a move of more than three sigmas" {
   tab = open_example("A suspect sample")
   expect tab.attribute(css("tbody tr:nth-child(1) .bar"), "style") == "left: 0%; width: 50%;"
+}
+
+fn explanation(tab: BrowserTab) -> Text { tab.texts(css("#adjustments .explanation")).join("") }
+
+test "the odds can be of a single shift, or of nearly all of them" {
+  tab = open_tab("/")
+  tab.type("Iron grade in the feed", "3.86")
+  expect verdict_title(tab) == "The assays barely agree."
+  expect explanation(tab).ends_with("on about 1 shift in 100.")
+  for metal in ["Copper", "Iron", "Molybdenum"] { type_grades(tab, metal, ["2", "4", "1"]) }
+  expect explanation(tab).ends_with("on more than 99 shifts in 100.")
 }
 
 test "no odds are given when nothing is left to cross-check" {

@@ -1,5 +1,5 @@
 import test_tabs { open_tab, role }
-import ../helpers { copper_feed, earlier_sheets, is_in_storage, link_to, ore_fed }
+import ../helpers { copper_feed, earlier_sheets, is_in_storage, link_to, ordinary_title, ore_fed }
 
 with test_tabs
 
@@ -13,14 +13,13 @@ test "a sheet that two links replaced can be brought back whole" {
   mine.click("Fix copper in the waste")
   for tonnes in [500, 600] { open_tab(link_to(tonnes)).close() }
   mine.reload()
-  grades = "Cu 0.82 · Fe 3.62 · Mo 0.021"
-  expect earlier_sheets(mine) == ["500 t · {grades}", my_sheet_as_read]
+  expect earlier_sheets(mine) == [ordinary_title(500), my_sheet_as_read]
 
   mine.click("Earlier sheets")
   mine.click(my_sheet)
   expect mine.value(copper_feed) == "0.9137" and mine.value("Iron uncertainty in the waste") == "0,"
   expect mine.is_checked("Fix copper in the waste")
-  expect earlier_sheets(mine) == ["600 t · {grades}", "500 t · {grades}"]
+  expect earlier_sheets(mine) == [ordinary_title(600), ordinary_title(500)]
 }
 
 test "Undo puts a sheet back among the earlier ones, and Clear deletes it" {
@@ -53,4 +52,13 @@ test "an earlier sheet's long title fits on a phone" {
   tab.resize(360, 740)
   tab.click("Earlier sheets")
   expect not tab.overflows_horizontally(role(:menu))
+}
+
+test "a title cuts a long figure short, trims its spaces, and marks one that's missing" {
+  tab = open_tab("/")
+  tab.click("Clear")
+  tab.type(copper_feed, "waiting for the umpire")
+  tab.type("Iron grade in the feed", " 3,6 ")
+  tab.click("An ordinary shift")
+  expect earlier_sheets(tab) == ["? t · Cu waiting for th · Fe 3,6 · Mo ?"]
 }

@@ -1,5 +1,7 @@
 import test_tabs { css, open_tab }
-import ../helpers { answer_flags, answer_heading, copper_feed, fix_all, open_example, ore_fed }
+import ../helpers {
+  answer_flags, answer_heading, copper_feed, fix_all, open_example, ore_fed, type_grades,
+}
 import ../rules/assay { Grade }
 import ../rules/samples { address_of, all_fixed, all_loose, sample_of }
 
@@ -17,6 +19,25 @@ test "an unfinished sheet takes the answer away, and says what's missing" {
     == ["Ore fed, in tonnes can't be negative.", "Iron grade in the waste is empty."]
   tab.click("Clear")
   expect answer_heading(tab) == "Waiting for 19 figures"
+}
+
+test "four unfinished figures are listed, and five aren't" {
+  tab = open_tab("/")
+  type_grades(tab, "Iron", ["", "", ""])
+  tab.type("Copper uncertainty in the feed", "2%")
+  expect answer_heading(tab) == "Waiting for 4 figures"
+  expect tab.texts(css("#answer :is(li, p)")) == [
+    "Copper uncertainty in the feed is in percentage points, with no % sign. 2% of a grade of 0.8 is 0.016.",
+    "Iron grade in the feed is empty.",
+    "Iron grade in the concentrate is empty.",
+    "Iron grade in the waste is empty.",
+  ]
+
+  tab.type(ore_fed, "")
+  expect answer_heading(tab) == "Waiting for 5 figures"
+  expect tab.texts(css("#answer :is(li, p)")) == [
+    "Fill in the assay sheet, or start from one of the shifts at the top. The answer appears as you type.",
+  ]
 }
 
 test "one metal out of range is flagged beside the answer" {

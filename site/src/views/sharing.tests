@@ -1,7 +1,7 @@
 import test_tabs { BrowserTab, css, open_tab, wait }
 import ../helpers {
-  copied_address, copper_feed, damaged, download, earlier_sheets, open_example, ore_fed,
-  type_grades,
+  copied_address, copper_feed, damaged, download, earlier_sheets, open_example, ordinary_title,
+  ore_fed, type_grades,
 }
 import ../rules/assay { Metal, Sample, Stream }
 import ../rules/balance { reconcile }
@@ -79,6 +79,33 @@ test "the download gives no sign to a move that rounds to nothing" {
   tab.type("Iron uncertainty in the concentrate", "0.001")
   tab.type("Iron grade in the feed", "3.5")
   expect download(tab)[8].ends_with(",27.1,0.001,27.10000,0.00,")
+}
+
+test "the download says which grades are fixed, in a complete metal and in an inferred one" {
+  tab = open_example("Fixed by the umpire")
+  complete = download(tab)
+  expect complete[4] == "Copper,Feed,835.20,100.0,0.87,fixed,0.87,0.00,"
+  expect complete[6] == "Copper,Waste,79.83,9.6,0.085,0.004,0.08552,0.13,"
+  tab.click("Set aside copper in the waste")
+  expect download(tab)[5..7] == [
+    "Copper,Concentrate,661.9,79.3,28.4,fixed,28.4,0.00,",
+    "Copper,Waste,173.3,20.7,0.085,set aside,0.185,,",
+  ]
+}
+
+test "the download flags a stream that's too full on the ore's row, and swapped labels on copper's" {
+  tab = open_tab("/")
+  row = "All ore,Concentrate,2289,2.38,,,,,"
+  tab.type("Iron grade in the concentrate", "71")
+  expect download(tab)[2] == "{row}The three grades in the concentrate add up to more than 100%."
+  tab.type("Iron grade in the concentrate", "70.99")
+  expect download(tab)[2]
+    == "{row}\"Once adjusted, the three metals in the concentrate weigh more than the whole of it, so this answer can't be right.\""
+
+  tab.type("Iron grade in the concentrate", "27.1")
+  type_grades(tab, "Copper", ["0.82", "0.085", "0.9"])
+  flagged = download(tab).filter(line => line.contains("Check whether their labels were swapped."))
+  expect flagged.size == 1 and flagged[0].starts_with("Copper,Concentrate,")
 }
 
 const richer_feed = "assays=96000_0.87_0.015_28.4_0.3_0.085_0.004_3.62_0.08_27.1_0.4_2.95_0.07"
@@ -172,7 +199,7 @@ test "an older link gives its sample, switches and all, and keeps the sheet that
   tab.visit(address_of(sample).replace("#", "?"))
   expect sheet_in(tab).sample() == sample
   tab.reload()
-  expect earlier_sheets(tab) == ["777 t · Cu 0.82 · Fe 3.62 · Mo 0.021"]
+  expect earlier_sheets(tab) == [ordinary_title(777)]
 }
 
 test "a link is said to be damaged until a whole one is opened" {

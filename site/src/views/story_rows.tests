@@ -1,5 +1,5 @@
 import test_tabs { css, open_tab }
-import ../helpers { fix_all, open_example }
+import ../helpers { answer_flags, concentrate_tonnes, fix_all, open_example, type_grades }
 
 with test_tabs
 
@@ -30,6 +30,22 @@ test "a metal out of range shows no split, negative or otherwise" {
     == ["Iron No split of its own", "No blend of the two products is as lean as this feed."]
   tab.click("Swapped labels")
   expect tab.count(css(".untold")) == 3 and tab.count(css(".dot")) == 0
+}
+
+test "a metal with the same grade in both products has no split, and says why" {
+  tab = open_tab("/")
+  type_grades(tab, "Molybdenum", ["0.021", "0.021", "0.021"])
+  expect concentrate_tonnes(tab) == "2 495 t" and answer_flags(tab) == []
+  expect tab.texts(css(".tint-molybdenum .untold"))
+    == ["Its grade is the same everywhere, so any split would do."]
+
+  tab.type("Molybdenum grade in the feed", "0.022")
+  expect concentrate_tonnes(tab) == "2 495 t"
+  expect answer_flags(tab) == [
+    "Molybdenum is out of range. At 0.022%, the feed is richer than both of its products (0.021% and 0.021%).",
+  ]
+  expect tab.texts(css(".tint-molybdenum .untold"))
+    == ["No blend of the two products is as rich as this feed."]
 }
 
 test "a wholly fixed metal sets the split" {
