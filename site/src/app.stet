@@ -4,6 +4,7 @@ import widgets/tooltips
 import ./desk
 import ./rules/balance { Balance }
 import ./rules/stories { Stories }
+import ./stored
 import ./views/adjustment_table { AdjustmentTable }
 import ./views/answer { Answer }
 import ./views/closing { Closing }
@@ -48,10 +49,10 @@ view Results(balance: Balance, told: Stories) {
     balance={balance}
     joint={told.joint}
     suspected={desk.suspected}
-    decimals={desk.decimals}
+    decimals={stored.decimals}
   />
   <StoryRows sample={balance.sample} told={told} trials={desk.trials}/>
   <Valley best={balance} told={told}/>
   <AdjustmentTable typed={desk.typed} balance={balance}/>
-  <Closing balance={balance} decimals={desk.decimals}/>
+  <Closing balance={balance} decimals={stored.decimals}/>
 }

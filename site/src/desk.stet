@@ -1,36 +1,19 @@
 // The page's state. Only sheets and the choice of decimals are stored, and everything else follows
 // from them.
-import storage
 import extra/undo
 import ./rules/assay { Metal, Stream }
 import ./rules/balance { reconcile }
-import ./rules/drawer
-import ./rules/examples { Example }
+import ./rules/earlier_sheets
 import ./rules/sheet { Field, Sheet }
 import ./rules/stories { Stories }
 import ./rules/suspects { Suspect, Trial }
-import ./rules/tally { Decimals }
+import ./stored
 
-live saved =
-  storage.slot("copper-sheet", Example.ordinary.sheet(), on.outside_change: forget_history())
+live sheets = stored.sheets(on.outside_change: forget_history())
 
-// A slot holds a change even if it couldn't save it. So the earlier sheets are written through one
-// slot, and read from another, which has only what the browser really kept.
-const earlier_key = "copper-earlier-sheets"
-
-live saved_earlier =
-  storage.slot(earlier_key, List<Sheet>(), shows_notice: false, on.outside_change: forget_history())
-
-live kept_earlier = storage.slot(earlier_key, List<Sheet>())
-
-// This isn't part of the sheet, so it has nothing to do with Undo, even when another tab changes
-// it.
-live saved_decimals = storage.slot("copper-tonnage-decimals", Decimals.automatic)
-
-pub live typed = @saved.value
-pub live earlier = @kept_earlier.value
-pub live decimals = @saved_decimals.value
-pub live is_saved = not @saved.has_failed
+pub live typed = @sheets.typed
+pub live earlier = @sheets.earlier
+pub live is_saved = @sheets.is_saved
 
 // These are none while the sheet is unfinished.
 pub live sample = @typed.sample()
@@ -75,57 +58,47 @@ pub fn write(field: Field, text: Str) {
   if @typing_in != field { begin_step() }
   @typing_in = field
   @is_edited = true
-  @saved.change(it => it.text(field) = text)
+  @sheets.change(it => it.text(field) = text)
 }
 
 pub fn stop_typing() { @typing_in = none }
 
 pub fn set_fixed(metal: Metal, stream: Stream, is_fixed: Bool) {
   begin_step()
-  @saved.change(it => it.entry(metal, stream).fix(is_fixed))
+  @sheets.change(it => it.entry(metal, stream).fix(is_fixed))
 }
 
 pub fn set_aside(metal: Metal, stream: Stream, is_set_aside: Bool) {
   begin_step()
-  @saved.change(it => it.entry(metal, stream).set_aside(is_set_aside))
+  @sheets.change(it => it.entry(metal, stream).set_aside(is_set_aside))
 }
-
-pub fn choose_decimals(chosen: Decimals) { @saved_decimals.set(chosen) }
 
 // The sheet that was here is put away, since Undo doesn't outlast its tab.
 pub fn load(other: Sheet) {
   if other == @typed { return }
-  @kept_earlier.read_again()
+  @sheets.read_earlier_again()
   begin_step()
   @is_edited = false
   open(other, Opening { number: @opening.number + 1, was_earlier: @earlier.has(other) })
 }
 
 fn open(other: Sheet, how: Opening) {
-  after = drawer.after_swap(@earlier, @typed, other)
+  after = earlier_sheets.after_swap(@earlier, @typed, other)
   swap_to(Papers { typed: other, earlier: after, opening: how }, "Undo")
 }
 
 fn swap_to(next: Papers, way_back: Str) {
   replaced = copy @typed
-  keep_earlier(next.earlier)
-  @saved.set(next.typed)
-  keep_earlier(next.earlier)  // A shorter sheet may just have made room.
+  @sheets.set_both(next.typed, next.earlier)
   @opening = next.opening
   is_lost = next.earlier.has(replaced) and not @earlier.has(replaced)
   @loss = if is_lost { Loss { opening: next.opening, way_back } } else { none }
 }
 
-fn keep_earlier(sheets: List<Sheet>) {
-  if sheets == @earlier { return }
-  @saved_earlier.set(sheets)
-  @kept_earlier.read_again()
-}
-
 pub fn clear() {
   begin_step()
   @is_edited = false
-  @saved.set(Sheet {})
+  @sheets.set(Sheet {})
 }
 
 fn begin_step() {
@@ -137,11 +110,11 @@ pub fn go_back() {
   stop_typing()
   var before = copy @papers
   if not @history.undo(edit before) { return }
-  if before.opening == @opening { return @saved.set(before.typed) }
+  if before.opening == @opening { return @sheets.set(before.typed) }
 
   // An earlier sheet goes back on the list, even if the last try at that failed.
   if @opening.was_earlier and not before.earlier.has(@typed) {
-    before.earlier = drawer.after_swap(before.earlier, @typed, before.typed)
+    before.earlier = earlier_sheets.after_swap(before.earlier, @typed, before.typed)
   }
 
   swap_to(before, "Redo")
@@ -151,7 +124,7 @@ pub fn go_forward() {
   stop_typing()
   var later = copy @papers
   if not @history.redo(edit later) { return }
-  if later.opening == @opening { return @saved.set(later.typed) }
+  if later.opening == @opening { return @sheets.set(later.typed) }
   open(later.typed, later.opening)
 }
 

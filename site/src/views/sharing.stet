@@ -9,6 +9,7 @@ import ../rules/link
 import ../rules/report
 import ../rules/sheet { Sheet }
 import ../rules/tally { Decimals }
+import ../stored
 
 const from_link = "These assays came from the link."
 
@@ -73,7 +74,7 @@ pub view Sharing(typed: Sheet, balance: Balance, decimals: Decimals) {
   <div class="sharing row">
     <label>
       "Tonnages"
-      <select value={decimals} on.change={desk.choose_decimals(value)}>
+      <select value={decimals} on.change={stored.choose_decimals(value)}>
         for choice in Decimals.all { <option value={choice.name}>{choice.label}</option> }
       </select>
     </label>

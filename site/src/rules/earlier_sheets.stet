@@ -9,16 +9,16 @@ fn is_worth_keeping(it: Sheet) -> Bool {
   it != Sheet {} and not Example.all.any(example => example.sheet() == it)
 }
 
-// Returns the drawer as it is once `opened` has taken the place of `replaced`.
-pub fn after_swap(drawer: [Sheet], replaced: Sheet, opened: Sheet) -> List<Sheet> {
+// Returns the earlier sheets as they are once `opened` has taken the place of `replaced`.
+pub fn after_swap(earlier: [Sheet], replaced: Sheet, opened: Sheet) -> List<Sheet> {
   claim if is_worth_keeping(replaced) { result.first() == some(replaced) }
 
-  // Another sheet leaves the drawer only by being opened, or when twenty are kept.
-  claim every it in drawer {
+  // Another sheet leaves the list only by being opened, or when twenty are kept.
+  claim every it in earlier {
     result.has(it) or it == opened or it == replaced or result.size == 20
   }
 
-  var kept = drawer.filter(it => it != opened and it != replaced)
+  var kept = earlier.filter(it => it != opened and it != replaced)
   if is_worth_keeping(replaced) { kept.insert(0, replaced) }
   kept.truncate(most_kept)
   kept
@@ -26,7 +26,7 @@ pub fn after_swap(drawer: [Sheet], replaced: Sheet, opened: Sheet) -> List<Sheet
 
 fn shift(tonnes: Int) -> Sheet { Sheet { tonnes: "{tonnes}" } }
 
-test "a full drawer gives up its oldest sheet" {
+test "a full list gives up its oldest sheet" {
   full = List.filled_by(20, i => shift(i))
   expect after_swap(full, shift(77), shift(88)) == [shift(77)] + full[..19]
   expect after_swap(full, shift(77), shift(0)) == [shift(77)] + full[1..]
