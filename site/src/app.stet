@@ -8,6 +8,7 @@ import ./stored
 import ./views/adjustment_table { AdjustmentTable }
 import ./views/answer { Answer }
 import ./views/closing { Closing }
+import ./views/lost_sheet { LostSheet }
 import ./views/masthead { Masthead }
 import ./views/notices { Refused, Unfinished }
 import ./views/sharing
@@ -39,6 +40,7 @@ view Page() {
       }
     </div>
   </main>
+  <LostSheet/>
   <toasts.ToastList/>
   <tooltips.Tooltips/>
 }

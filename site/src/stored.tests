@@ -1,4 +1,4 @@
-// What the browser keeps. full_storage.tests has what happens when it can't keep a replaced sheet.
+// What the browser keeps. views/lost_sheet.tests has a replaced sheet that it can't keep.
 import test_tabs { css, open_tab }
 import ./helpers { copper_feed, is_in_storage, link_to, ore_fed }
 import ./rules/examples { Example }

@@ -10,7 +10,7 @@ fn is_worth_keeping(it: Sheet) -> Bool {
 }
 
 // Returns the earlier sheets as they are once `opened` has taken the place of `replaced`.
-pub fn after_swap(earlier: [Sheet], replaced: Sheet, opened: Sheet) -> List<Sheet> {
+fn after_swap(earlier: [Sheet], replaced: Sheet, opened: Sheet) -> List<Sheet> {
   claim if is_worth_keeping(replaced) { result.first() == some(replaced) }
 
   // Another sheet leaves the list only by being opened, or when twenty are kept.
@@ -22,6 +22,44 @@ pub fn after_swap(earlier: [Sheet], replaced: Sheet, opened: Sheet) -> List<Shee
   if is_worth_keeping(replaced) { kept.insert(0, replaced) }
   kept.truncate(most_kept)
   kept
+}
+
+// A sheet and the earlier ones together. Undo moves both, or it could take a sheet off the desk
+// without putting it away.
+pub data Version {
+  typed: Sheet = Sheet {},
+  earlier: List<Sheet> = [],
+  // Each sheet that's opened has the next number, and an edit leaves it alone.
+  sheet_number: Int = 0,
+  // The sheet was taken off the list when it was opened.
+  was_earlier: Bool = false,
+}
+
+pub fn Version.opening(self, other: Sheet) -> Version {
+  Version {
+    ..self,
+    typed: other,
+    sheet_number: @sheet_number + 1,
+    was_earlier: @earlier.has(other),
+  }
+}
+
+// Returns the earlier sheets as they should be once one sheet has replaced another, whether by
+// being opened, by Redo or by Undo.
+pub fn after_going(from: Version, to: Version) -> List<Sheet> {
+  // The only sheet that's let go is one that Undo closes, and that didn't come from the list.
+  spec is_let_go = to.sheet_number < from.sheet_number and not from.was_earlier
+  claim if is_worth_keeping(from.typed) and not is_let_go { result.has(from.typed) }
+  claim if to.sheet_number > from.sheet_number {
+    result == after_swap(from.earlier, from.typed, to.typed)
+  }
+
+  if to.sheet_number > from.sheet_number { return after_swap(from.earlier, from.typed, to.typed) }
+
+  // Undo starts from the list as it was stored, which brings back a sheet that fell off its end.
+  // That list lacks an earlier sheet if the storage was full at its last Undo.
+  is_missing = from.was_earlier and not to.earlier.has(from.typed)
+  if is_missing { after_swap(to.earlier, from.typed, to.typed) } else { to.earlier }
 }
 
 fn shift(tonnes: Int) -> Sheet { Sheet { tonnes: "{tonnes}" } }

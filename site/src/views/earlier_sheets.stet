@@ -26,7 +26,7 @@ pub view EarlierSheets() {
   <menus.Menu class="small">
     view label() { <Icon name={icons.archive}/>"Earlier sheets" }
     for i, it in desk.earlier key i {
-      <menus.MenuItem on.click={desk.load(it)}><span>{title(it)}</span></menus.MenuItem>
+      <menus.MenuItem on.click={desk.open(it)}><span>{title(it)}</span></menus.MenuItem>
     }
   </menus.Menu>
 }

@@ -17,7 +17,7 @@ pub view Masthead() {
           <button
             class="plain"
             aria-pressed={@chosen == example}
-            on.click={desk.load(example.sheet())}
+            on.click={desk.open(example.sheet())}
           >
             {example.title}
           </button>

@@ -27,8 +27,8 @@ pub fn open_link() {
   router.replace("/")
   if link.read(text) is some(sent) {
     if link.write(sent) == link.write(desk.typed) { return }
-    desk.load(sent)
-    if desk.loss is none { report_link() } else { toasts.show(from_link, duration: 10s) }
+    desk.open(sent)
+    if desk.way_back is none { report_link() } else { toasts.show(from_link, duration: 10s) }
   } else {
     report_damage()
   }
@@ -42,7 +42,6 @@ action report_damage() {
   _ = await toasts.show_with_button(message, "OK", kind: :error, duration: 0s)
 }
 
-// This too has to be taken back, if the next sheet that's replaced can't be kept.
 action report_link() {
   restart if running
 
@@ -50,14 +49,11 @@ action report_link() {
   _ = await toasts.show_with_button(message, "OK", duration: 10s)
 }
 
-task report_loss {
-  restart on desk.loss
+// That notice stops being true once a sheet that's replaced can't be kept.
+task take_back_link_notice {
+  run while desk.way_back is not none
 
-  loss = desk.loss else return
   report_link.stop()
-  message =
-    "This browser couldn't keep the sheet that was replaced. {loss.way_back} brings it back."
-  _ = await toasts.show_with_button(message, "OK", kind: :error, duration: 0s)
 }
 
 action copy_link(typed: Sheet) {

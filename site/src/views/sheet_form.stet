@@ -1,6 +1,7 @@
 // The assay sheet, where the lab's figures are entered.
 import icons { Icon }
 import ../desk
+import ../history { Direction }
 import ../rules/assay { Metal, Stream }
 import ../rules/sheet { Field, Sheet }
 import ./earlier_sheets { EarlierSheets }
@@ -11,24 +12,8 @@ pub view SheetForm() {
   <section class="sheet panel" aria-labelledby="sheet-title">
     <header>
       <h2 id="sheet-title">"Assay sheet"</h2>
-      <button
-        class="ghost small icon"
-        aria-label="Undo"
-        data-tip="Undo"
-        disabled={not desk.history.can_undo()}
-        on.click={desk.go_back()}
-      >
-        <Icon name={icons.undo_2}/>
-      </button>
-      <button
-        class="ghost small icon"
-        aria-label="Redo"
-        data-tip="Redo"
-        disabled={not desk.history.can_redo()}
-        on.click={desk.go_forward()}
-      >
-        <Icon name={icons.redo_2}/>
-      </button>
+      <HistoryButton direction={:back} is_enabled={history.can_go_back}/>
+      <HistoryButton direction={:forward} is_enabled={history.can_go_forward}/>
       <button class="ghost small" disabled={desk.typed == Sheet {}} on.click={desk.clear()}>
         "Clear"
       </button>
@@ -46,6 +31,18 @@ pub view SheetForm() {
     </p>
     <Glance outcome={desk.outcome} joint={desk.told?.joint}/>
   </section>
+}
+
+view HistoryButton(direction: Direction, is_enabled: Bool) {
+  <button
+    class="ghost small icon"
+    aria-label={direction.button}
+    data-tip={direction.button}
+    disabled={not is_enabled}
+    on.click={desk.go(direction)}
+  >
+    <Icon name={if direction == :back { icons.undo_2 } else { icons.redo_2 }}/>
+  </button>
 }
 
 view MetalFields(metal: Metal) {
@@ -112,7 +109,7 @@ view NumberField(field: Field, is_disabled: Bool = false) {
     disabled={is_disabled}
     value={desk.typed.text(field)}
     on.input={desk.write(field, value)}
-    on.blur={desk.stop_typing()}
+    on.blur={history.stop_typing()}
   />
 }
 

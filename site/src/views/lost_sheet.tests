@@ -1,7 +1,7 @@
 // Replacing a sheet when the browser's storage has no room to keep it.
 import random
 import test_tabs { BrowserTab, css, open_tab, wait }
-import ./helpers {
+import ../helpers {
   copper_feed, earlier_menu, earlier_sheets, link_to, open_example, open_oldest_sheet, ore_fed,
 }
 
