@@ -2,8 +2,7 @@ import router
 import widgets/toasts
 import widgets/tooltips
 import ./desk
-import ./rules/balance { Balance }
-import ./rules/stories { Stories }
+import ./rules/findings { Findings }
 import ./stored
 import ./views/adjustment_table { AdjustmentTable }
 import ./views/answer { Answer }
@@ -24,19 +23,18 @@ task open_link {
 }
 
 view Page() {
+  // The sample is a step of its own, so that a key that changes no figure recalculates nothing.
+  live sample = desk.typed.sample()
+  live findings = @sample.map(it => Findings(it))
+
   <Masthead/>
   <main class="page-width desk" class.edited={desk.is_edited}>
-    <SheetForm/>
+    <SheetForm conclusion={@findings?.conclusion}/>
     <div class="results">
-      match desk.outcome {
-        some(:balanced(balance)) => if desk.told is some(told) {
-          <Results balance={balance} told={told}/>
-        }
-        some(:refused(refusal)) => if desk.sample is some(sample) and desk.told is some(told) {
-          <Refused typed={desk.typed} sample={sample} refusal={refusal} suspected={desk.suspected}/>
-          <StoryRows sample={sample} told={told} trials={desk.trials}/>
-        }
-        none => <Unfinished typed={desk.typed}/>
+      if @findings is some(found) {
+        <Results found={found}/>
+      } else {
+        <Unfinished typed={desk.typed}/>
       }
     </div>
   </main>
@@ -45,16 +43,29 @@ view Page() {
   <tooltips.Tooltips/>
 }
 
-view Results(balance: Balance, told: Stories) {
-  <Answer
-    typed={desk.typed}
-    balance={balance}
-    joint={told.joint}
-    suspected={desk.suspected}
-    decimals={stored.decimals}
-  />
-  <StoryRows sample={balance.sample} told={told} trials={desk.trials}/>
-  <Valley best={balance} told={told}/>
-  <AdjustmentTable typed={desk.typed} balance={balance}/>
-  <Closing balance={balance} decimals={stored.decimals}/>
+view Results(found: Findings) {
+  match found.conclusion {
+    :answered(balance, joint) => {
+      <Answer
+        typed={desk.typed}
+        balance={balance}
+        joint={joint}
+        suspected={found.suspected}
+        decimals={stored.decimals}
+      />
+      <StoryRows sample={found.sample} told={found.told} trials={found.trials}/>
+      <Valley best={balance} joint={joint} axis={found.told.axis}/>
+      <AdjustmentTable typed={desk.typed} balance={balance}/>
+      <Closing balance={balance} decimals={stored.decimals}/>
+    }
+    :refused(refusal) => {
+      <Refused
+        typed={desk.typed}
+        sample={found.sample}
+        refusal={refusal}
+        suspected={found.suspected}
+      />
+      <StoryRows sample={found.sample} told={found.told} trials={found.trials}/>
+    }
+  }
 }

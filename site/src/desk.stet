@@ -1,11 +1,8 @@
 // The sheet that's on the page, and all that can be done to it.
 import ./history { Direction }
 import ./rules/assay { Metal, Stream }
-import ./rules/balance { reconcile }
 import ./rules/earlier_sheets { Version }
 import ./rules/sheet { Field, Sheet }
-import ./rules/stories { Stories }
-import ./rules/suspects { Suspect, Trial }
 import ./stored
 
 live sheets = stored.sheets(on.outside_change: forget_history())
@@ -13,21 +10,6 @@ live sheets = stored.sheets(on.outside_change: forget_history())
 pub live typed = @sheets.typed
 pub live earlier = @sheets.earlier
 pub live is_saved = @sheets.is_saved
-
-// These are none while the sheet is unfinished.
-pub live sample = @typed.sample()
-pub live outcome = @sample.map(it => reconcile(it))
-pub live told = @sample.map(it => Stories(it, @best_split))
-
-pub live trials: List<Trial> = @sample.map(it => suspects.trials(it)) else []
-
-pub live suspected: List<Suspect> = if @sample is some(it) and @outcome is some(whole) {
-  suspects.find(it, whole, @trials)
-} else {
-  []
-}
-
-live best_split = if @outcome is some(:balanced(found)) { some(found.split) } else { none }
 
 // The version that put this sheet on the desk, before any edits.
 var opened = Version {}

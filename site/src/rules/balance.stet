@@ -39,6 +39,14 @@ pub fn Balance.flow(self, metal: Metal) -> Flow? {
   }
 }
 
+// The splits that the fixed grades allow. There's always at least the balance's own.
+pub fn Balance.open_splits(self) -> Span {
+  claim open_to_all(@sample) == some(result) and result.has(@split)
+
+  prove can_balance_all(@sample, @split)
+  open_to_all(@sample) else never
+}
+
 fn flow_at(readings: Readings, split: Split) -> Flow? {
   proved require if readings.complete() is some(assay) { flow.can_balance(assay, split) }
   proved require overshoot(readings, split) is none

@@ -133,7 +133,7 @@ spec fn tells_what_is_set_aside(flags: [Caution], balance: Balance) -> Bool {
 }
 
 // The flags that go with an answer, whose reconciled range is `joint`.
-pub fn about_answer(typed: Sheet, balance: Balance, joint: Estimate?) -> List<Caution> {
+pub fn about_answer(typed: Sheet, balance: Balance, joint: Estimate) -> List<Caution> {
   claim every it in about(typed) { result.has(it) }
   claim every stream: Stream {
     result.has(:overfilled(stream))
@@ -143,8 +143,8 @@ pub fn about_answer(typed: Sheet, balance: Balance, joint: Estimate?) -> List<Ca
   claim tells_what_is_set_aside(result, balance)
 
   // A poorly known split is flagged last, with its own range, and no other split is.
-  claim if joint is some(range) and range.is_poorly_known() {
-    result.last() is some(:poorly_known(flagged)) and identical(flagged, range)
+  claim if joint.is_poorly_known() {
+    result.last() is some(:poorly_known(flagged)) and identical(flagged, joint)
   } else {
     every it in result { it is not :poorly_known(_) }
   }
@@ -167,7 +167,7 @@ fn about_figures(typed: Sheet, balance: Balance) -> List<Caution> {
     + overfilled(typed, balance, :waste)
 }
 
-fn about_set_aside(balance: Balance, joint: Estimate?) -> List<Caution> {
+fn about_set_aside(balance: Balance, joint: Estimate) -> List<Caution> {
   claim tells_what_is_set_aside(result, balance)
   claim every it in result { it is :inferred(_) | :left_out(_) }
 
@@ -176,7 +176,7 @@ fn about_set_aside(balance: Balance, joint: Estimate?) -> List<Caution> {
     + set_aside(balance, :molybdenum, joint)
 }
 
-fn set_aside(balance: Balance, metal: Metal, joint: Estimate?) -> List<Caution> {
+fn set_aside(balance: Balance, metal: Metal, joint: Estimate) -> List<Caution> {
   claim if balance.sample.readings(metal).to_infer() is some(stream) {
     result is [:inferred(it)] and it.metal == metal and it.stream == stream
   } else if balance.flow(metal) is none {
@@ -189,8 +189,8 @@ fn set_aside(balance: Balance, metal: Metal, joint: Estimate?) -> List<Caution> 
   [:inferred(grade)]
 }
 
-fn poorly_known(joint: Estimate?) -> List<Caution> {
-  if joint is some(range) and range.is_poorly_known() { [:poorly_known(range)] } else { [] }
+fn poorly_known(joint: Estimate) -> List<Caution> {
+  if joint.is_poorly_known() { [:poorly_known(joint)] } else { [] }
 }
 
 fn overfilled(typed: Sheet, balance: Balance, stream: Stream) -> List<Caution> {

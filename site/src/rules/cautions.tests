@@ -4,8 +4,7 @@ import ./stories { joint_estimate }
 // The flags for a full sheet, once these grades are set aside.
 fn flags(full: Sample, aside: u16) -> List<Text> {
   (typed, found) = (sheet_of(full), balanced(with_aside(full, aside)))
-  about_answer(typed, found, joint_estimate(found.sample, found.split))
-    .map(it => it.describe(typed))
+  about_answer(typed, found, joint_estimate(found)).map(it => it.describe(typed))
 }
 
 test "the new flags come in the order of the sheet, after the lab's and before poorly known" {

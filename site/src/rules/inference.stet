@@ -7,7 +7,8 @@ import ./stories { Estimate }
 
 const sigmas_for_95 = 1.96
 
-// The grades are in percent. The range is a 95% one, and there's none if the grade is exact.
+// The grades are in percent. The range is a 95% one, and there's none only if the grade is exact:
+// fixed grades set the split, and the metal's other two are fixed as well.
 pub data Inferred { metal: Metal, stream: Stream, grade: F64, range: (F64, F64)? }
 
 // This is read back from the balanced flow.
@@ -63,14 +64,14 @@ fn range_of(readings: Readings, grade: F64, spread: F64, joint: Estimate) -> (F6
 // nothing, so rounding can't change the end's digits.
 fn widening(distance: F64, margin: F64) -> F64 { distance.hypot(margin) - distance }
 
-pub fn of_metal(balance: Balance, metal: Metal, joint: Estimate?) -> Inferred? {
+pub fn of_metal(balance: Balance, metal: Metal, joint: Estimate) -> Inferred? {
   claim result?.stream == balance.sample.readings(metal).to_infer()
   claim if result is some(it) { it.metal == metal }
 
   // A grade goes without a range only if nothing that it's worked out from is in any doubt.
-  claim if result is some(it) and joint is some(split) {
+  claim if result is some(it) {
     (it.range is none)
-      == (split.is_set_by_fixed_grades()
+      == (joint.is_set_by_fixed_grades()
         and (every stream: Stream {
           balance.sample.readings(metal).reading(stream)?.uncertainty is none
         }))
@@ -80,6 +81,5 @@ pub fn of_metal(balance: Balance, metal: Metal, joint: Estimate?) -> Inferred? {
   stream = try readings.to_infer()
   found = grade(balance, metal, stream) else never
   spread = deviation(readings, stream, balance.split)
-  range = if joint is some(it) { range_of(readings, found, spread, it) } else { none }
-  Inferred { metal, stream, grade: found, range }
+  Inferred { metal, stream, grade: found, range: range_of(readings, found, spread, joint) }
 }

@@ -11,7 +11,7 @@ import ./textbook
 
 fn copper_in(sample: Sample) -> Inferred {
   found = balanced(sample)
-  of_metal(found, :copper, joint_estimate(sample, found.split)) else panic("it has a grade aside")
+  of_metal(found, :copper, joint_estimate(found)) else panic("it has a grade aside")
 }
 
 test "there's no range if fixed grades set the split, and the other two are fixed as well" {
@@ -57,8 +57,7 @@ test "an inferred grade and its range are the slow model's" (seed: u64) {
   expect textbook.inferred(sample.copper, found.split) is some(wanted)
     and it.grade.is_near(wanted, 1e-12)
 
-  (joint, (low, high)) =
-    (joint_estimate(sample, found.split) else panic("it did balance"), it.range else return)
+  (joint, (low, high)) = (joint_estimate(found), it.range else return)
   expect 0.0 <= low <= it.grade + 1e-9 and it.grade - 1e-9 <= high <= 100.0
 
   // An end lies between two splits that are a billionth to either side, and so does its grade.
@@ -111,8 +110,8 @@ test "on honest shifts, a grade's range holds the truth about 95 times in 100" {
   for _ in 0..300 {
     sample = with_aside(honest_shift(edit rng), aside)
     :balanced(found) = reconcile(sample) else continue
-    (low, high) = of_metal(found, metal, joint_estimate(sample, found.split))?.range
-      else panic("nothing is fixed")
+    (low, high) =
+      of_metal(found, metal, joint_estimate(found))?.range else panic("nothing is fixed")
     answered += 1
     if low <= true_grades(metal)[Int(stream)] <= high { held += 1 }
   }

@@ -69,7 +69,7 @@ fn notes(
 
 pub fn as_csv(typed: Sheet, balance: Balance, decimals: Decimals) -> Text {
   (moved, unmoved) = (adjustments.ranked(balance), unused.all(typed, balance))
-  flags = cautions.about_answer(typed, balance, joint_estimate(balance.sample, balance.split))
+  flags = cautions.about_answer(typed, balance, joint_estimate(balance))
   var out = csv.Writer.for_programs(',')
   out.write_row(header)
   for material in Material.all {

@@ -1,5 +1,6 @@
 // The split that each metal tells of, beside the one that they settle on.
 import ./assay { Assay, Metal, Sample }
+import ./balance { Balance }
 import ./scale { Scale }
 import ./search
 import ./span
@@ -23,12 +24,12 @@ pub fn Estimate.is_poorly_known(self) -> Bool {
   @high > 2.0 * @low or 1.0 - @low > 2.0 * (1.0 - @high) + rounding_noise
 }
 
-// `own` is in the order of the metals. There's no axis if there's no split to put on one.
+// `own` is in the order of the metals. Step 1 is drawn under a refusal too, and only then is there
+// no `joint`. There's no axis if there's no split to put on one.
 pub data Stories { own: List<Estimate?>, joint: Estimate?, axis: Scale? }
 
-pub fn Stories.new(sample: Sample, best: Split?) -> Stories {
+pub fn Stories.new(sample: Sample, joint: Estimate?) -> Stories {
   own = Metal.all.map(metal => own_estimate(try sample.assay(metal)))
-  joint = if best is some(found) { joint_estimate(sample, found) } else { none }
   Stories { own, joint, axis: axis_for(own.filter_map(it => it), joint) }
 }
 
@@ -38,9 +39,9 @@ fn own_estimate(assay: Assay) -> Estimate? {
   Estimate { split: own, low, high }
 }
 
-pub fn joint_estimate(sample: Sample, best: Split) -> Estimate? {
-  (low, high) = search.plausible_range(sample.assays(), try span.open_to_all(sample), best)
-  Estimate { split: best, low, high }
+pub fn joint_estimate(best: Balance) -> Estimate {
+  (low, high) = search.plausible_range(best.sample.assays(), best.open_splits(), best.split)
+  Estimate { split: best.split, low, high }
 }
 
 // An axis that shows every split, and the whole of the joint interval. A metal's own interval is

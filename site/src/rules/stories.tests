@@ -11,7 +11,7 @@ test "the axis shows every split, and nothing below 0% or above 100%" (drawn: Fu
   sample = drawn.sample()
   :balanced(found) = reconcile(sample) else return
   own = sample.assays().filter_map(assay => own_estimate(assay))
-  joint = joint_estimate(sample, found.split) else panic("the sample balances")
+  joint = joint_estimate(found)
   axis = axis_for(own, joint) else panic("there's a split to show")
   expect axis.low() >= 0.0 and axis.high() <= 1.0 + 1e-9
   for it in own + [joint] {
@@ -45,6 +45,6 @@ test "fixed grades that allow from 20% to 40% of waste don't leave the split poo
     all_loose(0, 0, 0),
   )
 
-  range = joint_estimate(sample, balanced(sample).split) else panic("the sample balances")
+  range = joint_estimate(balanced(sample))
   expect (range.low, range.high) == (0.6, 0.8) and not range.is_poorly_known()
 }

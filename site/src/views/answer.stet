@@ -15,7 +15,7 @@ import ./sharing { Sharing }
 pub view Answer(
   typed: Sheet,
   balance: Balance,
-  joint: Estimate?,
+  joint: Estimate,
   suspected: List<Suspect>,
   decimals: Decimals,
 ) {

@@ -1,12 +1,11 @@
 import icons { Icon }
-import ../rules/balance { Outcome }
 import ../rules/bands { Material }
-import ../rules/stories { Estimate }
+import ../rules/findings { Conclusion }
 import ../rules/tally
 
-fn in_brief(outcome: Outcome?, joint: Estimate?) -> Text {
-  known = outcome else return "Waiting for figures"
-  :balanced(balance) = known else return "No answer fits. See why"
+fn in_brief(conclusion: Conclusion?) -> Text {
+  known = conclusion else return "Waiting for figures"
+  :answered(balance, joint) = known else return "No answer fits. See why"
   var parts: List<Text> = ["Split {tally.ore_percentages(balance).text(:concentrate)}%"]
   if tally.copper_recovery(balance) is some(recovery) {
     mark = if Material.copper.is_inferred(balance) { " (inferred)" } else { "" }
@@ -14,11 +13,11 @@ fn in_brief(outcome: Outcome?, joint: Estimate?) -> Text {
   }
 
   if balance.flow(:copper) is none { parts.push("Copper's recovery is unknown") }
-  if joint is some(range) and range.is_poorly_known() { parts.push("Poorly known") }
+  if joint.is_poorly_known() { parts.push("Poorly known") }
   parts.join(" · ")
 }
 
 // On a narrow screen the results are below the sheet, so this keeps the gist in sight.
-pub view Glance(outcome: Outcome?, joint: Estimate?) {
-  <a class="glance" href="#answer">{in_brief(outcome, joint)}<Icon name={icons.arrow_down}/></a>
+pub view Glance(conclusion: Conclusion?) {
+  <a class="glance" href="#answer">{in_brief(conclusion)}<Icon name={icons.arrow_down}/></a>
 }

@@ -3,12 +3,14 @@ import icons { Icon }
 import ../desk
 import ../history { Direction }
 import ../rules/assay { Metal, Stream }
+import ../rules/findings { Conclusion }
 import ../rules/sheet { Field, Sheet }
 import ./earlier_sheets { EarlierSheets }
 import ./element { Element }
 import ./glance { Glance }
 
-pub view SheetForm() {
+// There's no conclusion while the sheet is unfinished.
+pub view SheetForm(conclusion: Conclusion?) {
   <section class="sheet panel" aria-labelledby="sheet-title">
     <header>
       <h2 id="sheet-title">"Assay sheet"</h2>
@@ -29,7 +31,7 @@ pub view SheetForm() {
     <p class="footnote">
       "An uncertainty is one standard deviation, in percentage points. A fixed grade never moves. One that's set aside isn't used, and may be blank."
     </p>
-    <Glance outcome={desk.outcome} joint={desk.told?.joint}/>
+    <Glance conclusion={conclusion}/>
   </section>
 }
 

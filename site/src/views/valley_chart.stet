@@ -6,7 +6,7 @@ import ../rules/figures { split_percent }
 import ../rules/scale { Scale }
 import ../rules/span { Span }
 import ../rules/split { Split }
-import ../rules/stories { Stories }
+import ../rules/stories { Estimate }
 import ../rules/valley
 import ./axis { SplitAxis }
 import ./element { Element }
@@ -14,14 +14,11 @@ import ./step { Step }
 
 const slider_steps = 200
 
-pub view Valley(best: Balance, told: Stories) {
-  live open = span.open_to_all(best.sample)
+pub view Valley(best: Balance, joint: Estimate, axis: Scale?) {
+  live open = best.open_splits()
 
   <Step id="valley" title="The split that asks the least">
-    if @open is some(open)
-        and not open.is_one_split()
-        and told.joint is some(joint)
-        and told.axis is some(across) {
+    if not @open.is_one_split() and axis is some(across) {
       <p class="explanation">
         "To balance at a given split, the grades have to move. The misfit adds up the squares of those moves, each in units of its own uncertainty, σ. The answer is where it's least. "
         <span class="screen-only">"Drag across the chart to try another."</span>
@@ -30,7 +27,7 @@ pub view Valley(best: Balance, told: Stories) {
       <Explorer
         key={best.sample}
         best={best}
-        open={open}
+        open={@open}
         across={across}
         splits={valley.splits_to_plot(across, joint)}
       />
