@@ -42,7 +42,7 @@ fn expect_only_real_figures(tab: BrowserTab) {
 // Whatever the page warns of goes with the figures when they're downloaded.
 fn expect_warnings_downloaded(tab: BrowserTab) {
   file = download(tab).join("\n")
-  warnings = tab.texts(css(".caution, .verdict strong, .suspects"))
+  warnings = tab.texts(css("#answer .flag, .verdict strong, .suspects"))
   expect warnings.filter(it => not file.contains(it)) == []
 }
 

@@ -82,7 +82,7 @@ test "an inferred metal has the chosen decimals, and its grade keeps its own" {
   expect_tonnes(tab, "copper", ["741.5", "661.9", "79.6"])
   expect_tonnes(tab, "molybdenum", ["20.4", "14.1", "6.3"])
   expect tab.count(css(".tint-copper .inferred")) == 4
-  expect tab.has_text(css(".caution"), "inferred as 0.772%.")
+  expect tab.has_text(css("#answer .flag"), "inferred as 0.772%.")
 
   tab.resize(360, 740)
   expect brief_line(tab) == "Split 2.43% · Copper recovery 89.3% (inferred)"
@@ -105,7 +105,7 @@ test "a tonnage that's too small to show is zero, and keeps its band and its sha
 
 // What the page and the CSV say, apart from their tonnages.
 fn all_but_tonnages(tab: BrowserTab) -> List<Text> {
-  tab.texts(css(".answer h2, .caution, .verdict, .suspects, .label > :not(.tonnes)"))
+  tab.texts(css(".answer h2, #answer .flag, .verdict, .suspects, .label > :not(.tonnes)"))
     + tab.texts(css(".summary strong")).map(it => Text(it.cut('(').1 else panic("it has a share")))
     + tab.texts(css("#stories, #valley, #adjustments"))
     + download(tab).map(line => tonnes_and_rest(line).1)

@@ -60,7 +60,7 @@ pub fn concentrate_tonnes(tab: BrowserTab) -> Text {
 }
 
 // The flags in the answer or the refusal, and not those beside the fields.
-pub fn answer_flags(tab: BrowserTab) -> List<Text> { tab.texts(css(".caution")) }
+pub fn answer_flags(tab: BrowserTab) -> List<Text> { tab.texts(css("#answer .flag")) }
 
 // Each row of a step's table, with " | " between its cells.
 pub fn table_rows(tab: BrowserTab, step: Str) -> List<Text> {

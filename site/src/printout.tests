@@ -51,9 +51,9 @@ test "the printout has the sheet, the answer and all of the working" {
   start_printing(tab)
   expect tab.texts(figures) == on_screen
   for part in [
-    "h1", ".sheet input", ".locked svg", ".flag", ".caution", ".answer h2", ".summary", ".verdict",
-    ".ribbon .body", ".label .tonnes", ".caption", ".plot svg", ".ball", ".readout dd", "td",
-    "#closing dd", ".answer footer small",
+    "h1", ".sheet input", ".locked svg", ".sheet .flag", "#answer .flag", ".answer h2", ".summary",
+    ".verdict", ".ribbon .body", ".label .tonnes", ".caption", ".plot svg", ".ball", ".readout dd",
+    "td", "#closing dd", ".answer footer small",
   ] {
     expect (part, is_printed(tab, part)) == (part, true)
   }
@@ -68,7 +68,7 @@ test "the printout has the suspects, and all that comes of setting a grade aside
   tab.set_printing(false)
   tab.click("Set aside molybdenum in the feed")
   start_printing(tab)
-  for part in ["[role=switch]", ".dimmed", ".caution", ".inferred"] {
+  for part in ["[role=switch]", ".dimmed", "#answer .flag", ".inferred"] {
     expect (part, is_printed(tab, part)) == (part, true)
   }
 
@@ -163,13 +163,13 @@ test "a refusal is printed with its reason, and with no tonnage" {
   expect_it_fits(tab, :a4)
 }
 
-// The most tonnes, the most decimals, five cautions, and moves of millions of sigmas.
+// The most tonnes, the most decimals, five flags, and moves of millions of sigmas.
 const longest = "/#assays=999999999.99"
   + "_45.67891_0.00001_98.76543_0.00001_10.12345_0.00001"
   + "_99.99999_0.00003_49.99999_0.00003_49.99998_0.00003"
   + "_0.00001_0.00003_60.12345_0.00003_60.12346_0.00003_end"
 
-// Two inferred grades make seven cautions.
+// Two inferred grades make seven flags.
 const longest_inferred = longest
   .replace("_99.99999_", "_aside-99.99999_")
   .replace("_0.00001_0.00003_60", "_aside-0.00001_0.00003_60")

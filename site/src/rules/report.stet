@@ -4,7 +4,7 @@ import ./adjustments { Adjustment }
 import ./assay { Metal, Stream }
 import ./balance { Balance }
 import ./bands { Material }
-import ./cautions { Caution }
+import ./flags { Flag }
 import ./figures
 import ./numerals { ungrouped }
 import ./sheet { Sheet }
@@ -35,11 +35,11 @@ fn unused_cells(it: Unused) -> List<Text> {
 }
 
 // The metal and the stream whose row a flag goes in. The rows of all the ore have no metal.
-fn row_of(caution: Caution) -> (Metal?, Stream) {
-  match caution {
+fn row_of(flag: Flag) -> (Metal?, Stream) {
+  match flag {
     :out_of_range(metal, _) | :left_out(metal) => (metal, :feed)
     :inferred(it) => (it.metal, :feed)
-    :overfull(stream) | :overfilled(stream) => (none, stream)
+    :lab_total_over_100(stream) | :adjusted_total_over_100(stream) => (none, stream)
     :products_reversed => (some(:copper), :concentrate)
     :poorly_known(_) => (none, :concentrate)
   }
@@ -57,19 +57,19 @@ fn judgment(balance: Balance) -> List<Text> {
 fn notes(
   typed: Sheet,
   balance: Balance,
-  flags: [Caution],
+  raised: [Flag],
   material: Material,
   stream: Stream,
 ) -> Text {
   var found =
-    flags.filter(it => row_of(it) == (material.metal, stream)).map(it => it.describe(typed))
+    raised.filter(it => row_of(it) == (material.metal, stream)).map(it => it.describe(typed))
   if material == :ore and stream == :feed { found = judgment(balance) + found }
   found.join(" ")
 }
 
 pub fn as_csv(typed: Sheet, balance: Balance, decimals: Decimals) -> Text {
   (moved, unmoved) = (adjustments.ranked(balance), unused.all(typed, balance))
-  flags = cautions.about_answer(typed, balance, joint_estimate(balance))
+  raised = flags.for_answer(typed, balance, joint_estimate(balance))
   var out = csv.Writer.for_programs(',')
   out.write_row(header)
   for material in Material.all {
@@ -80,7 +80,7 @@ pub fn as_csv(typed: Sheet, balance: Balance, decimals: Decimals) -> Text {
       other = unmoved.first_where(it => material.metal == it.metal and it.stream == stream)
       grades = other.map(unused_cells) else grade_cells(adjustment)
       cells = [material.label, stream.label, tonnes, share] + grades
-      out.write_row(cells + [notes(typed, balance, flags, material, stream)])
+      out.write_row(cells + [notes(typed, balance, raised, material, stream)])
     }
   }
 

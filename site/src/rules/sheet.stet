@@ -1,7 +1,7 @@
 // The assay sheet just as it's typed, which may be half filled or wrong.
 import json { Json }
 import ./assay { Assay, Grade, Metal, Outlier, Reading, Readings, Sample, Stream, Uncertainty }
-import ./cautions
+import ./flags
 import ./numerals { Mistake, read_grade, read_tonnes, read_uncertainty }
 
 // The figures are kept while a grade is fixed or set aside, so that they're there when it's freed.
@@ -189,7 +189,7 @@ pub fn Sheet.outlier(self, metal: Metal) -> Outlier? {
 // sums.
 pub proof fn the_flags_agree(sheet: Sheet, metal: Metal, side: Outlier) {
   claim (sheet.outlier(metal) == some(side))
-    == cautions.about(sheet).has(:out_of_range(metal, side))
+    == flags.on_lab_figures(sheet).has(:out_of_range(metal, side))
   claim if sheet.sample() is some(sample) and sample.assay(metal) is some(assay) {
     sheet.outlier(metal) == assay.outlier()
   }

@@ -1,6 +1,6 @@
 // The top of the results: where the copper went, or why the page can't say.
 import ../rules/adjustments
-import ../rules/cautions
+import ../rules/flags
 import ../rules/figures
 import ../rules/verdict
 import ../rules/balance { Balance }
@@ -9,7 +9,7 @@ import ../rules/stories { Estimate }
 import ../rules/suspects { Suspect }
 import ../rules/tally { Decimals }
 import ./flow_bands { FlowBands }
-import ./notices { Cautions, Suspects }
+import ./notices { Flags, Suspects }
 import ./sharing { Sharing }
 
 pub view Answer(
@@ -39,7 +39,7 @@ pub view Answer(
       <strong>"{ore.text(:waste)} t ({split.text(:waste)}%)"</strong>
       " went to waste."
     </p>
-    <Cautions found={cautions.about_answer(typed, balance, joint)} typed={typed}/>
+    <Flags found={flags.for_answer(typed, balance, joint)} typed={typed}/>
     <Agreement balance={balance}/>
     <Suspects found={suspected}/>
     <FlowBands balance={balance} decimals={decimals}/>

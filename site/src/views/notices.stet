@@ -2,7 +2,7 @@
 import icons { Icon }
 import ../rules/assay { Assay, Metal, Sample }
 import ../rules/balance { Refusal }
-import ../rules/cautions { Caution }
+import ../rules/flags { Flag }
 import ../rules/figures { split_percent }
 import ../rules/sheet { Sheet }
 import ../rules/span
@@ -74,7 +74,7 @@ pub view Refused(typed: Sheet, sample: Sample, refusal: Refusal, suspected: List
       </ul>
     }
     <Suspects found={suspected}/>
-    <Cautions found={cautions.about_refusal(typed, sample)} typed={typed}/>
+    <Flags found={flags.for_refusal(typed, sample)} typed={typed}/>
   </section>
 }
 
@@ -87,9 +87,9 @@ fn allowed_splits(assay: Assay, places: Int) -> Text? {
   if open.is_one_split() { "only a split of {low}" } else { "a split from {low} to {high}" }
 }
 
-pub view Cautions(found: List<Caution>, typed: Sheet) {
-  for i, caution in found key i {
-    <p class="caution"><Icon name={icons.flag}/><span>{caution.describe(typed)}</span></p>
+pub view Flags(found: List<Flag>, typed: Sheet) {
+  for i, flag in found key i {
+    <p class="flag"><Icon name={icons.flag}/><span>{flag.describe(typed)}</span></p>
   }
 }
 

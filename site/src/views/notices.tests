@@ -7,7 +7,7 @@ import ../rules/samples { address_of, all_fixed, all_loose, sample_of }
 
 with test_tabs
 
-const overfilled = "Once adjusted, the three metals in the concentrate weigh more than the whole of it, so this answer can't be right."
+const adjusted_too_full = "Once adjusted, the three metals in the concentrate weigh more than the whole of it, so this answer can't be right."
 
 test "an unfinished sheet takes the answer away, and says what's missing" {
   tab = open_tab("/")
@@ -44,7 +44,7 @@ test "one metal out of range is flagged beside the answer" {
   tab = open_tab("/")
   expect answer_flags(tab).size == 0
   tab.click("Iron out of range")
-  expect tab.texts(css(".answer .caution")) == [
+  expect tab.texts(css(".answer .flag")) == [
     "Iron is out of range. At 2.87%, the feed is leaner than both of its products (27.1% and 2.95%).",
   ]
 }
@@ -86,12 +86,12 @@ test "products that are alike can't reveal the split" {
   expect answer_heading(tab) == "These assays can't reveal the split"
 }
 
-test "an overfull stream and reversed products are pointed out" {
+test "a stream that's too full and reversed products are pointed out" {
   tab = open_tab("/")
 
   // The lab's grades come to just 100%, and the adjusted ones to 100.11%.
   tab.type("Iron grade in the concentrate", "70.99")
-  expect answer_flags(tab) == [overfilled]
+  expect answer_flags(tab) == [adjusted_too_full]
   tab.type("Iron grade in the concentrate", "71")
   expect answer_flags(tab) == ["The three grades in the concentrate add up to more than 100%."]
   tab.type("Copper grade in the concentrate", "0.085")
@@ -125,7 +125,7 @@ test "an answer whose metals outweigh their stream is flagged" {
   tab.type(copper_feed, "2.1")
   tab.type("Copper uncertainty in the concentrate", "30")
   expect tab.texts(css(".concentrate .tonnes")) == ["2 393 t", "1 935.89 t", "649.1 t", "14.463 t"]
-  expect answer_flags(tab) == [overfilled]
+  expect answer_flags(tab) == [adjusted_too_full]
 }
 
 test "fixed metals that only just conflict are shown with enough decimals to see it" {
@@ -166,7 +166,7 @@ test "the lab's figures are flagged while they're set aside, unless they can't b
     "The concentrate has less copper than the waste. Check whether their labels were swapped.",
   ]
 
-  expect answer_flags(tab).size == 4 and tab.count(css(".flag")) == 1
+  expect answer_flags(tab).size == 4 and tab.count(css(".sheet .flag")) == 1
   tab.type("Copper grade in the waste", "980")
-  expect answer_flags(tab).size == 1 and tab.count(css(".flag")) == 0
+  expect answer_flags(tab).size == 1 and tab.count(css(".sheet .flag")) == 0
 }

@@ -30,13 +30,13 @@ test "a feed out of range is flagged as soon as its three grades are in" {
   tab.click("Clear")
   tab.type("Iron grade in the feed", "30")
   tab.type("Iron grade in the concentrate", "27")
-  expect tab.count(css(".flag")) == 0
+  expect tab.count(css(".sheet .flag")) == 0
   tab.type("Iron grade in the waste", "3")
-  expect tab.texts(css(".flag")) == ["The feed is richer than both products."]
+  expect tab.texts(css(".sheet .flag")) == ["The feed is richer than both products."]
   tab.type("Iron grade in the feed", "2.9")
-  expect tab.texts(css(".flag")) == ["The feed is leaner than both products."]
+  expect tab.texts(css(".sheet .flag")) == ["The feed is leaner than both products."]
   tab.type("Iron grade in the feed", "3")
-  expect tab.count(css(".flag")) == 0
+  expect tab.count(css(".sheet .flag")) == 0
 }
 
 test "Ore fed takes any of four spaces between its thousands" {

@@ -1,209 +1,0 @@
-// Things about a sheet that a mineralogist should look into, whether or not it balances.
-import ./assay { Assay, Metal, Outlier, Percent, Sample, Stream }
-import ./balance { Balance }
-import ./figures { points, split_percent }
-import ./flow
-import ./inference { Inferred }
-import ./sheet { Sheet }
-import ./stories { Estimate }
-
-pub type Caution =
-  | out_of_range(Metal, Outlier)
-  // The three metals add up to more than the whole stream.
-  | overfull(Stream)
-  // They do so only once they're adjusted, since the fit limits each metal by itself.
-  | overfilled(Stream)
-  // The concentrate has less copper than the waste, so their labels may be swapped.
-  | products_reversed
-  // One of a metal's grades is set aside, or more than one.
-  | inferred(Inferred)
-  | left_out(Metal)
-  // The reconciled range is so wide that the answer is little better than a guess.
-  | poorly_known(Estimate)
-
-pub fn Caution.describe(self, typed: Sheet) -> Text {
-  match self {
-    :out_of_range(metal, side) => {
-      Assay { feed, concentrate, waste } = typed.grades(metal) else panic("these were read")
-      products = "{points(concentrate.grade)}% and {points(waste.grade)}%"
-      "{metal.label} is out of range. At {points(feed.grade)}%, the feed is {side.name} than both of its products ({products})."
-    }
-    :overfull(stream) => "The three grades in the {stream.name} add up to more than 100%."
-    :overfilled(stream) => "Once adjusted, the three metals in the {stream.name} weigh more than the whole of it, so this answer can't be right."
-    :products_reversed =>
-      "The concentrate has less copper than the waste. Check whether their labels were swapped."
-    :inferred(it) => describe_inferred(it)
-    :left_out(metal) => "{metal.label} is left out."
-    :poorly_known(range) => "The split is poorly known. Anything from {split_percent(range.low)} to {split_percent(range.high)} fits these assays."
-  }
-}
-
-fn describe_inferred(it: Inferred) -> Text {
-  flag = "{figures.measurement(it.metal, it.stream)} is set aside, and inferred as {figures.inferred(it.grade)}%."
-  (low, high) = it.range else return flag
-  "{flag} Its 95% range is {figures.inferred(low)}% to {figures.inferred(high)}%."
-}
-
-fn out_of_range(typed: Sheet, metal: Metal) -> List<Caution> {
-  claim every side: Outlier {
-    result.has(:out_of_range(metal, side)) == (typed.outlier(metal) == some(side))
-  }
-
-  claim every it in result { it is :out_of_range(own, _) and own == metal }
-
-  side = typed.outlier(metal) else return []
-  [:out_of_range(metal, side)]
-}
-
-fn overfull(typed: Sheet, stream: Stream) -> List<Caution> {
-  claim result.has(:overfull(stream)) == is_overfull(typed, stream)
-  claim every it in result { it is :overfull(own) and own == stream }
-
-  if is_overfull(typed, stream) { [:overfull(stream)] } else { [] }
-}
-
-// The flags about the lab's figures, which count one that's set aside.
-pub fn about(typed: Sheet) -> List<Caution> {
-  claim every metal: Metal {
-    every side: Outlier {
-      result.has(:out_of_range(metal, side)) == (typed.outlier(metal) == some(side))
-    }
-  }
-
-  claim every stream: Stream {
-    result.has(:overfull(stream)) == is_overfull(typed, stream)
-      and not result.has(:overfilled(stream))
-  }
-
-  claim every it in result {
-    it is :out_of_range(_, _) | :overfull(_) | :products_reversed
-  }
-
-  outliers =
-    out_of_range(typed, :copper) + out_of_range(typed, :iron) + out_of_range(typed, :molybdenum)
-  too_full = overfull(typed, :feed) + overfull(typed, :concentrate) + overfull(typed, :waste)
-  outliers + too_full + products_reversed(typed)
-}
-
-fn products_reversed(typed: Sheet) -> List<Caution> {
-  claim every it in result { it is :products_reversed }
-
-  rich = typed.grade(:copper, :concentrate) else return []
-  poor = typed.grade(:copper, :waste) else return []
-  if rich < poor { [:products_reversed] } else { [] }
-}
-
-fn left_out(sample: Sample, metal: Metal) -> List<Caution> {
-  if sample.readings(metal).is_left_out() { [:left_out(metal)] } else { [] }
-}
-
-pub fn about_refusal(typed: Sheet, sample: Sample) -> List<Caution> {
-  claim every it in about(typed) { result.has(it) }
-  claim every metal: Metal {
-    result.has(:left_out(metal)) == sample.readings(metal).is_left_out()
-  }
-
-  claim every it in result { it is not :poorly_known(_) }
-
-  about(typed) + left_out(sample, :copper) + left_out(sample, :iron) + left_out(sample, :molybdenum)
-}
-
-// The metals in a stream weigh more than it does. Pure metal has a grade of a billion steps.
-spec fn is_impossible(balance: Balance, stream: Stream) -> Bool {
-  metals = (balance.flow(:copper)?.amount(stream) else 0)
-    + (balance.flow(:iron)?.amount(stream) else 0)
-    + (balance.flow(:molybdenum)?.amount(stream) else 0)
-  metals > 1_000_000_000 * balance.split.parts(stream)
-}
-
-// A metal that's shown with a grade set aside has that grade flagged, and no other grade is. A
-// metal that isn't shown is flagged as left out, and no other is.
-spec fn tells_what_is_set_aside(flags: [Caution], balance: Balance) -> Bool {
-  every metal: Metal {
-    is_shown = balance.flow(metal) is not none
-    flags.has(:left_out(metal)) != is_shown
-      and (every stream: Stream {
-        is_flagged = any it in flags {
-          it is :inferred(grade) and grade.metal == metal and grade.stream == stream
-        }
-
-        is_flagged == (is_shown and balance.sample.readings(metal).reading(stream) is none)
-      })
-  }
-}
-
-// The flags that go with an answer, whose reconciled range is `joint`.
-pub fn about_answer(typed: Sheet, balance: Balance, joint: Estimate) -> List<Caution> {
-  claim every it in about(typed) { result.has(it) }
-  claim every stream: Stream {
-    result.has(:overfilled(stream))
-      == (is_impossible(balance, stream) and not result.has(:overfull(stream)))
-  }
-
-  claim tells_what_is_set_aside(result, balance)
-
-  // A poorly known split is flagged last, with its own range, and no other split is.
-  claim if joint.is_poorly_known() {
-    result.last() is some(:poorly_known(flagged)) and identical(flagged, joint)
-  } else {
-    every it in result { it is not :poorly_known(_) }
-  }
-
-  about_figures(typed, balance) + about_set_aside(balance, joint) + poorly_known(joint)
-}
-
-fn about_figures(typed: Sheet, balance: Balance) -> List<Caution> {
-  claim every it in about(typed) { result.has(it) }
-  claim every stream: Stream {
-    result.has(:overfilled(stream))
-      == (is_impossible(balance, stream) and not result.has(:overfull(stream)))
-  }
-
-  claim every it in result { it is not :inferred(_) | :left_out(_) | :poorly_known(_) }
-
-  about(typed)
-    + overfilled(typed, balance, :feed)
-    + overfilled(typed, balance, :concentrate)
-    + overfilled(typed, balance, :waste)
-}
-
-fn about_set_aside(balance: Balance, joint: Estimate) -> List<Caution> {
-  claim tells_what_is_set_aside(result, balance)
-  claim every it in result { it is :inferred(_) | :left_out(_) }
-
-  set_aside(balance, :copper, joint)
-    + set_aside(balance, :iron, joint)
-    + set_aside(balance, :molybdenum, joint)
-}
-
-fn set_aside(balance: Balance, metal: Metal, joint: Estimate) -> List<Caution> {
-  claim if balance.sample.readings(metal).to_infer() is some(stream) {
-    result is [:inferred(it)] and it.metal == metal and it.stream == stream
-  } else if balance.flow(metal) is none {
-    result is [:left_out(it)] and it == metal
-  } else {
-    result.is_empty()
-  }
-
-  grade = inference.of_metal(balance, metal, joint) else return left_out(balance.sample, metal)
-  [:inferred(grade)]
-}
-
-fn poorly_known(joint: Estimate) -> List<Caution> {
-  if joint.is_poorly_known() { [:poorly_known(joint)] } else { [] }
-}
-
-fn overfilled(typed: Sheet, balance: Balance, stream: Stream) -> List<Caution> {
-  claim result.has(:overfilled(stream))
-    == (is_impossible(balance, stream) and not is_overfull(typed, stream))
-  claim every it in result { it is :overfilled(own) and own == stream }
-
-  metals = Metal.all.sum(metal => balance.flow(metal)?.amount(stream) else 0)
-  is_too_much = metals > flow.amount(100, balance.split.parts(stream))
-  if is_too_much and not is_overfull(typed, stream) { [:overfilled(stream)] } else { [] }
-}
-
-// A grade that can't be read could only add to the rest.
-fn is_overfull(typed: Sheet, stream: Stream) -> Bool {
-  Metal.all.sum(metal => typed.grade(metal, stream)?.units else 0) > Percent(100).units
-}
