@@ -1,12 +1,10 @@
 // How numbers are written on the page.
 import ./adjustments { Adjustment, FinePercent }
-import ./assay { Metal, Percent, Reading, Stream }
+import ./assay { Metal, Percent, Stream }
 import ./numerals { trimmed }
 import ./split { Split }
 
 pub fn points(percent: Percent) -> Text { trimmed("{percent}") }
-
-pub fn uncertainty(reading: Reading) -> Text { points(reading.uncertainty else return "fixed") }
 
 // A split has two decimals, and more if it's so near an end that it would look like 0% or 100%.
 pub fn split_percent(fraction: F64, least_places: Int = 2) -> Text {

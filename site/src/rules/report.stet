@@ -1,17 +1,15 @@
 // The balance as a CSV file, with a row for each material in each stream.
 import csv
-import ./adjustments { Adjustment }
 import ./assay { Metal, Stream }
 import ./balance { Balance }
 import ./bands { Material }
 import ./flags { Flag }
-import ./figures
+import ./measurements { Measurement }
 import ./numerals { ungrouped }
 import ./sheet { Sheet }
 import ./stories { joint_estimate }
 import ./suspects
 import ./tally { Decimals }
-import ./unused { Unused }
 import ./verdict
 
 const header: List<Text> = [
@@ -19,19 +17,15 @@ const header: List<Text> = [
   "Moved (sigmas)", "Notes",
 ]
 
-fn grade_cells(adjustment: Adjustment?) -> List<Text> {
-  it = adjustment else return ["", "", "", ""]
-  [
-    figures.points(it.reading.grade),
-    figures.uncertainty(it.reading),
-    figures.adjusted(it),
-    it.sigmas().round_to(2).to_fixed(2),
-  ]
-}
+fn grade_cells(it: Measurement) -> List<Text> {
+  moved = match it.fate {
+    :fitted(adjustment) => adjustment.sigmas().round_to(2).to_fixed(2)
+    :basis_of_inference => "0.00"
+    :inferred(_) | :left_out => ""
+  }
 
-fn unused_cells(it: Unused) -> List<Text> {
-  if it.is_set_aside { return [it.measured, "set aside", it.adjusted, ""] }
-  [it.measured, it.uncertainty, it.adjusted, if it.adjusted.is_empty() { "" } else { "0.00" }]
+  uncertainty = if it.is_set_aside { "set aside" } else { it.uncertainty_text() }
+  [it.grade_text(), uncertainty, it.adjusted_text(), moved]
 }
 
 // The metal and the stream whose row a flag goes in. The rows of all the ore have no metal.
@@ -68,7 +62,7 @@ fn notes(
 }
 
 pub fn as_csv(typed: Sheet, balance: Balance, decimals: Decimals) -> Text {
-  (moved, unmoved) = (adjustments.ranked(balance), unused.all(typed, balance))
+  measured = measurements.all(typed, balance)
   raised = flags.for_answer(typed, balance, joint_estimate(balance))
   var out = csv.Writer.for_programs(',')
   out.write_row(header)
@@ -76,9 +70,8 @@ pub fn as_csv(typed: Sheet, balance: Balance, decimals: Decimals) -> Text {
     for stream in Stream.all {
       tonnes = ungrouped(material.tonnes(balance, decimals)?.text(stream) else "")
       share = material.percentages(balance)?.text(stream) else ""
-      adjustment = moved.first_where(it => material.metal == it.metal and it.stream == stream)
-      other = unmoved.first_where(it => material.metal == it.metal and it.stream == stream)
-      grades = other.map(unused_cells) else grade_cells(adjustment)
+      found = measured.first_where(it => material.metal == it.metal and it.stream == stream)
+      grades = found.map(grade_cells) else ["", "", "", ""]
       cells = [material.label, stream.label, tonnes, share] + grades
       out.write_row(cells + [notes(typed, balance, raised, material, stream)])
     }

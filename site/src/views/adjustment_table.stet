@@ -5,8 +5,8 @@ import ../rules/adjustments { Adjustment }
 import ../rules/assay { Metal, Stream }
 import ../rules/balance { Balance }
 import ../rules/figures
+import ../rules/measurements { Measurement }
 import ../rules/sheet { Sheet }
-import ../rules/unused { Unused }
 import ../rules/verdict
 import ./element { Element }
 import ./step { Step }
@@ -22,10 +22,10 @@ data Row {
   uncertainty: Text,
   adjusted: Text,
   moved: Text,
-  is_inferred: Bool = false,
+  is_inferred: Bool,
   // An incomplete metal has neither of these, so it's last however they're sorted.
-  sigmas: F64? = none,
-  distance: F64? = none,
+  sigmas: F64?,
+  distance: F64?,
 }
 
 Row is fields.Fields
@@ -39,37 +39,30 @@ const columns: List<data_table.Column> = [
   column("distance", "In σ"),
 ]
 
-fn row_for(it: Adjustment) -> Row {
+fn row_for(it: Measurement) -> Row {
+  fitted = if it.fate is :fitted(adjustment) { some(adjustment) } else { none }
   Row {
     metal: it.metal,
     stream: it.stream,
     measurement: figures.measurement(it.metal, it.stream),
-    measured: figures.points(it.reading.grade),
-    uncertainty: figures.uncertainty(it.reading),
-    adjusted: figures.adjusted(it),
-    moved: figures.moved(it),
-    sigmas: it.sigmas(),
-    distance: it.sigmas().abs(),
+    measured: it.grade_text(),
+    uncertainty: it.uncertainty_text(),
+    adjusted: it.adjusted_text(),
+    moved: fitted.map(figures.moved) else if it.is_set_aside { "set aside" } else { "not used" },
+    is_inferred: it.fate is :inferred(_),
+    sigmas: fitted?.sigmas(),
+    distance: fitted?.sigmas().abs(),
   }
 }
 
-fn unused_row(it: Unused) -> Row {
-  Row {
-    metal: it.metal,
-    stream: it.stream,
-    measurement: figures.measurement(it.metal, it.stream),
-    measured: it.measured,
-    uncertainty: it.uncertainty,
-    adjusted: it.adjusted,
-    moved: if it.is_set_aside { "set aside" } else { "not used" },
-    is_inferred: it.is_set_aside and not it.adjusted.is_empty(),
-  }
+fn is_row_of(row: Row, adjustment: Adjustment?) -> Bool {
+  adjustment is some(it) and it.metal == row.metal and it.stream == row.stream
 }
 
 pub view AdjustmentTable(typed: Sheet, balance: Balance) {
-  live rows = adjustments.ranked(balance).map(row_for) + unused.all(typed, balance).map(unused_row)
-  live furthest = adjustments.furthest(balance).map(row_for)
-  live reach = max(least_reach, @furthest?.distance else 0.0)
+  live rows = measurements.all(typed, balance).map(row_for)
+  live furthest = adjustments.furthest(balance)
+  live reach = max(least_reach, @furthest?.sigmas().abs() else 0.0)
   live table = data_table.table(@rows, row => row.measurement, columns, default_sort: "-distance")
 
   <Step id="adjustments" title="What had to move">
@@ -79,7 +72,7 @@ pub view AdjustmentTable(typed: Sheet, balance: Balance) {
     <data_table.Table table={@table} label="Adjustments" cards={false} class="moves">
       view cell(row, field) {
         match field {
-          "measurement" => <span class="measurement" class.furthest={@furthest == row}>
+          "measurement" => <span class="measurement" class.furthest={is_row_of(row, @furthest)}>
             <Element metal={row.metal}/>
             <span class="words">
               <span class="metal-name">"{row.metal.label} in the "</span>{row.stream.name}
