@@ -59,17 +59,23 @@ pub fn Assay.is_absent(self) -> Bool {
   @feed.grade == 0 and @concentrate.grade == 0 and @waste.grade == 0
 }
 
+// One metal's three grades, whatever their uncertainties.
+pub data Grades { feed: Grade, concentrate: Grade, waste: Grade }
+
 pub type Outlier = richer | leaner
 
 // Says whether the feed is richer or leaner than both of its products, which no blend of them is.
+pub fn Grades.outlier(self) -> Outlier? {
+  if @feed > @concentrate and @feed > @waste { return some(:richer) }
+  if @feed < @concentrate and @feed < @waste { return some(:leaner) }
+  none
+}
+
 pub fn Assay.outlier(self) -> Outlier? {
   claim (result == some(:richer)) == (@feed.grade > max(@concentrate.grade, @waste.grade))
   claim (result == some(:leaner)) == (@feed.grade < min(@concentrate.grade, @waste.grade))
 
-  feed = @feed.grade
-  if feed > @concentrate.grade and feed > @waste.grade { return some(:richer) }
-  if feed < @concentrate.grade and feed < @waste.grade { return some(:leaner) }
-  none
+  Grades { feed: @feed.grade, concentrate: @concentrate.grade, waste: @waste.grade }.outlier()
 }
 
 // One metal's readings as the sums see them. One that's set aside is none, so its figures can't

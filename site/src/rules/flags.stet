@@ -1,5 +1,5 @@
 // The flags: things about a sheet that a mineralogist should look into, whether or not it balances.
-import ./assay { Assay, Metal, Outlier, Percent, Sample, Stream }
+import ./assay { Grades, Metal, Outlier, Percent, Sample, Stream }
 import ./balance { Balance }
 import ./figures { points, split_percent }
 import ./flow
@@ -24,9 +24,9 @@ pub type Flag =
 pub fn Flag.describe(self, typed: Sheet) -> Text {
   match self {
     :out_of_range(metal, side) => {
-      Assay { feed, concentrate, waste } = typed.grades(metal) else panic("these were read")
-      products = "{points(concentrate.grade)}% and {points(waste.grade)}%"
-      "{metal.label} is out of range. At {points(feed.grade)}%, the feed is {side.name} than both of its products ({products})."
+      Grades { feed, concentrate, waste } = typed.grades(metal) else panic("these were read")
+      products = "{points(concentrate)}% and {points(waste)}%"
+      "{metal.label} is out of range. At {points(feed)}%, the feed is {side.name} than both of its products ({products})."
     }
     :lab_total_over_100(stream) => "The three grades in the {stream.name} add up to more than 100%."
     :adjusted_total_over_100(stream) => "Once adjusted, the three metals in the {stream.name} weigh more than the whole of it, so this answer can't be right."

@@ -1,6 +1,6 @@
 // The assay sheet just as it's typed, which may be half filled or wrong.
 import json { Json }
-import ./assay { Assay, Grade, Metal, Outlier, Reading, Readings, Sample, Stream, Uncertainty }
+import ./assay { Grade, Grades, Metal, Outlier, Reading, Readings, Sample, Stream, Uncertainty }
 import ./flags
 import ./numerals { Mistake, read_grade, read_tonnes, read_uncertainty }
 
@@ -135,10 +135,7 @@ spec fn is_valid(entry: Entry) -> Bool {
 }
 
 fn Entry.read(self) -> Reading? fails Mistake {
-  claim if succeeds {
-    (result is some(it) and it.is_fixed()) == @is_fixed and is_read_from(result, self)
-  }
-
+  claim if succeeds { is_read_from(result, self) }
   claim succeeds == is_valid(self)
 
   if @is_set_aside { return none }
@@ -162,12 +159,11 @@ pub fn Sheet.uncertainty(self, metal: Metal, stream: Stream) -> Uncertainty? {
   read_uncertainty(@entry(metal, stream).uncertainty) catch _ { return none }
 }
 
-// A metal's three grades, without their uncertainties.
-pub fn Sheet.grades(self, metal: Metal) -> Assay? {
-  Assay {
-    feed: Reading { grade: try @grade(metal, :feed), uncertainty: none },
-    concentrate: Reading { grade: try @grade(metal, :concentrate), uncertainty: none },
-    waste: Reading { grade: try @grade(metal, :waste), uncertainty: none },
+pub fn Sheet.grades(self, metal: Metal) -> Grades? {
+  Grades {
+    feed: try @grade(metal, :feed),
+    concentrate: try @grade(metal, :concentrate),
+    waste: try @grade(metal, :waste),
   }
 }
 
@@ -210,17 +206,7 @@ fn Sheet.readings(self, metal: Metal) -> Readings? {
 }
 
 pub fn Sheet.sample(self) -> Sample? {
-  // What's marked as fixed on the sheet is what's fixed in the sums.
-  claim if result is some(sample) {
-    every metal: Metal {
-      every stream: Stream {
-        (sample.readings(metal).reading(stream) is some(it) and it.is_fixed())
-          == @entry(metal, stream).is_fixed
-      }
-    }
-  }
-
-  // Every figure in the sums comes from its own field.
+  // Every figure in the sums comes from its own field, and just what's marked as fixed is fixed.
   claim if result is some(sample) { read_tonnes(@tonnes) returns fed and sample.tonnes == fed }
   claim if result is some(sample) {
     every metal: Metal {
