@@ -1,8 +1,23 @@
-// How numbers are written on the page.
+// How numbers are written on the page, in the CSV and in links.
 import ./adjustments { Adjustment, FinePercent }
 import ./assay { Metal, Percent, Stream }
-import ./numerals { trimmed }
 import ./split { Split }
+
+// Drops the zeros that end a decimal, so "28.40000" becomes "28.4".
+pub fn trimmed(number: Str) -> Text {
+  var size = number.size
+  if number.has('.') {
+    while number[size - 1] == '0' { size -= 1 }
+    if number[size - 1] == '.' { size -= 1 }
+  }
+
+  number.first_bytes(size)
+}
+
+// Sets off the thousands before the point by a space that never breaks a line.
+pub fn grouped(number: Str) -> Text { number.with_commas().replace(",", "\u{a0}") }
+
+pub fn ungrouped(number: Str) -> Text { number.replace("\u{a0}", "") }
 
 pub fn points(percent: Percent) -> Text { trimmed("{percent}") }
 
@@ -83,6 +98,8 @@ pub fn moved(it: Adjustment) -> Text {
 }
 
 pub fn measurement(metal: Metal, stream: Stream) -> Text { "{metal.label} in the {stream.name}" }
+
+expect trimmed("100.00000") == "100" and trimmed("0.08500") == "0.085" and trimmed("90") == "90"
 
 expect signed("-0.00") == "0.00" and signed("-0.10") == "−0.10" and signed("10") == "+10"
 

@@ -1,7 +1,7 @@
 // A sheet as a short text for a link: the tonnes, and then each grade and its uncertainty.
 import ./assay { Metal, Percent, Stream }
-import ./figures { points }
-import ./numerals { read_grade, read_tonnes, read_uncertainty, trimmed }
+import ./figures { points, trimmed }
+import ./numerals { read_grade, read_tonnes, read_uncertainty }
 import ./sheet { Entry, Sheet }
 
 const fixed_mark = "fixed"

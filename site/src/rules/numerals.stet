@@ -16,24 +16,39 @@ pub table Mistake      | advice: Str {
 
 fn is_digits(text: Str) -> Bool { text.bytes.all(byte => byte.is_digit()) }
 
-// Returns a count of the last place, so "1,5" is 150 with two places.
-fn read_units(typed: Str, places: Int) -> Int fails Mistake {
+// A number as it's typed, taken apart at its sign and its decimal mark. The parts may hold
+// anything.
+data Numeral { is_negative: Bool, whole: Text, fraction: Text }
+
+fn take_apart(typed: Str) -> Numeral fails Mistake {
   text = typed.trim().replace(",", ".")
   if text.is_empty() { fail Mistake.blank }
-  if text.starts_with("-") or text.starts_with("−") { fail Mistake.negative }
+  unsigned = text.strip_prefix("-") else text.strip_prefix("−") else text
+  (whole, fraction) = unsigned.cut('.')
+  Numeral { is_negative: unsigned.size < text.size, whole, fraction: fraction else "" }
+}
 
-  (whole, after_mark) = text.cut('.')
-  fraction = after_mark else ""
-  if text == "." or not is_digits(whole) or not is_digits(fraction) { fail Mistake.not_a_number }
-  if fraction.size > places { fail Mistake.too_precise }
+// Returns a count of the last place, so "1,5" is 150 with two places.
+fn Numeral.units(self, places: Int) -> Int fails Mistake {
+  if @is_negative { fail Mistake.negative }
+  digits = "{@whole}{@fraction}"
+  if digits.is_empty() or not is_digits(digits) { fail Mistake.not_a_number }
+  if @fraction.size > places { fail Mistake.too_precise }
 
   // A number that's too long for an Int is beyond every limit too.
-  "{whole}{fraction.pad_end(places, '0')}".to_int() else Int.max_value()
+  "{@whole}{@fraction.pad_end(places, '0')}".to_int() else Int.max_value()
+}
+
+// A space inside a number that doesn't mark thousands may be what parts two numbers.
+fn Numeral.has_stray_space(self) -> Bool {
+  if @fraction.has(' ') { return true }
+  groups = @whole.split(' ').list()
+  groups.size > 1 and not (1 <= groups[0].size <= 3 and groups[1..].all(it => it.size == 3))
 }
 
 pub fn read_grade(typed: Str) -> Grade fails Mistake {
   text = typed.trim()
-  units = read_units(text.strip_suffix("%") else text, Percent.places)
+  units = take_apart(text.strip_suffix("%") else text).units(Percent.places)
   Grade.of(Percent.units(units)) else fail Mistake.over_100
 }
 
@@ -43,43 +58,18 @@ pub fn read_uncertainty(typed: Str) -> Uncertainty fails Mistake {
   Uncertainty.of(read_grade(typed)) else fail Mistake.zero_uncertainty
 }
 
-// Sets off the thousands before the point by a space that never breaks a line.
-pub fn grouped(number: Str) -> Text { number.with_commas().replace(",", "\u{a0}") }
-
 // Makes each no-break, thin or narrow no-break space an ordinary one.
 fn with_plain_spaces(number: Str) -> Text {
   number.replace("\u{a0}", " ").replace("\u{2009}", " ").replace("\u{202f}", " ")
 }
 
-pub fn ungrouped(number: Str) -> Text { with_plain_spaces(number).replace(" ", "") }
-
-// A space inside a number that doesn't mark thousands may be what parts two numbers.
-fn has_stray_space(typed: Str) -> Bool {
-  text = with_plain_spaces(typed).trim().replace(",", ".")
-  unsigned = text.strip_prefix("-") else text.strip_prefix("−") else text
-  (whole, fraction) = unsigned.cut('.')
-  if fraction is some(digits) and digits.has(' ') { return true }
-
-  groups = whole.split(' ').list()
-  groups.size > 1 and not (1 <= groups[0].size <= 3 and groups[1..].all(it => it.size == 3))
-}
-
 pub fn read_tonnes(typed: Str) -> FeedTonnes fails Mistake {
-  if has_stray_space(typed) { fail Mistake.not_tonnes }
-  units = read_units(ungrouped(typed), Tonnes.places) catch mistake {
+  var number = take_apart(with_plain_spaces(typed))
+  if number.has_stray_space() { fail Mistake.not_tonnes }
+  number.whole = number.whole.replace(" ", "")
+  units = number.units(Tonnes.places) catch mistake {
     fail if mistake is :not_a_number | :too_precise { Mistake.not_tonnes } else { mistake }
   }
 
   FeedTonnes.of(Tonnes.units(units)) else fail Mistake.tonnes_out_of_range
-}
-
-// Drops the zeros that end a decimal, so "28.40000" becomes "28.4".
-pub fn trimmed(number: Str) -> Text {
-  var size = number.size
-  if number.has('.') {
-    while number[size - 1] == '0' { size -= 1 }
-    if number[size - 1] == '.' { size -= 1 }
-  }
-
-  number.first_bytes(size)
 }

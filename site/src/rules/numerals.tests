@@ -1,3 +1,5 @@
+import ./figures { grouped, trimmed }
+
 test "a grade takes a point or a comma" {
   for typed in ["0.82", "0,82", ".82", " 0.820 ", "0,82 %"] { expect read_grade(typed) == 0.82 }
   expect read_grade("28.") == 28 and read_grade("100") == 100 and read_grade("0") == 0
@@ -72,5 +74,3 @@ test "a trimmed number reads back" (grade: Grade, tonnes: FeedTonnes) {
   expect read_grade(trimmed("{grade}")) == grade
   expect read_tonnes(trimmed("{tonnes}")) == tonnes
 }
-
-expect trimmed("100.00000") == "100" and trimmed("0.08500") == "0.085" and trimmed("90") == "90"

@@ -3,9 +3,9 @@ import csv
 import ./assay { Metal, Stream }
 import ./balance { Balance }
 import ./bands { Material }
+import ./figures { ungrouped }
 import ./flags { Flag }
 import ./measurements { Measurement }
-import ./numerals { ungrouped }
 import ./sheet { Sheet }
 import ./stories { joint_estimate }
 import ./suspects

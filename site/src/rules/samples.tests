@@ -2,9 +2,8 @@
 import random
 import ./assay { Assay, FeedTonnes, Grade, Metal, Reading, Readings, Sample, Stream, Uncertainty }
 import ./balance { Balance, reconcile }
-import ./figures { points }
+import ./figures { points, trimmed }
 import ./link
-import ./numerals { trimmed }
 import ./sheet { Entry, Sheet }
 
 pub fn loose(grade: Grade, uncertainty: Uncertainty) -> Reading { Reading { grade, uncertainty } }

@@ -3,8 +3,8 @@
 import json { Json }
 import ./assay { Metal, Stream }
 import ./balance { Balance }
+import ./figures { grouped }
 import ./flow { Amount, Flow }
-import ./numerals { grouped }
 
 // Billionths of a tonne, or of one percent.
 type Fine = Int where 0 <= it <= 1_000_000_000_000_000_000

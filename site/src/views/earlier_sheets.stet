@@ -3,7 +3,8 @@ import icons { Icon }
 import widgets/menus
 import ../desk
 import ../rules/assay { Metal }
-import ../rules/numerals { grouped, read_tonnes, trimmed }
+import ../rules/figures { grouped, trimmed }
+import ../rules/numerals { read_tonnes }
 import ../rules/sheet { Sheet }
 
 fn figure(typed: Str) -> Text {
