@@ -1,6 +1,6 @@
 // The page as a whole.
 import test_tabs { BrowserTab, css, open_tab, wait }
-import ./helpers { answer_flags, brief_line, download, open_phone }
+import ./helpers { answer_flags, brief_line, download, open_phone, ore_fed, streams, type_grades }
 import ./rules/assay { Metal, Sample, Stream }
 import ./rules/samples { FullSample, address_of, likely_sample, with_aside }
 
@@ -13,6 +13,29 @@ test "the page opens on an example, and another is one click away" {
   tab.click("A suspect sample")
   expect tab.value("Molybdenum grade in the feed") == "0.029"
   expect tab.attribute("An ordinary shift", "aria-pressed") == "false"
+}
+
+test "README.md's example runs as it's shown" {
+  tab = open_tab("/")
+  tab.click("Clear")
+  tab.type(ore_fed, "96000")
+  for (metal, grades, uncertainties) in [
+    ("Copper", ["0.82", "28.4", "0.085"], ["0.015", "0.3", "0.004"]),
+    ("Iron", ["3.62", "27.1", "2.95"], ["0.08", "0.4", "0.07"]),
+    ("Molybdenum", ["0.021", "0.61", "0.0068"], ["0.001", "0.02", "0.0005"]),
+  ] {
+    type_grades(tab, metal, grades)
+    for at, stream in streams {
+      tab.type("{metal} uncertainty in the {stream}", uncertainties[at])
+    }
+  }
+
+  expect tab.attribute("An ordinary shift", "aria-pressed") == "true"
+  expect tab.texts(css(".answer :is(h2, .summary, .verdict)")) == [
+    "89.8% of the copper reached the concentrate",
+    "Of 96 000 t of ore, 2 476 t (2.58%) became concentrate and 93 524 t (97.42%) went to waste.",
+    "The assays agree. Molybdenum in the feed moved furthest, by 0.90 times its uncertainty. See the working",
+  ]
 }
 
 test "on a phone nothing spills sideways, and the gist stays in sight" {
