@@ -47,6 +47,8 @@ pub fn Version.opening(self, other: Sheet) -> Version {
 // Returns the earlier sheets as they should be once one sheet has replaced another, whether by
 // being opened, by Redo or by Undo.
 pub fn after_going(from: Version, to: Version) -> List<Sheet> {
+  require from.sheet_number != to.sheet_number  // An edit replaces nothing.
+
   // The only sheet that's let go is one that Undo closes, and that didn't come from the list.
   spec is_let_go = to.sheet_number < from.sheet_number and not from.was_earlier
   claim if is_worth_keeping(from.typed) and not is_let_go { result.has(from.typed) }
