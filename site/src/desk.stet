@@ -25,7 +25,7 @@ pub var way_back: Direction? = none
 pub var is_edited = false
 
 pub fn write(field: Field, text: Str) {
-  history.type_in(field, @current)
+  if history.typing_in != field { history.begin_step(@current, field: field) }
   @is_edited = true
   @sheets.change(it => it.text(field) = text)
 }

@@ -16,19 +16,14 @@ pub table Direction.opposite(self) -> Direction {
 var steps = undo.History<Version>.new()
 
 // A run of keys in one field is a single step.
-var typing_in: Field? = none
+pub var typing_in: Field? = none
 
 pub live can_go_back = @steps.can_undo()
 pub live can_go_forward = @steps.can_redo()
 
-pub fn begin_step(before: Version) {
-  stop_typing()
-  @steps.record(before)
-}
-
-pub fn type_in(field: Field, before: Version) {
-  if @typing_in != field { begin_step(before) }
+pub fn begin_step(before: Version, field: Field? = none) {
   @typing_in = field
+  @steps.record(before)
 }
 
 pub fn stop_typing() { @typing_in = none }
