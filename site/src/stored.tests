@@ -1,6 +1,6 @@
 // What the browser keeps. views/lost_sheet.tests has a replaced sheet that it can't keep.
 import test_tabs { css, open_tab }
-import ./helpers { copper_feed, is_in_storage, link_to, ore_fed }
+import ./helpers { copper_feed, earlier_sheets, is_in_storage, link_to, ordinary_title, ore_fed }
 import ./rules/examples { Example }
 
 with test_tabs
@@ -57,6 +57,16 @@ test "looking at an example doesn't destroy the figures that were typed" {
   tab.click("A suspect sample")
   tab.reload()
   expect is_in_storage(tab, "0.9137")
+}
+
+test "a tab lists the sheets that another puts away, even after it couldn't keep one itself" {
+  tab = open_tab(link_to(400))
+  tab.set_storage_full(each(false, true))
+  tab.click("A suspect sample")
+  tab.set_storage_full(false)
+  other = open_tab(link_to(500))
+  other.visit(link_to(600))
+  expect earlier_sheets(tab) == [ordinary_title(500), ordinary_title(400)]
 }
 
 type Deed = write | try_example | follow_link | open_link_beside | reload
